@@ -1,0 +1,18 @@
+# Notes
+
+## Open questions about the spec
+- **Whose figure is the axle load?** We take it as the load that this movement puts on the bridge, since a route change can make it heavier. The planner enters it, with the bridge's owner and its critical flag, and nothing checks them against a register of bridges.
+- **Heavier than what?** Than the load that the owner was asked about. So a yes for 10 t stands if the load drops to 8 t and then rises to 9 t.
+- **How long is the reply deadline?** Five calendar days, unless the operator sets another period. It starts when the mail relay accepts the request. A later bounce isn't noticed.
+- **Does a route change end a refusal?** Only while the bridge is off the route. If its load changes, or it leaves and comes back, the owner is asked again, but the refusal blocks the movement until they say yes.
+- **What if only the critical flag changes?** A yes or a no stands. Otherwise the owner is asked again, since the last mail told them the wrong thing about what silence means. So a bridge that becomes critical loses a consent by silence, though the spec voids consents only for two other reasons.
+- **May an owner change an answer, or answer late?** Yes, at any time. So a refusal can block a movement that had been cleared.
+- **"At most one request", or "retried until it's accepted"?** If the relay takes a mail and its confirmation is lost, both can't hold. We send the same request again, with the same link and Message-ID.
+
+## Rules that must always hold
+1. A movement is cleared only when every critical bridge has its owner's yes, and every other bridge has a yes or a deadline that passed in silence, each for at least the load that it will carry.
+2. A refusal blocks the movement while its bridge is on the route, and only that owner's yes lifts it.
+3. An owner's silence never counts until they've been mailed and have had the whole reply period.
+4. A route change voids a consent only if its bridge left the route or carries a heavier load. No owner is asked again about a bridge that the change didn't touch.
+5. An owner gets at most one request for each version of a route, and it covers all of their affected bridges.
+6. Only a bridge's owner answers for it, and only a movement's planner sees or changes it.
