@@ -1,0 +1,36 @@
+// A route, as a planner enters it.
+import json { Json }
+import sql { Row }
+import ./fields { Name }
+
+pub type Kilograms = Int where it >= 1
+
+// A bridge is known by its owner and its name, since two owners may both have a "Bridge 12".
+// `axle_load_kg` is the load that the movement puts on it.
+pub data Crossing is Json, Row {
+  owner_id: Int,
+  bridge: Name,
+  axle_load_kg: Kilograms,
+  is_critical: Bool,
+}
+
+pub const max_crossings = 500
+
+pub type Route = List<Crossing> where it.size <= max_crossings
+
+// Identifies the bridge within a movement. It's stored, so don't change its form.
+pub fn Crossing.key(self) -> Text { "{@owner_id}/{@bridge}" }
+
+// Returns what the route asks of each bridge, by its key and in the order that they're reached. A
+// bridge that's crossed more than once gets its heaviest load, and is critical if any entry says
+// so.
+pub fn demands(route: [Crossing]) -> Map<Text, Crossing> {
+  var by_key = Map<Text, Crossing>()
+  for crossing in route {
+    edit demand = by_key.get_or_insert(crossing.key(), crossing)
+    demand.axle_load_kg = max(demand.axle_load_kg, crossing.axle_load_kg)
+    demand.is_critical = demand.is_critical or crossing.is_critical
+  }
+
+  by_key
+}
