@@ -8,6 +8,8 @@ pub type Answer = waiting | yes | silence | no
 pub Answer is Json
 pub Answer is Row
 
+pub type Choice = yes | no
+
 pub data Consent is Row {
   asked: Crossing,  // What the owner was told, which may be heavier than the route now needs.
   asked_in: Int,    // The version of the route whose request told them.
@@ -37,5 +39,34 @@ fn Consent.needs_asking_again(self, before: Crossing, now: Crossing) -> Bool {
 
     // The request said what silence would mean, and that depends on the flag.
     :waiting | :silence => is_heavier or now.is_critical != @asked.is_critical
+  }
+}
+
+// Returns whether this lets the movement make the crossing.
+pub fn Consent.allows(self, crossing: Crossing) -> Bool {
+  @asked.owner_id == crossing.owner_id
+    and @asked.bridge == crossing.bridge
+    and @asked.axle_load_kg >= crossing.axle_load_kg
+    and (@answer == :yes or (@answer == :silence and not crossing.is_critical))
+}
+
+// Records a choice that its owner sent by the link for `version`. A yes only counts for the load
+// that its own request named. A no counts from any link, so that a route change can't cross with a
+// refusal and lose it.
+pub fn Consent.record(edit self, choice: Choice, version: Int, now: Moment) {
+  if choice == :yes and version != @asked_in { return }
+  @answer = match choice {
+    :yes => :yes
+    :no => :no
+  }
+
+  @answered_at = now
+}
+
+pub fn Consent.apply_deadline(edit self, now: Moment) {
+  deadline = @reply_by else return
+  if @answer == :waiting and not @asked.is_critical and deadline <= now {
+    @answer = :silence
+    @answered_at = deadline
   }
 }

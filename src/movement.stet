@@ -1,14 +1,19 @@
 // A movement and its consents, as one value. Every change to it is an Event.
-import json
+import json { Json }
 import sql { Row }
-import ./consent { Consent }
-import ./route { Route, demands }
+import ./consent { Choice, Consent }
+import ./route { Crossing, Route, demands }
+
+pub type Status = waiting | cleared | blocked
+pub Status is Json
+pub Status is Row
 
 // The first route is version 1.
 pub data Plan is Row {
   description: Text = "",
   version: Int = 0,
   route: json.AsText<Route> = json.AsText([]),
+  status: Status = :waiting,
 }
 
 // `consents` has each bridge on the route by its key, and any that was refused before it left.
@@ -17,12 +22,33 @@ pub data Movement { plan: Plan = Plan {}, consents: Map<Text, Consent> = Map() }
 // An owner has at most one request for each version of the route, so these identify it.
 pub data Request is Row { owner_id: Int, version: Int }
 
-pub type Event = route_changed(Route)
+// An owner's choices, by the names of their bridges.
+pub data Reply { request: Request, choices: Map<Text, Choice>, at: Moment }
+
+pub type Event =
+  | route_changed(Route)
+  | mailed(Request, reply_by: Moment)
+  | replied(Reply)
+  | time_reached(Moment)
 
 pub fn Movement.apply(edit self, event: Event) {
   match event {
     :route_changed(route) => @change_route(route)
+    :mailed(request, reply_by) => @start_deadline(request, reply_by)
+    :replied(reply) => @record(reply)
+    :time_reached(now) => @apply_deadlines(now)
   }
+
+  @plan.status = status_of(@plan.route.value, @consents)
+}
+
+fn status_of(route: [Crossing], consents: Map<Text, Consent>) -> Status {
+  if route.any(crossing => consents.get(crossing.key())?.answer == :no) { return :blocked }
+  is_cleared = route.all(crossing => {
+    consents.get(crossing.key()) is some(consent) and consent.allows(crossing)
+  })
+
+  if is_cleared { :cleared } else { :waiting }
 }
 
 fn Movement.change_route(edit self, route: Route) {
@@ -38,6 +64,25 @@ fn Movement.change_route(edit self, route: Route) {
 
   @plan.version = version
   @plan.route = json.AsText(route)
+}
+
+fn Movement.start_deadline(edit self, request: Request, reply_by: Moment) {
+  for _, edit consent in @consents {
+    if request.covers(consent) { consent.reply_by = reply_by }
+  }
+}
+
+fn Movement.record(edit self, reply: Reply) {
+  on_route = demands(@plan.route.value)
+  for key, edit consent in @consents {
+    if not on_route.has(key) or consent.asked.owner_id != reply.request.owner_id { continue }
+    choice = reply.choices.get(consent.asked.bridge) else continue
+    consent.record(choice, reply.request.version, reply.at)
+  }
+}
+
+fn Movement.apply_deadlines(edit self, now: Moment) {
+  for _, edit consent in @consents { consent.apply_deadline(now) }
 }
 
 // Returns the owners who need a request for the route's current version.

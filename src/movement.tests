@@ -27,6 +27,22 @@ fn Movement.reroute(edit self, route: Route) -> ignorable List<Text> {
   })
 }
 
+fn day(number: Int) -> Moment { Moment.epoch() + 24h * number }
+
+fn Movement.answer(edit self, owner_id: Int, version: Int, bridge: Text, choice: Choice) {
+  choices = Map.of_pairs([(bridge, choice)])
+  @apply(:replied(Reply { request: Request { owner_id, version }, choices, at: day(1) }))
+}
+
+// Mails the current version's requests, and lets their deadline pass.
+fn Movement.wait_out(edit self) {
+  for owner_id in @owners_to_ask() {
+    @apply(:mailed(Request { owner_id, version: @plan.version }, day(5)))
+  }
+
+  @apply(:time_reached(day(5)))
+}
+
 test "each owner gets one request, with its bridges in the route's order" {
   var movement = Movement {}
   route: Route = [ordinary(kent, "B", 10), critical(rail, "A", 10), ordinary(kent, "A", 10)]
@@ -53,4 +69,75 @@ test "an owner who hasn't answered is told when a bridge's flag changes" {
   var movement = planned([ordinary(kent, "A", 10)])
   expect movement.reroute([critical(kent, "A", 10)]) == ["1: A"]
   expect movement.reroute([ordinary(kent, "A", 10)]) == ["1: A"]
+}
+
+test "silence is consent from the deadline on, and only once the request has gone" {
+  var movement = planned([ordinary(kent, "A", 10)])
+  movement.apply(:time_reached(day(100_000)))
+  expect movement.plan.status == :waiting
+
+  movement.apply(:mailed(Request { owner_id: kent, version: 1 }, day(5)))
+  movement.apply(:time_reached(day(5) - 1ms))
+  expect movement.plan.status == :waiting
+  movement.apply(:time_reached(day(5)))
+  expect movement.plan.status == :cleared
+}
+
+test "a critical bridge needs a yes, from its own owner" {
+  var movement = planned([ordinary(kent, "A", 10), critical(rail, "A", 10)])
+  movement.wait_out()
+  movement.answer(kent, 1, "A", :yes)
+  expect movement.plan.status == :waiting
+  movement.answer(rail, 1, "A", :yes)
+  expect movement.plan.status == :cleared
+}
+
+test "a bridge that becomes critical keeps a yes, but not silence" {
+  var movement = planned([ordinary(kent, "A", 10), ordinary(kent, "B", 10)])
+  movement.answer(kent, 1, "A", :yes)
+  movement.wait_out()
+  expect movement.reroute([critical(kent, "A", 10), critical(kent, "B", 10)]) == ["1: B"]
+  expect movement.plan.status == :waiting
+}
+
+test "a consent is void once its bridge has left the route" {
+  var movement = planned([ordinary(kent, "A", 10)])
+  movement.answer(kent, 1, "A", :yes)
+  expect movement.reroute([]) == [] and movement.plan.status == :cleared
+  expect movement.reroute([ordinary(kent, "A", 10)]) == ["1: A"]
+  expect movement.plan.status == :waiting
+}
+
+test "an old link can refuse a heavier load, but can't consent to it" {
+  var movement = planned([ordinary(kent, "A", 10)])
+  movement.reroute([ordinary(kent, "A", 11)])
+  movement.answer(kent, 1, "A", :yes)
+  expect movement.plan.status == :waiting
+  movement.answer(kent, 1, "A", :no)
+  expect movement.plan.status == :blocked
+}
+
+test "a late refusal blocks a movement that silence had cleared" {
+  var movement = planned([ordinary(kent, "A", 10)])
+  movement.wait_out()
+  movement.answer(kent, 1, "A", :no)
+  expect movement.plan.status == :blocked
+}
+
+test "asking again doesn't turn a refusal into silence" {
+  var movement = planned([ordinary(kent, "A", 10)])
+  movement.answer(kent, 1, "A", :no)
+  expect movement.reroute([critical(kent, "A", 10)]) == []
+  expect movement.reroute([ordinary(kent, "A", 9)]) == ["1: A"]
+  movement.wait_out()
+  expect movement.plan.status == :blocked
+
+  expect movement.reroute([]) == [] and movement.plan.status == :cleared
+  movement.answer(kent, 3, "A", :yes)
+  expect movement.reroute([ordinary(kent, "A", 9)]) == ["1: A"]
+  movement.wait_out()
+  expect movement.plan.status == :blocked
+
+  movement.answer(kent, 5, "A", :yes)
+  expect movement.plan.status == :cleared
 }
