@@ -72,3 +72,23 @@ pub fn owners() -> sql.Rows<Owner> { Owners.readable() }
 pub fn owners_for_staff(staff: Staff<Text>) -> sql.Writable<Owners, sql.Everyone> {
   Owners.whole().for_staff(staff)
 }
+
+// A movement belongs to the planner who entered it, and so do its consents.
+
+pub type Movements {}
+
+Movements is tables.OfMember {
+  name = "movement"
+  member_column = "planner_id"
+}
+
+pub fn movements(planner: auth.Owner) -> sql.Writable<Movements> { Movements.writable(planner) }
+
+pub type Consents {}
+
+Consents is tables.OfMember {
+  name = "consent"
+  member_column = "planner_id"
+}
+
+pub fn consents(planner: auth.Owner) -> sql.Writable<Consents> { Consents.writable(planner) }

@@ -42,12 +42,15 @@ fn Consent.needs_asking_again(self, before: Crossing, now: Crossing) -> Bool {
   }
 }
 
-// Returns whether this lets the movement make the crossing.
-pub fn Consent.allows(self, crossing: Crossing) -> Bool {
+pub fn Consent.is_about(self, crossing: Crossing) -> Bool {
   @asked.owner_id == crossing.owner_id
     and @asked.bridge == crossing.bridge
     and @asked.axle_load_kg >= crossing.axle_load_kg
-    and (@answer == :yes or (@answer == :silence and not crossing.is_critical))
+}
+
+// Returns whether this lets the movement make the crossing.
+pub fn Consent.allows(self, crossing: Crossing) -> Bool {
+  @is_about(crossing) and (@answer == :yes or (@answer == :silence and not crossing.is_critical))
 }
 
 // Records a choice that its owner sent by the link for `version`. A yes only counts for the load

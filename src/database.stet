@@ -1,5 +1,6 @@
 // The tables.
 import server/db
+import server/db_group
 import server/idempotency_sql
 import server/jobs_sql
 
@@ -32,6 +33,34 @@ pub Migrations is db.Schema {
           name text not null unique,
           kind text not null,
           email text not null)
+        """,
+    ),
+    db_group.create_table,
+    db.step(
+      "create_movement",
+      """
+        create table movement (
+          planner_id bigint not null references account,
+          id bigserial primary key,
+          description text not null,
+          version bigint not null,
+          route jsonb not null,
+          status text not null,
+          unique (planner_id, id));
+        create table consent (
+          planner_id bigint not null,
+          movement_id bigint not null,
+          bridge_key text not null,
+          owner_id bigint not null references bridge_owner,
+          bridge text not null,
+          axle_load_kg bigint not null,
+          is_critical boolean not null,
+          asked_in bigint not null,
+          answer text not null,
+          answered_at timestamptz,
+          reply_by timestamptz,
+          primary key (planner_id, movement_id, bridge_key),
+          foreign key (planner_id, movement_id) references movement (planner_id, id))
         """,
     ),
   ]

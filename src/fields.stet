@@ -5,6 +5,9 @@ import unicode
 // One line with no padding, so that it can't pass for another name or add lines to a mail.
 pub type Name = Text where is_one_line(it, 100), "must be one trimmed line of 1 to 100 characters"
 
+pub type Description = Text
+  where is_one_line(it, 500), "must be one trimmed line of 1 to 500 characters"
+
 pub type Email = Text where smtp.Address.parse(it) is not none, "must be an email address"
 
 fn is_one_line(text: Str, max_chars: Int) -> Bool {

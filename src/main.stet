@@ -12,10 +12,12 @@ import ./access { Role }
 import ./accounts
 import ./database
 import ./owners
+import ./planning
 
 fn add_routes(edit router: http.Router<Text>) {
   accounts.add_routes(edit router)
   owners.add_routes(edit router)
+  planning.add_routes(edit router)
   router.health("/healthz", () => true)
 }
 
@@ -29,14 +31,15 @@ pub fn main() {
     fail config.invalid("ADMIN_TOKEN", "it's under 16 bytes, so it could be guessed")
   }
 
-  http_config = http.Config { max_body: 65_536, staff_role: Int(Role.staff) }
+  // A body has room for the longest route, with the longest names.
+  http_config = http.Config { max_body: 1 << 20, staff_role: Int(Role.staff) }
 
   // Check the settings first, since a migration can't be undone.
   http_config.validate(host)
 
-  // Transactions behave as if they ran one at a time, across all copies of the server. So what a
-  // handler has checked is still true when it commits.
-  var opened = db.open_from_settings(db.all_serializable())
+  // Every change to a movement takes its lock in store.stet. So when many of its mails go out at
+  // once, saving them takes turns, and doesn't conflict as it would if it were serializable.
+  var opened = db.open_from_settings(db.all_read_committed())
   opened.migrate<database.Migrations>()
 
   // Up to four cores serve requests. They share what's created above, and the database's

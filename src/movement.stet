@@ -85,6 +85,13 @@ fn Movement.apply_deadlines(edit self, now: Moment) {
   for _, edit consent in @consents { consent.apply_deadline(now) }
 }
 
+// Returns whether every bridge on the route has been put to its owner, at its load or more.
+pub fn Movement.is_whole(self) -> Bool {
+  @plan.route.value.all(crossing => {
+    @consents.get(crossing.key()) is some(consent) and consent.is_about(crossing)
+  })
+}
+
 // Returns the owners who need a request for the route's current version.
 pub fn Movement.owners_to_ask(self) -> Set<Int> {
   var owners = Set<Int>()

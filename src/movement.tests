@@ -1,16 +1,7 @@
-import ./fields { Name }
-import ./route { Crossing, Kilograms }
+import ./sample { critical, ordinary }
 
 const kent = 1
 const rail = 2
-
-fn ordinary(owner_id: Int, bridge: Name, axle_load_kg: Kilograms) -> Crossing {
-  Crossing { owner_id, bridge, axle_load_kg, is_critical: false }
-}
-
-fn critical(owner_id: Int, bridge: Name, axle_load_kg: Kilograms) -> Crossing {
-  Crossing { owner_id, bridge, axle_load_kg, is_critical: true }
-}
 
 fn planned(route: Route) -> Movement {
   var movement = Movement {}

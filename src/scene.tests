@@ -3,10 +3,11 @@
 import json
 import keys { FakeKeys }
 import server/db { Schema }
-import server/scenarios { TestClient, as_user }
+import server/scenarios { Reply, TestClient, as_user }
 import server/test_db
 import ./database
 import ./main
+import ./route { Crossing }
 
 const admin_token: Str = "the admin's token for tests"
 
@@ -35,4 +36,15 @@ pub fn owner_json(name: Str, email: Str, kind: Str = "county") -> Text {
 
 pub fn register_owner(name: Str, kind: Str = "county") -> Int {
   admin().post("/owners", owner_json(name, "{name}@example.com", kind)).int_at("id")
+}
+
+pub fn plan(planner: TestClient, route: List<Crossing>, description: Str = "A boiler") -> Reply {
+  planner.post(
+    "/movements",
+    json.object().put("description", description).put("route", route).finish(),
+  )
+}
+
+pub fn reroute(planner: TestClient, id: Int, route: List<Crossing>) -> Reply {
+  planner.put("/movements/{id}/route", json.object().put("route", route).finish())
 }

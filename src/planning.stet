@@ -1,0 +1,85 @@
+// The routes by which a planner enters a movement, changes its route and follows its consents.
+import error
+import format
+import json { Json }
+import sql { Row }
+import server/db { Page, Tx }
+import server/http { Created, SignedIn }
+import server/owned
+import server/verbs { Verbs }
+import ./access
+import ./consent { Answer }
+import ./fields { Description }
+import ./movement { Movement, Status }
+import ./route { Crossing, Route }
+import ./store
+
+pub fn add_routes(edit router: http.Router<Text>) {
+  router.read("GET /movements", list_movements)
+  router.query("GET /movements/:id", show_movement)
+  router.change("POST /movements", add_movement)
+  router.change("PUT /movements/:id/route", change_route)
+}
+
+data Listed is Json, Row { id: Int, description: Text, version: Int, status: Status }
+
+fn list_movements(planner: SignedIn<Text>, paging: owned.Wanted<100>) -> Page<Listed> {
+  db.page<Listed>(access.movements(planner.owner()), "id", paging.page())
+}
+
+data Shown is Json { id: Int, description: Text, version: Int, status: Status, route: List<Step> }
+
+data Step {
+  crossing: format.Flat<Crossing>,
+  answer: Answer,
+  answered_at: Moment?,
+  asked_in_version: Int,
+  reply_by: Moment?,
+}
+
+Step is Json { writes_null = true }
+
+fn show_movement(planner: SignedIn<Text>, edit tx: Tx, id: Int) -> Shown {
+  Movement { plan, consents } = store.load(edit tx, planner.owner(), id)
+  steps = plan.route.value.map(crossing => {
+    consent = consents.get(crossing.key()) else panic("every bridge on a route has a consent")
+    Step {
+      crossing: format.Flat(crossing),
+      answer: consent.answer,
+      answered_at: consent.answered_at,
+      asked_in_version: consent.asked_in,
+      reply_by: consent.reply_by,
+    }
+  })
+
+  Shown {
+    id,
+    description: plan.description,
+    version: plan.version,
+    status: plan.status,
+    route: steps,
+  }
+}
+
+data NewMovement is Json { description: Description, route: Route }
+data NewRoute is Json { route: Route }
+data Saved is Json { id: Int, version: Int, status: Status }
+
+fn add_movement(planner: SignedIn<Text>, edit tx: Tx, new: NewMovement) -> Created<Saved> {
+  id = store.add(edit tx, planner.owner(), new.description)
+  Created(change_route(planner, edit tx, id, NewRoute { route: new.route }))
+}
+
+fn change_route(planner: SignedIn<Text>, edit tx: Tx, id: Int, new: NewRoute) -> Saved {
+  check_owners(edit tx, new.route)
+  plan = store.update(edit tx, planner.owner(), id, :route_changed(new.route)).plan
+  Saved { id, version: plan.version, status: plan.status }
+}
+
+fn check_owners(edit tx: Tx, route: Route) {
+  ids = route.map(crossing => crossing.owner_id)
+  known = tx.all<Int>("select id from {access.owners()} where id = any({ids})")
+  if ids.find_where(id => not known.has(id)) is some(at) {
+    fail error.bad_request("route[{at}].owner_id isn't a listed owner", code: "unknown_owner")
+  }
+}

@@ -1,0 +1,67 @@
+import keys
+import tasks
+import server/scenarios { kill, start }
+import ./sample { critical, ordinary }
+import ./scene { add_planner, admin, plan, register_owner, reroute, test_keys, with_server }
+
+with scenarios
+with Keys, keys.KeyChecks = test_keys()
+
+test "a movement keeps its route in order, through changes and restarts" {
+  with_server(() => {
+    (ann, kent, rail) = (add_planner("ann"), register_owner("kent"), register_owner("rail"))
+    id = plan(ann, [ordinary(kent, "Mill", 10), critical(rail, "Arch", 10)]).int_at("id")
+    changed = reroute(ann, id, [critical(rail, "Arch", 9), ordinary(kent, "Ford", 10)])
+    expect changed.body == `{"id":1,"version":2,"status":"waiting"}`
+
+    kill()
+    start([])
+    shown = ann.get("/movements/{id}")
+    expect shown.int_at("route.size") == 2 and shown.text_at("route.0.bridge") == "Arch"
+    expect shown.int_at("route.0.axle_load_kg") == 9
+    expect shown.int_at("route.0.asked_in_version") == 1
+    expect shown.int_at("route.1.asked_in_version") == 2
+    expect ann.get("/movements").int_at("items.0.version") == 2
+  })
+}
+
+test "a bad route is refused whole" {
+  with_server(() => {
+    (ann, kent) = (add_planner("ann"), register_owner("kent"))
+    unknown = plan(ann, [ordinary(kent, "Mill", 10), ordinary(99, "Arch", 10)])
+    expect unknown.status() == 400 and unknown.contains("route[1].owner_id")
+
+    for crossing in [
+      `{"owner_id":1,"bridge":"Mill","axle_load_kg":0,"is_critical":false}`,
+      `{"owner_id":1,"bridge":"Mill\nArch","axle_load_kg":1,"is_critical":false}`,
+      `{"owner_id":1,"bridge":"Mill","axle_load_kg":1}`,
+    ] {
+      expect ann.post("/movements", "\{\"description\":\"Boiler\",\"route\":[{crossing}]}").status()
+        == 400
+    }
+
+    expect ann.post("/movements", `{"description":"Boiler"}`).status() == 400
+    expect ann.get("/movements").int_at("items.size") == 0
+  })
+}
+
+test "only its planner sees or changes a movement" {
+  with_server(() => {
+    id = plan(add_planner("ann"), [ordinary(register_owner("kent"), "Mill", 10)]).int_at("id")
+    for other in [add_planner("bo"), admin()] {
+      expect other.get("/movements").int_at("items.size") == 0
+      expect other.get("/movements/{id}").status() == 404
+      expect reroute(other, id, []).status() == 404
+    }
+  })
+}
+
+test "changes at the same time each get a version of their own" {
+  with_server(() => {
+    (ann, kent) = (add_planner("ann"), register_owner("kent"))
+    id = plan(ann, []).int_at("id")
+    versions =
+      tasks.map_index(4, i => reroute(ann, id, [ordinary(kent, "B{i}", 10)]).int_at("version"))
+    expect versions.sorted() == [2, 3, 4, 5]
+  })
+}

@@ -1,0 +1,46 @@
+// Loads and saves a movement with its consents.
+import error
+import sql { Row }
+import server/auth
+import server/db { Tx }
+import server/db_group
+import server/row
+import ./access
+import ./consent { Consent }
+import ./movement { Event, Movement, Plan }
+
+// Adds a movement, and returns its id. Give it its first route in the same transaction.
+pub fn add(edit tx: Tx, planner: auth.Owner, description: Str) -> Int {
+  row.required(tx.execute_one<Int>("""
+    insert into {access.movements(planner)} (description, version, route, status)
+    values ({description}, 0, '[]', 'waiting') returning id
+    """))
+}
+
+// Applies the event while the movement is locked, and returns the movement as it's now stored.
+// Fails with 404 if the planner has no such movement.
+pub fn update(edit tx: Tx, planner: auth.Owner, id: Int, event: Event) -> ignorable Movement {
+  key = db_group.owned_tables(access.movements(planner))
+    .with_table(access.consents(planner))
+    .key(["{id}"])
+
+  (_, saved) = db_group.update(edit tx, key, Movement {}, tables, Movement.is_whole, movement => {
+    movement.apply(event)
+  })
+
+  saved
+}
+
+fn tables(edit movement: Movement, edit group: db_group.Tables) {
+  group.required_row("movement (planner_id, id)", edit movement.plan)
+  group.rows_by_text("consent (planner_id, movement_id, bridge_key)", edit movement.consents)
+}
+
+data KeyedConsent is Row { bridge_key: Text, consent: Consent }
+
+// This takes no lock, so `tx` has to be a snapshot for the plan and the consents to agree.
+pub fn load(edit tx: Tx, planner: auth.Owner, id: Int) -> Movement {
+  plan = error.found(tx.one<Plan>("select * from {access.movements(planner)} where id = {id}"))
+  rows = tx.all<KeyedConsent>("select * from {access.consents(planner)} where movement_id = {id}")
+  Movement { plan, consents: Map.of(rows, each => (each.bridge_key, each.consent)) }
+}
