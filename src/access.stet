@@ -46,6 +46,8 @@ Accounts is tables.OfMember {
   member_column = "id"
 }
 
+pub fn own_account(me: auth.Owner) -> sql.Rows<Accounts> { Accounts.readable(me) }
+
 pub fn accounts_for_staff(staff: Staff<Text>) -> sql.Writable<Accounts, sql.Everyone> {
   Accounts.whole().for_staff(staff)
 }
@@ -73,7 +75,7 @@ pub fn owners_for_staff(staff: Staff<Text>) -> sql.Writable<Owners, sql.Everyone
   Owners.whole().for_staff(staff)
 }
 
-// A movement belongs to the planner who entered it, and so do its consents.
+// A movement belongs to the planner who entered it, and so do its consents and requests.
 
 pub type Movements {}
 
@@ -92,3 +94,12 @@ Consents is tables.OfMember {
 }
 
 pub fn consents(planner: auth.Owner) -> sql.Writable<Consents> { Consents.writable(planner) }
+
+pub type Requests {}
+
+Requests is tables.OfMember {
+  name = "request"
+  member_column = "planner_id"
+}
+
+pub fn requests(planner: auth.Owner) -> sql.Writable<Requests> { Requests.writable(planner) }

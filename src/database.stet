@@ -63,5 +63,19 @@ pub Migrations is db.Schema {
           foreign key (planner_id, movement_id) references movement (planner_id, id))
         """,
     ),
+    db.step(
+      "create_request",
+      """
+        create table request (
+          planner_id bigint not null,
+          id bigserial primary key,
+          movement_id bigint not null,
+          version bigint not null,
+          owner_id bigint not null references bridge_owner,
+          link_hash bytea not null unique,
+          constraint one_request_per_version unique (planner_id, movement_id, version, owner_id),
+          foreign key (planner_id, movement_id) references movement (planner_id, id))
+        """,
+    ),
   ]
 }

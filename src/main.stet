@@ -11,13 +11,18 @@ import server/http
 import ./access { Role }
 import ./accounts
 import ./database
+import ./outbox { Outbox }
 import ./owners
 import ./planning
+import ./requests { Terms }
 
-fn add_routes(edit router: http.Router<Text>) {
+fn add_routes(edit router: http.Router<Text>, outbox: Outbox, terms: Terms) {
+  from outbox
+
   accounts.add_routes(edit router)
   owners.add_routes(edit router)
   planning.add_routes(edit router)
+  router.background(() => requests.run_mails(outbox, terms))
   router.health("/healthz", () => true)
 }
 
@@ -36,6 +41,8 @@ pub fn main() {
 
   // Check the settings first, since a migration can't be undone.
   http_config.validate(host)
+  terms = Terms.from_settings()
+  _ = Outbox.from_settings()
 
   // Every change to a movement takes its lock in store.stet. So when many of its mails go out at
   // once, saving them takes turns, and doesn't conflict as it would if it were serializable.
@@ -45,6 +52,7 @@ pub fn main() {
   // Up to four cores serve requests. They share what's created above, and the database's
   // connections. Each has its own copy of anything that's created inside this call.
   cores.each(config.core_count(port), _ => {
+    outbox = Outbox.from_settings()
     with Db = opened {
       http.serve(
         host,
@@ -52,7 +60,7 @@ pub fn main() {
         http_config,
         request => access.sign_in(request, admin_token),
         http.json_errors,
-        add_routes,
+        router => add_routes(edit router, outbox, terms),
       )
     }
   })

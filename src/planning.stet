@@ -11,6 +11,7 @@ import ./access
 import ./consent { Answer }
 import ./fields { Description }
 import ./movement { Movement, Status }
+import ./requests
 import ./route { Crossing, Route }
 import ./store
 
@@ -72,8 +73,9 @@ fn add_movement(planner: SignedIn<Text>, edit tx: Tx, new: NewMovement) -> Creat
 
 fn change_route(planner: SignedIn<Text>, edit tx: Tx, id: Int, new: NewRoute) -> Saved {
   check_owners(edit tx, new.route)
-  plan = store.update(edit tx, planner.owner(), id, :route_changed(new.route)).plan
-  Saved { id, version: plan.version, status: plan.status }
+  changed = store.update(edit tx, planner.owner(), id, :route_changed(new.route))
+  requests.ask_owners(edit tx, planner.owner(), id, changed)
+  Saved { id, version: changed.plan.version, status: changed.plan.status }
 }
 
 fn check_owners(edit tx: Tx, route: Route) {

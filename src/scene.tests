@@ -3,7 +3,9 @@
 import json
 import keys { FakeKeys }
 import server/db { Schema }
-import server/scenarios { Reply, TestClient, as_user }
+import server/scenarios {
+  Checkpoint, OutgoingCall, Reply, TestClient, as_user, becomes_true, mail_relay_address, wait,
+}
 import server/test_db
 import ./database
 import ./main
@@ -16,7 +18,17 @@ pub fn test_keys() -> FakeKeys {
   FakeKeys.with_keys([("DATABASE_URL", "".bytes), ("ADMIN_TOKEN", admin_token.bytes)])
 }
 
-pub fn with_server(scene: fn()) { test_db.run(main.main, database.Migrations.steps, scene) }
+const public_url: Str = "https://consents.example.com"
+
+pub fn with_server(scene: fn()) {
+  relay = "SMTP={mail_relay_address("smtp")}"
+  settings = [
+    relay[..],
+    "MAIL_FROM=consents@example.com",
+    "PUBLIC_URL=https://consents.example.com",
+  ]
+  test_db.run(main.main, database.Migrations.steps, settings: settings, scene)
+}
 
 fn with_token(name: Str, token: Str) -> TestClient {
   as_user(name).with_header("authorization", "Bearer {token}")
@@ -47,4 +59,21 @@ pub fn plan(planner: TestClient, route: List<Crossing>, description: Str = "A bo
 
 pub fn reroute(planner: TestClient, id: Int, route: List<Crossing>) -> Reply {
   planner.put("/movements/{id}/route", json.object().put("route", route).finish())
+}
+
+pub fn mails_to(name: Str) -> List<OutgoingCall> {
+  Checkpoint {}.outgoing_calls("MAIL {name}@example.com")
+}
+
+// Waits for someone's first mail, or second and so on, and for the server to save that it has gone.
+pub fn mail_to(name: Str, number: Int) -> OutgoingCall {
+  expect becomes_true(15m, () => mails_to(name).size >= number)
+  wait(100ms)
+  copy mails_to(name)[number - 1]
+}
+
+// Returns the path of the mail's link.
+pub fn link_in(mail: OutgoingCall) -> Text {
+  mail.body.lines().filter_map(line => line.strip_prefix(public_url)).first()
+    else panic("the mail has no link")
 }

@@ -1,0 +1,64 @@
+// The words of each mail.
+import ./consent { Consent }
+import ./outbox { Letter }
+
+// What an owner is shown of a request, in its mail and on its page.
+pub data Asking {
+  movement_id: Int,
+  version: Int,
+  description: Text,
+  planner_name: Text,
+  owner_name: Text,
+  consents: List<Consent>,
+}
+
+pub fn request(asking: Asking, link: Str, reply_period: Duration) -> Letter {
+  bridges = asking.consents.map(consent => {
+    load = consent.asked.axle_load_kg.with_commas()
+    "- {consent.asked.bridge}: axle load {load} kg. {meaning_of_silence(consent)}"
+  })
+
+  Letter {
+    subject: "Consent requested: movement {asking.movement_id}, route version {asking.version}",
+    text: """
+      To {asking.owner_name}
+
+      {asking.planner_name} asks for your consent to move an abnormal load over your bridges.
+
+      Movement: {asking.description}
+
+      {bridges.join("\n")}
+
+      Please reply within {in_words(reply_period)} of this mail, at:
+      {link}
+
+      This request doesn't change where any of your other bridges stand.
+
+      """,
+  }
+}
+
+pub fn meaning_of_silence(consent: Consent) -> Str {
+  if consent.answer == :no {
+    return "You refused this bridge, and that stands until you say yes."
+  }
+
+  if consent.asked.is_critical { return "This bridge is critical, so it needs your yes." }
+  "If you don't reply in time, that counts as consent."
+}
+
+fn in_words(period: Duration) -> Text {
+  seconds = period.seconds()
+  if seconds % 86_400 == 0 { return (seconds / 86_400).with_noun("day", "days") }
+  if seconds % 3_600 == 0 { return (seconds / 3_600).with_noun("hour", "hours") }
+  if seconds % 60 == 0 { return (seconds / 60).with_noun("minute", "minutes") }
+  seconds.with_noun("second", "seconds")
+}
+
+test in_words {
+  120h => "5 days"
+  24h  => "1 day"
+  36h  => "36 hours"
+  90m  => "90 minutes"
+  90s  => "90 seconds"
+}

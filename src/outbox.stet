@@ -1,0 +1,36 @@
+// Sends mail from a job, through the operator's relay.
+import error
+import settings
+import smtp
+import server/jobs
+import server/mail
+
+pub type Outbox { relay: mail.Relay, sender: smtp.Address }
+
+pub fn Outbox.from_settings() -> Outbox {
+  sender = settings.parsed("MAIL_FROM", smtp.Address.parse, "an email address")
+    else fail settings.invalid("MAIL_FROM", "is required")
+  var relay = mail.relay("SMTP")
+  if settings.has("SMTP_LOGIN") { relay = relay.with_login_from_env("SMTP_LOGIN") }
+  Outbox { relay, sender }
+}
+
+pub data Letter { subject: Text, text: Text }
+
+pub const until_accepted = jobs.Options { give_up: :not_ever }
+
+// Fails unless the relay accepts the letter. Every try at one letter needs the same `key`, which
+// becomes its Message-ID, so that a mailbox can drop a second copy.
+pub fn Outbox.send(self, key: Str, to: Str, letter: Letter) {
+  address = smtp.Address.parse(to) else panic("an address is checked before it's stored")
+  verdict = mail.try_send_smtp(@relay, key, smtp.Mail {
+    sender: smtp.Mailbox { name: "Bridge Owner Consents", address: @sender },
+    to: [smtp.Mailbox { name: "", address }],
+    subject: letter.subject,
+    text: letter.text,
+  })
+
+  // Even a mail that's refused for good is kept, since staff can correct its address.
+  if verdict is :give_up(reason, _) { fail error.other("the relay refused a mail: {reason}") }
+  jobs.require_sent(verdict)
+}

@@ -1,0 +1,106 @@
+// Mails each owner its request, and starts its deadline once the relay has accepted it.
+import codec
+import json { Json }
+import settings
+import sha256
+import sql { Row }
+import server/auth
+import server/db { Tx }
+import server/jobs
+import server/jobs_sql
+import server/row
+import ./access { Owner }
+import ./letters { Asking }
+import ./movement { Movement, Request }
+import ./outbox { Outbox }
+import ./store
+
+pub data Terms { public_url: Text, reply_period: Duration }
+
+pub fn Terms.from_settings() -> Terms {
+  public_url = settings.url("PUBLIC_URL") else fail settings.invalid("PUBLIC_URL", "is required")
+  reply_period = settings.duration("REPLY_PERIOD") else (24h * 5)
+  if not (1s <= reply_period <= 24h * 365) {
+    fail settings.invalid("REPLY_PERIOD", "has to be from 1s to 365d")
+  }
+
+  Terms { public_url: Str(public_url).trim_suffix("/"), reply_period }
+}
+
+pub data SavedRequest is Row { id: Int, movement_id: Int, request: Request }
+
+// The link's token is kept here until the mail has gone, so that every try has the same link.
+// After that only its hash is left.
+data Unsent { request_id: Int, token: Text }
+Unsent is Json { is_saved = true }
+
+data Mails {}
+
+Mails is jobs_sql.Queue<auth.Owner> {
+  name = "requests"
+  Value = Unsent
+}
+
+// Call this in the transaction that gave the movement a new route.
+pub fn ask_owners(edit tx: Tx, planner: auth.Owner, movement_id: Int, changed: Movement) {
+  for owner_id in changed.owners_to_ask() {
+    token = codec.hex(Random.bytes(32))
+    request_id = row.required(tx.execute_one<Int>("""
+      insert into {access.requests(planner)} (movement_id, version, owner_id, link_hash)
+      values ({movement_id}, {changed.plan.version}, {owner_id}, {sha256.sha256(token)})
+      returning id
+      """))
+
+    Mails {}.add(edit tx, planner, Unsent { request_id, token })
+  }
+}
+
+pub fn run_mails(via: Outbox, terms: Terms) {
+  Mails {}.run(
+    :one_peer,
+    (planner: auth.Owner, job: jobs.Job<Unsent>) => send(via, terms, planner, job),
+    start_deadline,
+    outbox.until_accepted,
+  )
+}
+
+// Returns the deadline, or none if later routes have left nothing to ask. A request only ever loses
+// bridges, so a mailbox that keeps just the first copy of its mail misses none.
+fn send(via: Outbox, terms: Terms, planner: auth.Owner, job: jobs.Job<Unsent>) -> Moment? {
+  (asking, address) = db.snapshot(tx => {
+    saved = find(edit tx, planner, job.value.request_id)
+    (describe(edit tx, planner, saved), owner_of(edit tx, saved).email)
+  })
+
+  if asking.consents.is_empty() { return none }
+  link = "{terms.public_url}/replies/{job.value.token}"
+  via.send(job.idempotency_key, address, letters.request(asking, link, terms.reply_period))
+  Clock.now() + terms.reply_period
+}
+
+fn start_deadline(planner: auth.Owner, edit tx: Tx, sent: Unsent, deadline: Moment?) {
+  reply_by = deadline else return
+  saved = find(edit tx, planner, sent.request_id)
+  store.update(edit tx, planner, saved.movement_id, :mailed(saved.request, reply_by))
+}
+
+fn find(edit tx: Tx, planner: auth.Owner, id: Int) -> SavedRequest {
+  row.required(tx.find<SavedRequest>(access.requests(planner), id))
+}
+
+fn owner_of(edit tx: Tx, saved: SavedRequest) -> Owner {
+  row.required(tx.one<Owner>("select * from {access.owners()} where id = {saved.request.owner_id}"))
+}
+
+// Returns all that the request's owner may see of the movement. `tx` has to be a snapshot.
+pub fn describe(edit tx: Tx, planner: auth.Owner, saved: SavedRequest) -> Asking {
+  current = store.load(edit tx, planner, saved.movement_id)
+  Asking {
+    movement_id: saved.movement_id,
+    version: saved.request.version,
+    description: current.plan.description,
+    planner_name: row.required(tx.one<Text>("select name from {access.own_account(planner)}")),
+    owner_name: owner_of(edit tx, saved).name,
+    consents: current.covered_by(saved.request),
+  }
+}

@@ -1,0 +1,97 @@
+import keys
+import server/scenarios { becomes_true, checkpoint, kill, move_clock, set_peer, start, wait }
+import server/test_db
+import ./sample { critical, ordinary }
+import ./scene {
+  add_planner, admin, link_in, mail_to, mails_to, owner_json, plan, register_owner, reroute,
+  test_keys, with_server,
+}
+
+with scenarios
+with Keys, keys.KeyChecks = test_keys()
+
+test "each owner gets one mail, which lists its own bridges" {
+  with_server(() => {
+    (ann, kent, rail) = (add_planner("ann"), register_owner("kent"), register_owner("rail"))
+    _ = plan(ann, [
+      ordinary(kent, "Mill", 12_000),
+      ordinary(rail, "Arch", 9_000),
+      critical(kent, "Ford", 12_500),
+    ])
+
+    request = mail_to("kent", 1)
+    expect request.header("subject") == "Consent requested: movement 1, route version 1"
+    expect request.contains("ann asks") and request.contains("Movement: A boiler")
+    expect request.contains("- Mill: axle load 12,000 kg. If you don't reply in time, that counts")
+    expect request.contains("- Ford: axle load 12,500 kg. This bridge is critical")
+    expect request.contains("within 5 days") and not request.contains("Arch")
+    expect link_in(request) != link_in(mail_to("rail", 1))
+
+    wait(1m)
+    expect mails_to("kent").size == 1 and mails_to("rail").size == 1
+    expect ann.get("/movements/1").is_time_near("route.0.reply_by", 120h - 1m)
+  })
+}
+
+test "a route change mails only the owners whose bridges it touches" {
+  with_server(() => {
+    (ann, kent, rail) = (add_planner("ann"), register_owner("kent"), register_owner("rail"))
+    (mill, arch) = (ordinary(kent, "Mill", 10), ordinary(rail, "Arch", 10))
+    _ = plan(ann, [mill, arch, ordinary(kent, "Ford", 10)])
+    _ = mail_to("kent", 1)
+    _ = reroute(ann, 1, [arch, mill, ordinary(kent, "Ford", 11), ordinary(kent, "Weir", 10)])
+
+    second = mail_to("kent", 2)
+    expect second.contains("- Ford:") and second.contains("- Weir:") and not second.contains("Mill")
+    wait(1m)
+    expect mails_to("kent").size == 2 and mails_to("rail").size == 1
+  })
+}
+
+test "a request waits out a long outage, and its deadline starts when it's accepted" {
+  with_server(() => {
+    (ann, kent) = (add_planner("ann"), register_owner("kent"))
+    set_peer("smtp", :down)
+    _ = plan(ann, [ordinary(kent, "Mill", 10)])
+    wait(5s)
+    kill()
+    move_clock(24h * 40)
+    start([])
+    wait(30s)
+    expect ann.get("/movements/1").json_at("route.0.reply_by") == "null"
+
+    set_peer("smtp", :ok)
+    _ = mail_to("kent", 1)
+    expect ann.get("/movements/1").is_time_near("route.0.reply_by", 120h)
+  })
+}
+
+test "a request that the relay refuses goes to the corrected address" {
+  with_server(() => {
+    (ann, kent) = (add_planner("ann"), register_owner("typo"))
+    set_peer("smtp", :status(550))
+    _ = plan(ann, [ordinary(kent, "Mill", 10)])
+    wait(10s)
+    expect ann.get("/movements/1").json_at("route.0.reply_by") == "null"
+
+    _ = admin().put("/owners/{kent}", owner_json("kent", "kent@example.com"))
+    set_peer("smtp", :ok)
+    expect mail_to("kent", 1).contains("- Mill:")
+  })
+}
+
+test "a request that hasn't gone yet drops the bridges that a change took from it" {
+  with_server(() => {
+    (ann, kent, rail) = (add_planner("ann"), register_owner("kent"), register_owner("rail"))
+    set_peer("smtp", :down)
+    mill = ordinary(kent, "Mill", 10)
+    _ = plan(ann, [mill, ordinary(kent, "Ford", 10), ordinary(rail, "Arch", 10)])
+    _ = reroute(ann, 1, [mill])
+    wait(1s)
+    set_peer("smtp", :ok)
+
+    expect not mail_to("kent", 1).contains("Ford")
+    expect becomes_true(5m, () => test_db.rows("select id from st_jobs").is_empty())
+    expect mails_to("rail").is_empty()
+  })
+}
