@@ -5,7 +5,9 @@ import json { Json }
 import keys
 import sql { Row }
 import server/auth
+import server/db
 import server/http { Staff }
+import server/owned
 import server/row_ids { Id }
 import server/tables
 
@@ -103,3 +105,8 @@ Requests is tables.OfMember {
 }
 
 pub fn requests(planner: auth.Owner) -> sql.Writable<Requests> { Requests.writable(planner) }
+
+// Whoever has a request's link acts on its planner's rows, so only replies.stet may call this.
+pub fn planner_of_link(edit tx: db.Tx, hash: [u8; 32]) -> auth.Owner? {
+  owned.owner_by_row_in(edit tx, Requests.whole(), "link_hash", hash)
+}

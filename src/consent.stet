@@ -8,7 +8,10 @@ pub type Answer = waiting | yes | silence | no
 pub Answer is Json
 pub Answer is Row
 
-pub type Choice = yes | no
+pub table Choice | answer: Answer {
+  yes            | :yes
+  no             | :no
+}
 
 pub data Consent is Row {
   asked: Crossing,  // What the owner was told, which may be heavier than the route now needs.
@@ -58,11 +61,7 @@ pub fn Consent.allows(self, crossing: Crossing) -> Bool {
 // refusal and lose it.
 pub fn Consent.record(edit self, choice: Choice, version: Int, now: Moment) {
   if choice == :yes and version != @asked_in { return }
-  @answer = match choice {
-    :yes => :yes
-    :no => :no
-  }
-
+  @answer = choice.answer
   @answered_at = now
 }
 

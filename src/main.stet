@@ -14,6 +14,7 @@ import ./database
 import ./outbox { Outbox }
 import ./owners
 import ./planning
+import ./replies
 import ./requests { Terms }
 
 fn add_routes(edit router: http.Router<Text>, outbox: Outbox, terms: Terms) {
@@ -22,6 +23,7 @@ fn add_routes(edit router: http.Router<Text>, outbox: Outbox, terms: Terms) {
   accounts.add_routes(edit router)
   owners.add_routes(edit router)
   planning.add_routes(edit router)
+  replies.add_routes(edit router)
   router.background(() => requests.run_mails(outbox, terms))
   router.health("/healthz", () => true)
 }

@@ -2,7 +2,7 @@
 import json { Json }
 import sql { Row }
 import ./consent { Choice, Consent }
-import ./route { Crossing, Route, demands }
+import ./route { Crossing, Route, bridge_key, demands }
 
 pub type Status = waiting | cleared | blocked
 pub Status is Json
@@ -90,6 +90,10 @@ pub fn Movement.is_whole(self) -> Bool {
   @plan.route.value.all(crossing => {
     @consents.get(crossing.key()) is some(consent) and consent.is_about(crossing)
   })
+}
+
+pub fn Movement.has_choice(self, owner_id: Int, bridge: Str, choice: Choice) -> Bool {
+  @consents.get(bridge_key(owner_id, bridge))?.answer == choice.answer
 }
 
 // Returns the owners who need a request for the route's current version.

@@ -18,8 +18,10 @@ pub const max_crossings = 500
 
 pub type Route = List<Crossing> where it.size <= max_crossings
 
-// Identifies the bridge within a movement. It's stored, so don't change its form.
-pub fn Crossing.key(self) -> Text { "{@owner_id}/{@bridge}" }
+// Identifies a bridge within a movement. It's stored, so don't change its form.
+pub fn bridge_key(owner_id: Int, bridge: Str) -> Text { "{owner_id}/{bridge}" }
+
+pub fn Crossing.key(self) -> Text { bridge_key(@owner_id, @bridge) }
 
 // Returns what the route asks of each bridge, by its key and in the order that they're reached. A
 // bridge that's crossed more than once gets its heaviest load, and is critical if any entry says

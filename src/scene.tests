@@ -4,7 +4,8 @@ import json
 import keys { FakeKeys }
 import server/db { Schema }
 import server/scenarios {
-  Checkpoint, OutgoingCall, Reply, TestClient, as_user, becomes_true, mail_relay_address, wait,
+  Checkpoint, OutgoingCall, Reply, TestClient, anonymous, as_user, becomes_true, mail_relay_address,
+  wait,
 }
 import server/test_db
 import ./database
@@ -76,4 +77,10 @@ pub fn mail_to(name: Str, number: Int) -> OutgoingCall {
 pub fn link_in(mail: OutgoingCall) -> Text {
   mail.body.lines().filter_map(line => line.strip_prefix(public_url)).first()
     else panic("the mail has no link")
+}
+
+pub fn answer(link: Str, form: Str) -> Reply { anonymous().post(link, form, :form) }
+
+pub fn status_of(planner: TestClient, id: Int = 1) -> Text {
+  planner.get("/movements/{id}").text_at("status")
 }

@@ -1,0 +1,111 @@
+// The web pages that an owner sees.
+import markup
+import time
+import ./consent { Answer, Choice, Consent }
+import ./letters { Asking }
+
+pub fn request(asking: Asking) -> Html {
+  layout(
+    "Consent for movement {asking.movement_id}",
+    """
+      <p>To {asking.owner_name}</p>
+      <p>{asking.planner_name} asks for your consent to move an abnormal load over your bridges.</p>
+      <p>Movement: {asking.description}</p>
+      {form(asking.consents)}
+      """,
+  )
+}
+
+fn form(consents: [Consent]) -> Html {
+  if consents.is_empty() {
+    return """
+      <p>The route has changed, and this request has no bridges left. Any that are still on the
+      route are in a newer mail.</p>
+      """
+  }
+
+  """
+    <form method="post">
+    {consents.map(bridge_fields)}
+    <p>You may answer for some bridges now and others later, and change an answer at any time.</p>
+    <button>Send answers</button>
+    </form>
+    """
+}
+
+// Neither choice starts out selected, so that a page left open can't undo a colleague's answer.
+fn bridge_fields(consent: Consent) -> Html {
+  bridge = consent.asked.bridge
+  """
+    <fieldset>
+    <legend>{bridge}: axle load up to {consent.asked.axle_load_kg.with_commas()} kg</legend>
+    <p>{standing(consent)}</p>
+    <label><input type="radio" name="{bridge}" value="yes"> Consent</label>
+    <label><input type="radio" name="{bridge}" value="no"> Refuse</label>
+    </fieldset>
+    """
+}
+
+fn standing(consent: Consent) -> Text {
+  match consent.answer {
+    :yes => "You have consented."
+    :silence => "The deadline passed with no reply, which counts as consent."
+    :no => letters.meaning_of_silence(consent)
+    :waiting => {
+      deadline = consent.reply_by else return letters.meaning_of_silence(consent)
+      "Please reply by {time.format_http(deadline)}. {letters.meaning_of_silence(consent)}"
+    }
+  }
+}
+
+pub data ReceiptLine { bridge: Text, choice: Choice, is_recorded: Bool }
+
+pub fn receipt(lines: [ReceiptLine], token: Str) -> Html {
+  summary: Html = if lines.is_empty() {
+    "<p>You chose no answers.</p>"
+  } else {
+    "<ul>{lines.map(receipt_item)}</ul>"
+  }
+
+  layout(
+    "Your answers",
+    """
+      {summary}
+      <p><a href="./{token}">Back to the request</a></p>
+      """,
+  )
+}
+
+fn receipt_item(line: ReceiptLine) -> Html {
+  if not line.is_recorded {
+    return """
+      <li>{line.bridge}: <strong>not recorded</strong>, as it's no longer in this request. If it's
+      still on the route, it's in a newer mail.</li>
+      """
+  }
+
+  match line.choice {
+    :yes => "<li>{line.bridge}: consent recorded.</li>"
+    :no => "<li>{line.bridge}: refusal recorded.</li>"
+  }
+}
+
+pub fn unknown_link() -> Html {
+  layout("Unknown link", "<p>Check that you copied the whole link from the mail.</p>")
+}
+
+const style: Html = embed "style.html"
+
+fn layout(title: Str, content: Html) -> Html {
+  """
+    <!doctype html>
+    <html lang="en">
+    <meta charset="utf-8">
+    <meta name="viewport" content="width=device-width, initial-scale=1">
+    <title>{title}</title>
+    {style}
+    <h1>{title}</h1>
+    {content}
+    </html>
+    """
+}

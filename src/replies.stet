@@ -1,0 +1,70 @@
+// The link in a request's mail. Opening it changes nothing, since mail scanners open links too.
+import error
+import sha256
+import url
+import server/auth
+import server/db { Tx }
+import server/http { Anyone }
+import server/page
+import server/rate
+import server/row
+import server/verbs { Verbs }
+import ./access
+import ./consent { Choice }
+import ./movement { Reply }
+import ./pages
+import ./requests { SavedRequest }
+import ./route
+import ./store
+
+pub fn add_routes(edit router: http.Router<Text>) {
+  router.query("GET /replies/:token", show_request)
+  router.change("POST /replies/:token", record_reply, key: :ignored)
+}
+
+data Link { planner: auth.Owner, saved: SavedRequest }
+
+fn find_link(edit tx: Tx, token: Str) -> Link? {
+  hash = sha256.sha256(token)
+  planner = try access.planner_of_link(edit tx, hash)
+  saved = tx.one<SavedRequest>("select * from {access.requests(planner)} where link_hash = {hash}")
+  Link { planner, saved: row.required(saved) }
+}
+
+fn show_request(_: Anyone, edit tx: Tx, token: Str) -> http.Response {
+  link = find_link(edit tx, token) else return page.html(404, pages.unknown_link())
+  asking = requests.describe(edit tx, link.planner, link.saved)
+  page.html(200, pages.request(asking)).header("cache-control", "no-store")
+}
+
+type Replies {}
+Replies is http.Limit { rate = rate.Rate { name: "replies", n: 600, per: 1m } }
+
+fn record_reply(_: Anyone<Replies>, edit tx: Tx, token: Str, form: http.Body) -> http.Response {
+  Link { planner, saved } =
+    find_link(edit tx, token) else return page.html(404, pages.unknown_link())
+  reply = Reply { request: saved.request, choices: read_choices(form.bytes), at: Clock.now() }
+  changed = store.update(edit tx, planner, saved.movement_id, :replied(reply))
+  lines = reply.choices.map((bridge, choice) => pages.ReceiptLine {
+    bridge,
+    choice,
+    is_recorded: changed.has_choice(saved.request.owner_id, bridge, choice),
+  })
+
+  page.html(200, pages.receipt(lines, token))
+}
+
+// The form has a field for each bridge that's answered, as in Mill+Lane=yes&Ford=no.
+fn read_choices(form: [u8]) -> Map<Text, Choice> {
+  text = form.utf8() else fail error.bad_request("the form isn't UTF-8")
+  if text.count("&") >= route.max_crossings { fail error.bad_request("the form is too long") }
+
+  var choices = Map<Text, Choice>()
+  for field in url.parse_query(text) {
+    if choices.has(field.name) { fail error.bad_request("a bridge is answered twice") }
+    choices[field.name] =
+      Choice.from_name(field.value) else fail error.bad_request("an answer has to be yes or no")
+  }
+
+  choices
+}
