@@ -7,6 +7,7 @@ import sql { Row }
 import server/auth
 import server/db
 import server/http { Staff }
+import server/jobs_sql
 import server/owned
 import server/row_ids { Id }
 import server/tables
@@ -105,6 +106,10 @@ Requests is tables.OfMember {
 }
 
 pub fn requests(planner: auth.Owner) -> sql.Writable<Requests> { Requests.writable(planner) }
+
+pub fn request_deadlines() -> jobs_sql.Times<Requests, auth.MemberMarker> {
+  jobs_sql.times(Requests.whole(), "due_at", key: "id")
+}
 
 // Whoever has a request's link acts on its planner's rows, so only replies.stet may call this.
 pub fn planner_of_link(edit tx: db.Tx, hash: [u8; 32]) -> auth.Owner? {

@@ -77,5 +77,12 @@ pub Migrations is db.Schema {
           foreign key (planner_id, movement_id) references movement (planner_id, id))
         """,
     ),
+    db.step(
+      "add_request_due_at",
+      """
+        alter table request add column due_at timestamptz;
+        create index request_by_due_at on request (due_at, id) where due_at is not null
+        """,
+    ),
   ]
 }

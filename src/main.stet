@@ -11,6 +11,7 @@ import server/http
 import ./access { Role }
 import ./accounts
 import ./database
+import ./deadlines
 import ./outbox { Outbox }
 import ./owners
 import ./planning
@@ -25,6 +26,7 @@ fn add_routes(edit router: http.Router<Text>, outbox: Outbox, terms: Terms) {
   planning.add_routes(edit router)
   replies.add_routes(edit router)
   router.background(() => requests.run_mails(outbox, terms))
+  router.background(deadlines.run)
   router.health("/healthz", () => true)
 }
 

@@ -81,6 +81,7 @@ fn send(via: Outbox, terms: Terms, planner: auth.Owner, job: jobs.Job<Unsent>) -
 fn start_deadline(planner: auth.Owner, edit tx: Tx, sent: Unsent, deadline: Moment?) {
   reply_by = deadline else return
   saved = find(edit tx, planner, sent.request_id)
+  tx.must_change("update {access.requests(planner)} set due_at = {reply_by} where id = {saved.id}")
   store.update(edit tx, planner, saved.movement_id, :mailed(saved.request, reply_by))
 }
 

@@ -5,7 +5,7 @@ import keys { FakeKeys }
 import server/db { Schema }
 import server/scenarios {
   Checkpoint, OutgoingCall, Reply, TestClient, anonymous, as_user, becomes_true, mail_relay_address,
-  wait,
+  move_clock, wait,
 }
 import server/test_db
 import ./database
@@ -83,4 +83,10 @@ pub fn answer(link: Str, form: Str) -> Reply { anonymous().post(link, form, :for
 
 pub fn status_of(planner: TestClient, id: Int = 1) -> Text {
   planner.get("/movements/{id}").text_at("status")
+}
+
+// Moves the date on, and gives the server's jobs time to notice.
+pub fn skip(time: Duration) {
+  move_clock(time)
+  wait(3s)
 }

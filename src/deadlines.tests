@@ -1,0 +1,72 @@
+import keys
+import server/scenarios { anonymous, kill, move_clock, set_peer, start, wait }
+import ./sample { critical, ordinary }
+import ./scene {
+  add_planner, answer, link_in, mail_to, plan, register_owner, reroute, skip, status_of, test_keys,
+  with_server,
+}
+
+with scenarios
+with Keys, keys.KeyChecks = test_keys()
+
+test "silence clears a movement at its deadline, and a late refusal still blocks it" {
+  with_server(() => {
+    ann = add_planner("ann")
+    _ = plan(ann, [ordinary(register_owner("kent"), "Mill", 10)])
+    link = link_in(mail_to("kent", 1))
+    expect anonymous().get(link).contains("Please reply by Sat, 06 Mar 2027 09:0")
+
+    skip(120h - 1m)
+    expect status_of(ann) == "waiting"
+    skip(1m)
+    expect status_of(ann) == "cleared"
+    expect ann.get("/movements/1").text_at("route.0.answer") == "silence"
+
+    _ = answer(link, "Mill=no")
+    expect status_of(ann) == "blocked"
+  })
+}
+
+test "a deadline that passes while the server is off counts, but not for a critical bridge" {
+  with_server(() => {
+    (ann, rail) = (add_planner("ann"), register_owner("rail"))
+    _ = plan(ann, [ordinary(rail, "Mill", 10), critical(rail, "Arch", 10)])
+    link = link_in(mail_to("rail", 1))
+    kill()
+    move_clock(24h * 400)
+    start([])
+    wait(5s)
+
+    shown = ann.get("/movements/1")
+    expect shown.text_at("route.0.answer") == "silence" and shown.text_at("status") == "waiting"
+    _ = answer(link, "Arch=yes")
+    expect status_of(ann) == "cleared"
+  })
+}
+
+test "a heavier load gets a new deadline, and the other bridges keep theirs" {
+  with_server(() => {
+    (ann, kent) = (add_planner("ann"), register_owner("kent"))
+    _ = plan(ann, [ordinary(kent, "Mill", 10), ordinary(kent, "Ford", 10)])
+    _ = mail_to("kent", 1)
+    skip(96h)
+    _ = reroute(ann, 1, [ordinary(kent, "Mill", 10), ordinary(kent, "Ford", 11)])
+    _ = mail_to("kent", 2)
+
+    skip(24h)
+    shown = ann.get("/movements/1")
+    expect shown.text_at("route.0.answer") == "silence" and shown.text_at("status") == "waiting"
+    skip(96h)
+    expect status_of(ann) == "cleared"
+  })
+}
+
+test "an owner who was never mailed isn't silent" {
+  with_server(() => {
+    (ann, kent) = (add_planner("ann"), register_owner("kent"))
+    set_peer("smtp", :status(550))
+    _ = plan(ann, [ordinary(kent, "Mill", 10)])
+    skip(24h * 30)
+    expect status_of(ann) == "waiting"
+  })
+}
