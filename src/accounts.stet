@@ -7,23 +7,32 @@ import server/http { Created, Staff }
 import server/row
 import server/verbs { Verbs }
 import ./access { Role }
-import ./fields { Name }
+import ./fields { Email, Name }
 
 pub fn add_routes(edit router: http.Router<Text>) {
   router.change("POST /accounts", add_account)
+  router.change("PUT /accounts/:id/email", set_email)
 
   // A token is never stored, so a retry can't be sent the same one. It gets a new one.
   router.change("POST /accounts/:id/token", replace_token, key: :ignored)
 }
 
-data NewAccount is Json { name: Name, role: Role }
+data NewAccount is Json { name: Name, role: Role, email: Email? = none }
 data Added is Json, Row { id: Int }
 
 fn add_account(staff: Staff<Text>, edit tx: Tx, new: NewAccount) -> Created<Added> {
   Created(row.required(tx.execute_one<Added>("""
-    insert into {access.accounts_for_staff(staff)} (name, role) values ({new.name}, {new.role})
-    returning *
+    insert into {access.accounts_for_staff(staff)} (name, role, email)
+    values ({new.name}, {new.role}, {new.email}) returning *
     """)))
+}
+
+data NewEmail is Json { email: Email }
+
+fn set_email(staff: Staff<Text>, edit tx: Tx, id: Int, new: NewEmail) {
+  tx.must_change(
+    "update {access.accounts_for_staff(staff)} set email = {new.email} where id = {id}"
+  )
 }
 
 // The account's last token stops working. `must_change` fails with 404 if no row matches.

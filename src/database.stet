@@ -84,5 +84,6 @@ pub Migrations is db.Schema {
         create index request_by_due_at on request (due_at, id) where due_at is not null
         """,
     ),
+    db.step("add_account_email", "alter table account add column email text"),
   ]
 }

@@ -1,5 +1,6 @@
 // The words of each mail.
 import ./consent { Consent }
+import ./movement { Status }
 import ./outbox { Letter }
 
 // What an owner is shown of a request, in its mail and on its page.
@@ -45,6 +46,26 @@ pub fn meaning_of_silence(consent: Consent) -> Str {
 
   if consent.asked.is_critical { return "This bridge is critical, so it needs your yes." }
   "If you don't reply in time, that counts as consent."
+}
+
+pub fn report(movement_id: Int, description: Str, version: Int, status: Status) -> Letter {
+  (headline, news) = match status {
+    :cleared => ("Cleared", "Every bridge on the route has its owner's consent.")
+    :blocked => ("Blocked", "An owner has refused a bridge on the route.")
+    :waiting => ("Waiting for consent", "No refusal blocks the route, but it isn't cleared.")
+  }
+
+  Letter {
+    subject: "{headline}: movement {movement_id}, route version {version}",
+    text: """
+      Movement: {description}
+
+      {news}
+
+      Owners can change their answers, so check the movement again before it sets out.
+
+      """,
+  }
 }
 
 fn in_words(period: Duration) -> Text {

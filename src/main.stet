@@ -16,6 +16,7 @@ import ./outbox { Outbox }
 import ./owners
 import ./planning
 import ./replies
+import ./reports
 import ./requests { Terms }
 
 fn add_routes(edit router: http.Router<Text>, outbox: Outbox, terms: Terms) {
@@ -26,6 +27,7 @@ fn add_routes(edit router: http.Router<Text>, outbox: Outbox, terms: Terms) {
   planning.add_routes(edit router)
   replies.add_routes(edit router)
   router.background(() => requests.run_mails(outbox, terms))
+  router.background(() => reports.run_mails(outbox))
   router.background(deadlines.run)
   router.health("/healthz", () => true)
 }

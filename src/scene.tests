@@ -38,7 +38,11 @@ fn with_token(name: Str, token: Str) -> TestClient {
 pub fn admin() -> TestClient { with_token("admin", admin_token) }
 
 pub fn add_planner(name: Str) -> TestClient {
-  body = json.object().text("name", name).text("role", "planner").finish()
+  body = json.object()
+    .text("name", name)
+    .text("role", "planner")
+    .text("email", "{name}@example.com")
+    .finish()
   id = admin().post("/accounts", body).int_at("id")
   with_token(name, admin().post("/accounts/{id}/token", "").text_at("token"))
 }

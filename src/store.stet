@@ -8,6 +8,7 @@ import server/row
 import ./access
 import ./consent { Consent }
 import ./movement { Event, Movement, Plan }
+import ./reports
 
 // Adds a movement, and returns its id. Give it its first route in the same transaction.
 pub fn add(edit tx: Tx, planner: auth.Owner, description: Str) -> Int {
@@ -24,10 +25,20 @@ pub fn update(edit tx: Tx, planner: auth.Owner, id: Int, event: Event) -> ignora
     .with_table(access.consents(planner))
     .key(["{id}"])
 
-  (_, saved) = db_group.update(edit tx, key, Movement {}, tables, Movement.is_whole, movement => {
-    movement.apply(event)
-  })
+  (before, saved) = db_group.update(
+    edit tx,
+    key,
+    Movement {},
+    tables,
+    Movement.is_whole,
+    movement => {
+      plan = copy movement.plan
+      movement.apply(event)
+      plan
+    },
+  )
 
+  reports.add_if_news(edit tx, planner, id, before, saved.plan)
   saved
 }
 
