@@ -1,8 +1,10 @@
 // A movement and its consents, as one value. Every change to it is an Event.
+part movement_terms
+
 import json { Json }
 import sql { Row }
 import ./consent { Choice, Consent }
-import ./route { Crossing, Route, bridge_key, demands }
+import ./route { Crossing, Route, bridge_key, demands, is_critical_on, is_on }
 
 pub type Status = waiting | cleared | blocked
 pub Status is Json
@@ -32,6 +34,60 @@ pub type Event =
   | time_reached(Moment)
 
 pub fn Movement.apply(edit self, event: Event) {
+  claim (@plan.status == :cleared) == every crossing in @plan.route.value {
+    @consents.get(crossing.key()) is some(consent)
+      and consent.asked.owner_id == crossing.owner_id
+      and consent.asked.bridge == crossing.bridge
+      and consent.asked.axle_load_kg >= crossing.axle_load_kg
+      and (consent.answer == :yes or (consent.answer == :silence and not crossing.is_critical))
+  }
+
+  claim (@plan.status == :blocked) == any crossing in @plan.route.value {
+    @consents.get(crossing.key()) is some(consent) and consent.answer == :no
+  }
+
+  // Nobody is taken to have said yes to anything but what their own request told them.
+  claim every key, consent in @consents {
+    if consent.answer == :yes {
+      (old @consents).get(key) is some(earlier)
+        and earlier.asked == consent.asked
+        and (earlier.answer == :yes or is_owners_yes(event, earlier))
+    }
+  }
+
+  // Silence only counts once a deadline has passed, and never for a bridge that was called
+  // critical.
+  claim every key, consent in @consents {
+    if consent.answer == :silence {
+      (old @consents).get(key) is some(earlier)
+        and earlier.asked == consent.asked
+        and (earlier.answer == :silence or is_silent_deadline(event, earlier))
+    }
+  }
+
+  // A deadline only comes from mailing the request that the bridge is in.
+  claim every key, consent in @consents {
+    if consent.reply_by is some(deadline) {
+      (old @consents).get(key) is some(earlier)
+        and (earlier.asked, earlier.asked_in) == (consent.asked, consent.asked_in)
+        and (earlier.reply_by == deadline or is_mailing(event, earlier, deadline))
+    }
+  }
+
+  // A refusal of a bridge that's on the route always blocks the movement.
+  claim every key, earlier in old @consents {
+    if event is :replied(reply) and is_owners_no(reply, earlier) and is_on(@plan.route.value, key) {
+      @plan.status == :blocked
+    }
+  }
+
+  // Only its owner's yes lifts a refusal.
+  claim every key, earlier in old @consents {
+    if earlier.answer == :no and not is_owners_yes(event, earlier) {
+      @consents.get(key) is some(consent) and consent.answer == :no
+    }
+  }
+
   match event {
     :route_changed(route) => @change_route(route)
     :mailed(request, reply_by) => @start_deadline(request, reply_by)
@@ -52,6 +108,50 @@ fn status_of(route: [Crossing], consents: Map<Text, Consent>) -> Status {
 }
 
 fn Movement.change_route(edit self, route: Route) {
+  claim @plan.route.value == route and @plan.version == old @plan.version + 1
+
+  // A yes stands if its bridge stays on the route, and carries no more than the owner agreed to.
+  claim every key, earlier in old @consents {
+    if earlier.answer == :yes
+        and stays_within(old @plan.route.value, route, key, earlier.asked.axle_load_kg) {
+      @consents.get(key) == earlier
+    }
+  }
+
+  // So does silence, or a deadline that's running, unless the bridge's flag has changed.
+  claim every key, earlier in old @consents {
+    if earlier.answer is :silence | :waiting
+        and stays_within(old @plan.route.value, route, key, earlier.asked.axle_load_kg)
+        and is_critical_on(route, key) == earlier.asked.is_critical {
+      @consents.get(key) == earlier
+    }
+  }
+
+  // An owner who refused isn't asked again about a bridge that the change didn't touch.
+  claim every key, earlier in old @consents {
+    if earlier.answer == :no
+        and demands(old @plan.route.value).get(key) == demands(route).get(key) {
+      @consents.get(key) == earlier
+    }
+  }
+
+  // Only a refusal outlasts its bridge's place on the route.
+  claim every key, consent in @consents { consent.answer == :no or is_on(route, key) }
+
+  // Each consent either stands as it was, or is asked for afresh. No refusal is lost.
+  claim every key, consent in @consents {
+    (old @consents).get(key) == consent
+      or (consent.asked_in == @plan.version
+        and consent.reply_by is none
+        and consent.answer is :waiting | :no)
+  }
+
+  claim every key, earlier in old @consents {
+    if earlier.answer == :no {
+      @consents.get(key) is some(consent) and consent.answer == :no
+    }
+  }
+
   version = @plan.version + 1
   (before, now) = (demands(@plan.route.value), demands(route))
   @consents.retain((key, consent) => now.has(key) or consent.answer == :no)
@@ -67,12 +167,30 @@ fn Movement.change_route(edit self, route: Route) {
 }
 
 fn Movement.start_deadline(edit self, request: Request, reply_by: Moment) {
+  claim every key: Text { @consents.has(key) == (old @consents).has(key) }
+  claim every key, earlier in old @consents {
+    @consents.get(key)
+      == if request.covers(earlier) { Consent { ..earlier, reply_by } } else { earlier }
+  }
+
   for _, edit consent in @consents {
     if request.covers(consent) { consent.reply_by = reply_by }
   }
 }
 
 fn Movement.record(edit self, reply: Reply) {
+  claim every key: Text { @consents.has(key) == (old @consents).has(key) }
+  claim every key, earlier in old @consents {
+    @consents.get(key)
+      == if is_on(@plan.route.value, key) and is_owners_no(reply, earlier) {
+        Consent { ..earlier, answer: :no, answered_at: reply.at }
+      } else if is_on(@plan.route.value, key) and is_owners_yes(:replied(reply), earlier) {
+        Consent { ..earlier, answer: :yes, answered_at: reply.at }
+      } else {
+        earlier
+      }
+  }
+
   on_route = demands(@plan.route.value)
   for key, edit consent in @consents {
     if not on_route.has(key) or consent.asked.owner_id != reply.request.owner_id { continue }
@@ -82,6 +200,16 @@ fn Movement.record(edit self, reply: Reply) {
 }
 
 fn Movement.apply_deadlines(edit self, now: Moment) {
+  claim every key: Text { @consents.has(key) == (old @consents).has(key) }
+  claim every key, earlier in old @consents {
+    @consents.get(key)
+      == if is_silent_deadline(:time_reached(now), earlier) {
+        Consent { ..earlier, answer: :silence, answered_at: earlier.reply_by }
+      } else {
+        earlier
+      }
+  }
+
   for _, edit consent in @consents { consent.apply_deadline(now) }
 }
 
@@ -98,6 +226,12 @@ pub fn Movement.has_choice(self, owner_id: Int, bridge: Str, choice: Choice) -> 
 
 // Returns the owners who need a request for the route's current version.
 pub fn Movement.owners_to_ask(self) -> Set<Int> {
+  claim every owner_id: Int {
+    result.has(owner_id) == any _, consent in @consents {
+      consent.asked.owner_id == owner_id and consent.asked_in == @plan.version
+    }
+  }
+
   var owners = Set<Int>()
   for _, consent in @consents {
     if consent.asked_in == @plan.version { owners.add(consent.asked.owner_id) }
@@ -109,6 +243,18 @@ pub fn Movement.owners_to_ask(self) -> Set<Int> {
 // Returns the consents that the request still covers, in the route's order. A bridge drops out of
 // it by leaving the route, or by being in a later request.
 pub fn Movement.covered_by(self, request: Request) -> List<Consent> {
+  claim every consent in result {
+    consent.asked.owner_id == request.owner_id and consent.asked_in == request.version
+  }
+
+  claim every key, consent in @consents {
+    if is_on(@plan.route.value, key)
+        and consent.asked.owner_id == request.owner_id
+        and consent.asked_in == request.version {
+      result.has(consent)
+    }
+  }
+
   demands(@plan.route.value)
     .filter_map((key, _) => copy @consents.get(key))
     .filter(consent => request.covers(consent))

@@ -21,12 +21,28 @@ pub type Route = List<Crossing> where it.size <= max_crossings
 // Identifies a bridge within a movement. It's stored, so don't change its form.
 pub fn bridge_key(owner_id: Int, bridge: Str) -> Text { "{owner_id}/{bridge}" }
 
+pub proof fn keys_differ(a: Crossing, b: Crossing) {
+  claim (a.key() == b.key()) == (a.owner_id == b.owner_id and a.bridge == b.bridge)
+}
+
 pub fn Crossing.key(self) -> Text { bridge_key(@owner_id, @bridge) }
 
 // Returns what the route asks of each bridge, by its key and in the order that they're reached. A
 // bridge that's crossed more than once gets its heaviest load, and is critical if any entry says
 // so.
 pub fn demands(route: [Crossing]) -> Map<Text, Crossing> {
+  claim every key: Text { result.has(key) == is_on(route, key) }
+  claim every key, demand in result { demand.is_critical == is_critical_on(route, key) }
+  claim every crossing in route {
+    result.get(crossing.key()) is some(demand) and demand.axle_load_kg >= crossing.axle_load_kg
+  }
+
+  claim every key, demand in result {
+    any crossing in route {
+      crossing.key() == key and crossing.axle_load_kg == demand.axle_load_kg
+    }
+  }
+
   var by_key = Map<Text, Crossing>()
   for crossing in route {
     edit demand = by_key.get_or_insert(crossing.key(), crossing)
@@ -35,4 +51,12 @@ pub fn demands(route: [Crossing]) -> Map<Text, Crossing> {
   }
 
   by_key
+}
+
+pub spec fn is_on(route: [Crossing], key: Text) -> Bool {
+  any crossing in route { crossing.key() == key }
+}
+
+pub spec fn is_critical_on(route: [Crossing], key: Text) -> Bool {
+  any crossing in route { crossing.key() == key and crossing.is_critical }
 }
