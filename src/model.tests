@@ -1,0 +1,136 @@
+// Compares a Movement with a plain model of the rules in SPEC.md and NOTES.md. The model shares no
+// code with it.
+import ./consent { Choice }
+import ./movement { Movement, Reply, Request }
+import ./route { Crossing }
+
+// There are few of everything, so that steps often meet at one bridge.
+type OwnerId = Int where 1 <= it <= 2
+type BridgeName = mill | ford
+type Load = Int where 1 <= it <= 3
+type VersionsAgo = Int where 0 <= it <= 2
+
+data Bridge { owner_id: OwnerId, name: BridgeName }
+data Entry { bridge: Bridge, load: Load, is_critical: Bool }
+type Entries = List<Entry> where it.size <= 4
+
+type Step =
+  | enter(Entries)
+  | add(Entry)
+  | alter(Entry)
+  | mail(OwnerId, VersionsAgo)
+  | answer(Bridge, VersionsAgo, Choice)
+  | next_day
+
+const reply_days = 2
+
+// One question to an owner. `said` is true for a yes, and false for a no.
+data Question { told: Entry, version: Int, mailed_on: Int? = none, said: Bool? = none }
+
+data Model {
+  route: List<Entry> = [],
+  version: Int = 0,
+  today: Int = 0,
+  questions: Map<Bridge, Question> = Map(),
+}
+
+fn worst(route: [Entry], bridge: Bridge) -> Entry? {
+  entries = route.filter(entry => entry.bridge == bridge)
+  load = try entries.map(entry => entry.load).max()
+  Entry { bridge, load, is_critical: entries.any(entry => entry.is_critical) }
+}
+
+fn Model.must_ask(self, wanted: Entry) -> Bool {
+  was = worst(@route, wanted.bridge) else return true
+  question = @questions[wanted.bridge]
+  if question.said == false { return wanted.load != was.load }
+  if wanted.load > question.told.load { return true }
+  question.said is none and wanted.is_critical != was.is_critical
+}
+
+// Returns the bridges that have to be asked about.
+fn Model.enter(edit self, route: List<Entry>) -> Set<Bridge> {
+  @version += 1
+  asks = route.filter_map(entry => worst(route, entry.bridge)).filter(each => @must_ask(each))
+  for told in asks {
+    was_refused = @questions.get(told.bridge)?.said == false
+    said: Bool? = if was_refused { false } else { none }
+    @questions[told.bridge] = Question { told, version: @version, said }
+  }
+
+  @route = route
+  Set.of(asks.map(told => told.bridge))
+}
+
+fn Model.status(self) -> Str {
+  if @route.any(entry => @questions[entry.bridge].said == false) { return "blocked" }
+  for entry in @route {
+    question = @questions[entry.bridge]
+    is_past = question.mailed_on is some(day) and @today >= day + reply_days
+    if question.said is none and (entry.is_critical or not is_past) { return "waiting" }
+  }
+
+  "cleared"
+}
+
+fn date(day: Int) -> Moment { Moment.epoch() + 24h * day }
+
+fn enter(edit real: Movement, edit model: Model, route: List<Entry>) {
+  real.apply(:route_changed(route.map(entry => Crossing {
+    owner_id: entry.bridge.owner_id,
+    bridge: entry.bridge.name.name,
+    axle_load_kg: entry.load,
+    is_critical: entry.is_critical,
+  })))
+
+  asked = model.enter(route)
+  expect real.owners_to_ask() == Set.of(asked.map(bridge => Int(bridge.owner_id)))
+  for owner_id in 1..=2 {
+    listed = real.covered_by(Request { owner_id, version: model.version })
+    wanted = asked.keys().filter(bridge => bridge.owner_id == owner_id)
+    expect listed.map(each => Text(each.asked.bridge)) == wanted.map(each => Text(each.name.name))
+  }
+}
+
+fn take_step(edit real: Movement, edit model: Model, step: Step) {
+  match step {
+    :enter(route) => enter(edit real, edit model, route)
+    :add(entry) => enter(edit real, edit model, model.route.last_items(3) + [entry])
+    :alter(entry) => {
+      route = model.route.map(each => if each.bridge == entry.bridge { entry } else { each })
+      enter(edit real, edit model, route)
+    }
+    :mail(owner_id, ago) => {
+      request = Request { owner_id, version: model.version - ago }
+      for bridge, edit question in model.questions {
+        if bridge.owner_id != owner_id or question.version != request.version { continue }
+        if question.mailed_on is not none { return }  // A request is only accepted once.
+        question.mailed_on = model.today
+      }
+
+      real.apply(:mailed(request, date(model.today + reply_days)))
+    }
+    :answer(bridge, ago, choice) => {
+      request = Request { owner_id: bridge.owner_id, version: model.version - ago }
+      choices = Map.of_pairs([(Text(bridge.name.name), choice)])
+      real.apply(:replied(Reply { request, choices, at: date(model.today) }))
+      if worst(model.route, bridge) is none { return }
+      edit question = model.questions[bridge]
+      if choice == :no or question.version == request.version { question.said = choice == :yes }
+    }
+    :next_day => {
+      model.today += 1
+      real.apply(:time_reached(date(model.today)))
+    }
+  }
+}
+
+test "a movement agrees with the model" (first: Entries, steps: List<Step>) {
+  var real = Movement {}, model = Model {}
+  enter(edit real, edit model, first)
+  for step in steps {
+    take_step(edit real, edit model, step)
+    expect real.plan.status.name == model.status()
+    expect real.is_whole()
+  }
+}
