@@ -1,0 +1,116 @@
+#!/usr/bin/env python3
+"""Runs two copies of the built server on one database, with the longest route and names allowed."""
+import json
+import os
+import re
+import subprocess
+import time
+import urllib.parse
+import urllib.request
+from concurrent.futures import ThreadPoolExecutor
+from pathlib import Path
+
+BRIDGES = 500
+TOKEN = "the-admin-token-for-this-test"
+PORTS = [int(os.environ["PORT"]), int(os.environ["PORT"]) + 1]
+SETTINGS = {
+    "ADMIN_TOKEN": TOKEN,
+    "SMTP": "log",
+    "MAIL_FROM": "consents@example.com",
+    "PUBLIC_URL": "http://consents.example.com/",
+    "REPLY_PERIOD": "2s",
+}
+
+
+def log_of(port):
+    return Path(f"{port}.log")
+
+
+def start(port):
+    settings = os.environ | SETTINGS | {"PORT": str(port)}
+    with log_of(port).open("w") as log:
+        return subprocess.Popen([os.environ["PROGRAM"]], env=settings, stdout=log, stderr=log)
+
+
+def wait_until(what, condition):
+    began = time.monotonic()
+    while not condition():
+        assert time.monotonic() - began < 180, f"timed out waiting for {what}"
+        time.sleep(0.2)
+    print(f"{what}: {time.monotonic() - began:.1f} s")
+
+
+def send(copy, method, path, body=None, headers={}):
+    request = urllib.request.Request(f"http://127.0.0.1:{PORTS[copy % 2]}{path}", body, headers, method=method)
+    with urllib.request.urlopen(request, timeout=60) as response:
+        return response.read().decode()
+
+
+def api(method, path, value=None):
+    headers = {"authorization": f"Bearer {TOKEN}", "content-type": "application/json"}
+    return json.loads(send(0, method, path, value and json.dumps(value).encode(), headers))
+
+
+def answer(copy, link, choices):
+    return send(copy, "POST", link, urllib.parse.urlencode(choices).encode())
+
+
+def links():
+    logs = "".join(log_of(port).read_text(errors="replace") for port in PORTS)
+    return re.findall(r"consents\.example\.com(/replies/[0-9a-f]{64})", logs)
+
+
+def status():
+    return api("GET", "/movements")["items"][0]["status"]
+
+
+def route(owner_of, load, is_critical):
+    return [
+        {"owner_id": owner_of(i), "bridge": name, "axle_load_kg": load, "is_critical": is_critical}
+        for i, name in enumerate(NAMES)
+    ]
+
+
+NAMES = [f"{i:03}" + "🌉" * 97 for i in range(BRIDGES)]
+
+
+def one_owner_answers_for_every_bridge(owner):
+    api("POST", "/movements", {"description": "🚚" * 500, "route": route(lambda _: owner, 2**63 - 1, True)})
+    wait_until("one request", links)
+    [link] = links()
+    assert send(1, "GET", link).count("<fieldset>") == BRIDGES
+    assert answer(1, link, {name: "yes" for name in NAMES}).count("consent recorded") == BRIDGES
+    assert status() == "cleared"
+
+    # Answers that reach both copies at once are all kept.
+    with ThreadPoolExecutor(16) as pool:
+        list(pool.map(lambda i: answer(i, link, {NAMES[i]: "no"}), range(32)))
+    answers = [step["answer"] for step in api("GET", "/movements/1")["route"]]
+    assert answers == ["no"] * 32 + ["yes"] * (BRIDGES - 32)
+    assert status() == "blocked"
+
+
+def every_bridge_has_a_silent_owner(owners):
+    api("PUT", "/movements/1/route", {"route": route(lambda i: owners[i], 10_000, False)})
+    wait_until("a request and a deadline for every owner", lambda: status() == "cleared")
+    assert len(links()) == len(set(links())) == 1 + BRIDGES
+
+
+def main():
+    servers = [start(port) for port in PORTS]
+    try:
+        wait_until("starting", lambda: all(f"ready {port}" in log_of(port).read_text() for port in PORTS))
+        owners = [
+            api("POST", "/owners", {"name": f"County {i}", "kind": "county", "email": f"c{i}@example.com"})["id"]
+            for i in range(BRIDGES + 1)
+        ]
+        one_owner_answers_for_every_bridge(owners[0])
+        every_bridge_has_a_silent_owner(owners[1:])
+    finally:
+        for server in servers:
+            server.terminate()
+        for server in servers:
+            server.wait()
+
+
+main()
