@@ -21,6 +21,7 @@ test "silence clears a movement at its deadline, and a late refusal still blocks
     skip(1m)
     expect status_of(ann) == "cleared"
     expect ann.get("/movements/1").text_at("route.0.answer") == "silence"
+    expect anonymous().get(link).contains("The deadline passed with no reply")
 
     _ = answer(link, "Mill=no")
     expect status_of(ann) == "blocked"

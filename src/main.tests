@@ -1,7 +1,7 @@
 // Tests of the whole service, under faults and against a nosy planner.
 import keys
 import server/access_test { Customer }
-import server/scenarios { becomes_true, wait }
+import server/scenarios { becomes_true, checkpoint, kill, start, wait }
 import server/test_db
 import ./sample { critical, ordinary }
 import ./scene {
@@ -58,6 +58,17 @@ test "whatever fails as a deadline passes, a refusal that's confirmed has the la
     finish_jobs()
     expect status_of(ann) == "blocked"
     expect mails_to("ann").last()?.header("subject") == "Blocked: movement 1, route version 1"
+  })
+}
+
+test "the server doesn't start on settings that would spoil its requests" {
+  with_server(() => {
+    setting = each("REPLY_PERIOD=0", "PUBLIC_URL=consents", "MAIL_FROM=nobody", "SMTP=relay")
+    kill()
+    since = checkpoint()
+    start([setting])
+    expect becomes_true(5s, () => since.exit_codes() == [2])
+    expect since.was_logged(setting.cut('=').0)
   })
 }
 

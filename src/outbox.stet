@@ -10,7 +10,10 @@ pub type Outbox { relay: mail.Relay, sender: smtp.Address }
 pub fn Outbox.from_settings() -> Outbox {
   sender = settings.parsed("MAIL_FROM", smtp.Address.parse, "an email address")
     else fail settings.invalid("MAIL_FROM", "is required")
-  var relay = mail.relay("SMTP")
+  var relay = mail.relay("SMTP") catch _ {
+    fail settings.invalid("SMTP", "has to be HOST:PORT, or log")
+  }
+
   if settings.has("SMTP_LOGIN") { relay = relay.with_login_from_env("SMTP_LOGIN") }
   Outbox { relay, sender }
 }

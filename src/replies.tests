@@ -18,6 +18,7 @@ test "owners clear a movement by their links, and a refusal blocks it" {
     (kents, rails) = (link_in(mail_to("kent", 1)), link_in(mail_to("rail", 1)))
 
     expect answer(kents, "Mill+Lane=yes").contains("Mill Lane: consent recorded")
+    expect anonymous().get(kents).contains("You have consented")
     expect status_of(ann) == "waiting"
     _ = answer(rails, "Arch=yes")
     expect status_of(ann) == "cleared"
