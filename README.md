@@ -1,3 +1,68 @@
 # Bridge Owner Consents
 
-An HTTP service on Postgres that gets the consent of the counties and railways whose bridges an abnormal load will cross.
+An HTTP service on Postgres that gets the consent of the counties and railways whose bridges an abnormal load will cross. A planner enters a route, and each owner is mailed one request with a link to answer by. Silence counts as consent, except for critical bridges. A route change asks again only about the bridges that it affects. The planner is mailed when the movement is cleared or blocked.
+
+NOTES.md has the rules, and the choices made where SPEC.md is silent.
+
+## Running it
+
+This starts it on a development database, and prints mail to the log instead of sending it. Postgres 14 or later has to be installed.
+
+    stet build
+    export ADMIN_TOKEN=[REDACTED] SMTP=log MAIL_FROM=consents@example.com PUBLIC_URL=http://127.0.0.1:8080
+    kit/bin/with-database tmp/main
+
+In production, build it with `stet release`, and set DATABASE_URL. Several copies can share a database.
+
+| Setting | |
+|-|-|
+| `ADMIN_TOKEN` | The first staff account's token, of at least 16 bytes |
+| `SMTP`, `SMTP_LOGIN` | The relay as HOST:PORT, which needs TLS, and if it has a login, user:password@HOST |
+| `MAIL_FROM` | The address that mail comes from |
+| `PUBLIC_URL` | Where owners reach the service. Links begin with it |
+| `REPLY_PERIOD` | How long an owner has to reply, from `1s` to `365d`. The default is `5d` |
+| `HOST`, `PORT`, `HOSTS` | Where it listens (127.0.0.1:8080), and the names that it answers to, which have to include PUBLIC_URL's |
+
+## Using it
+
+Staff add the owners and the planners:
+
+    admin="Authorization: Bearer [REDACTED]"
+    curl 127.0.0.1:8080/owners -H "$admin" --json '{"name": "Kent", "kind": "county", "email": "bridges@kent.example"}'
+    curl 127.0.0.1:8080/accounts -H "$admin" --json '{"name": "Ann Haulage", "role": "planner", "email": "ann@haulage.example"}'
+    ann="Authorization: Bearer $(curl -s -X POST 127.0.0.1:8080/accounts/2/token -H "$admin" | cut -d '"' -f 4)"
+
+A planner enters a movement, and follows it:
+
+    curl 127.0.0.1:8080/movements -H "$ann" --json '{"description": "A 90 t boiler, on 3 May", "route": [
+      {"owner_id": 1, "bridge": "Mill Lane", "axle_load_kg": 12000, "is_critical": true}]}'
+    curl 127.0.0.1:8080/movements/1 -H "$ann"
+
+Open the link in the log to answer as Kent. The movement's `status` is `waiting`, `cleared` or `blocked`. Each bridge's `answer` is `waiting`, `yes`, `silence` or `no`, and its `reply_by` is null until the relay has accepted its request.
+
+| Route | Who | |
+|-|-|-|
+| `POST /accounts`, `PUT /accounts/:id/email` | Staff | Adds a `planner` or `staff` account, or sets its `email` |
+| `POST /accounts/:id/token` | Staff | Replaces the account's token |
+| `POST /owners`, `PUT /owners/:id` | Staff | Adds or corrects a `county` or a `railway` |
+| `GET /owners`, `GET /movements` | Any account | Lists the owners, or the caller's movements. Pass a page's `next` as `?after=` |
+| `POST /movements` | Any account | Adds a movement. A route has up to 500 entries |
+| `GET /movements/:id` | Its planner | Shows it, with where each bridge stands |
+| `PUT /movements/:id/route` | Its planner | Replaces the route with the body's `route`, as the next version |
+| `GET /replies/:token`, `POST /replies/:token` | Whoever has the link | The owner's page, and its form, as in `Mill+Lane=yes` |
+| `GET /healthz` | Anyone | Says that the server is up |
+
+Send an `Idempotency-Key` header with a movement or a route, so that a retry isn't taken for a new one.
+
+## What's proved, and what's tested
+
+These are **proved** of the code that changes a movement (src/movement.stet), for any route and any order of events:
+- It's cleared exactly when every bridge on its route has a yes, or isn't critical and has consent by silence, for at least its load. It's blocked exactly when one has a refusal.
+- A yes comes only from that owner's reply to the request that named the load. Only such a yes lifts a refusal.
+- Silence counts only from a deadline that was set by mailing that bridge's request, and only if the request didn't call it critical.
+- A route change leaves a yes as it is if its bridge stays and carries no more than was agreed. The same goes for silence and for a running deadline, unless the critical flag changes. A bridge that leaves loses its consent.
+- The owners to ask are exactly those with a bridge asked about in this version. A request lists all of those bridges that are still its own, and no other owner's.
+
+These are **checked on every change**: each bridge on the route has been put to its owner at its load or more, and the database holds at most one request for an owner and a version.
+
+The rest is **only tested**. That includes saving and locking, sending and retrying mail, the length of a deadline and acting on it in time, the planner's reports, which owner a link stands for, and keeping planners apart. The tests run the server with crashes, lost replies and races, and compare the rules with a plain model. test/largest.py runs the longest route through two copies of the built program. Nothing is tested against a real mail relay.
