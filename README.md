@@ -65,4 +65,4 @@ These are **proved** of the code that changes a movement (src/movement.stet), fo
 
 These are **checked on every change**: each bridge on the route has been put to its owner at its load or more, and the database holds at most one request for an owner and a version.
 
-The rest is **only tested**. That includes saving and locking, sending and retrying mail, the length of a deadline and acting on it in time, the planner's reports, which owner a link stands for, and keeping planners apart. The tests run the server with crashes, lost replies and races, and compare the rules with a plain model. test/largest.py runs the longest route through two copies of the built program. Nothing is tested against a real mail relay.
+The rest is **only tested**. That includes saving and locking, wording, sending and retrying mail, starting a deadline only once the relay has accepted the mail, the deadline's length and acting on it in time, the planner's reports, which owner a link stands for, and keeping planners apart. The tests run the server with crashes, lost replies and races, and compare the rules with a plain model. test/largest.py runs the longest route through two copies of the built program. Nothing is tested against a real mail relay.
