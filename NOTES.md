@@ -13,7 +13,7 @@
 1. A movement is cleared only when every critical bridge has its owner's yes, and every other bridge has a yes or a deadline that passed in silence, each for at least the load that it will carry.
 2. A refusal blocks the movement while its bridge is on the route, and only that owner's yes lifts it.
 3. An owner's silence never counts until they've been mailed and have had the whole reply period.
-4. A route change voids a consent only if its bridge left the route or carries a heavier load. No owner is asked again about a bridge that the change didn't touch.
+4. A route change voids a consent only if its bridge left the route or carries a heavier load, or if it was a consent by silence and the bridge has become critical, since that needs a yes. No owner is asked again about a bridge that the change didn't touch.
 5. An owner gets at most one request for each version of a route, and it covers all of their affected bridges.
 6. Only a bridge's owner answers for it, and only a movement's planner sees or changes it.
 
