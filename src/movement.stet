@@ -88,6 +88,34 @@ pub fn Movement.apply(edit self, event: Event) {
     }
   }
 
+  // Only a route change alters the route, and it makes the next version.
+  claim (@plan.route.value, @plan.version) == match event {
+    :route_changed(route) => (route, old @plan.version + 1)
+    else => (old @plan.route.value, old @plan.version)
+  }
+
+  claim if event is :route_changed(route) { keeps_untouched(old self, @consents, route) }
+
+  // Only a refusal outlasts its bridge's place on the route.
+  claim every key, consent in @consents {
+    if event is :route_changed(route) { consent.answer == :no or is_on(route, key) }
+  }
+
+  // Every other event has its whole effect on each bridge that it's about, and none on the rest.
+  claim every key: Text {
+    if event is not :route_changed(_) { @consents.has(key) == (old @consents).has(key) }
+  }
+
+  claim every key, earlier in old @consents {
+    match event {
+      :route_changed(_) => true
+      :mailed(request, reply_by) => @consents.get(key) == once_mailed(earlier, request, reply_by)
+      :replied(reply) =>
+        @consents.get(key) == once_answered(earlier, reply, is_on(@plan.route.value, key))
+      :time_reached(now) => @consents.get(key) == once_time_is(earlier, now)
+    }
+  }
+
   match event {
     :route_changed(route) => @change_route(route)
     :mailed(request, reply_by) => @start_deadline(request, reply_by)
@@ -108,34 +136,8 @@ fn status_of(route: [Crossing], consents: Map<Text, Consent>) -> Status {
 }
 
 fn Movement.change_route(edit self, route: Route) {
-  claim @plan.route.value == route and @plan.version == old @plan.version + 1
-
-  // A yes stands if its bridge stays on the route, and carries no more than the owner agreed to.
-  claim every key, earlier in old @consents {
-    if earlier.answer == :yes
-        and stays_within(old @plan.route.value, route, key, earlier.asked.axle_load_kg) {
-      @consents.get(key) == earlier
-    }
-  }
-
-  // So does silence, or a deadline that's running, unless the bridge's flag has changed.
-  claim every key, earlier in old @consents {
-    if earlier.answer is :silence | :waiting
-        and stays_within(old @plan.route.value, route, key, earlier.asked.axle_load_kg)
-        and is_critical_on(route, key) == earlier.asked.is_critical {
-      @consents.get(key) == earlier
-    }
-  }
-
-  // An owner who refused isn't asked again about a bridge that the change didn't touch.
-  claim every key, earlier in old @consents {
-    if earlier.answer == :no
-        and demands(old @plan.route.value).get(key) == demands(route).get(key) {
-      @consents.get(key) == earlier
-    }
-  }
-
-  // Only a refusal outlasts its bridge's place on the route.
+  claim @plan == Plan { ..old @plan, route: json.AsText(route), version: old @plan.version + 1 }
+  claim keeps_untouched(old self, @consents, route)
   claim every key, consent in @consents { consent.answer == :no or is_on(route, key) }
 
   // Each consent either stands as it was, or is asked for afresh. No refusal is lost.
@@ -169,8 +171,7 @@ fn Movement.change_route(edit self, route: Route) {
 fn Movement.start_deadline(edit self, request: Request, reply_by: Moment) {
   claim every key: Text { @consents.has(key) == (old @consents).has(key) }
   claim every key, earlier in old @consents {
-    @consents.get(key)
-      == if request.covers(earlier) { Consent { ..earlier, reply_by } } else { earlier }
+    @consents.get(key) == once_mailed(earlier, request, reply_by)
   }
 
   for _, edit consent in @consents {
@@ -181,34 +182,26 @@ fn Movement.start_deadline(edit self, request: Request, reply_by: Moment) {
 fn Movement.record(edit self, reply: Reply) {
   claim every key: Text { @consents.has(key) == (old @consents).has(key) }
   claim every key, earlier in old @consents {
-    @consents.get(key)
-      == if is_on(@plan.route.value, key) and is_owners_no(reply, earlier) {
-        Consent { ..earlier, answer: :no, answered_at: reply.at }
-      } else if is_on(@plan.route.value, key) and is_owners_yes(:replied(reply), earlier) {
-        Consent { ..earlier, answer: :yes, answered_at: reply.at }
-      } else {
-        earlier
-      }
+    @consents.get(key) == once_answered(earlier, reply, is_on(@plan.route.value, key))
   }
 
   on_route = demands(@plan.route.value)
   for key, edit consent in @consents {
-    if not on_route.has(key) or consent.asked.owner_id != reply.request.owner_id { continue }
-    choice = reply.choices.get(consent.asked.bridge) else continue
-    consent.record(choice, reply.request.version, reply.at)
+    if on_route.has(key) { reply.record_in(edit consent) }
   }
+}
+
+fn Reply.record_in(self, edit consent: Consent) {
+  claim consent == once_answered(old consent, self, true)
+
+  if consent.asked.owner_id != @request.owner_id { return }
+  choice = @choices.get(consent.asked.bridge) else return
+  consent.record(choice, @request.version, @at)
 }
 
 fn Movement.apply_deadlines(edit self, now: Moment) {
   claim every key: Text { @consents.has(key) == (old @consents).has(key) }
-  claim every key, earlier in old @consents {
-    @consents.get(key)
-      == if is_silent_deadline(:time_reached(now), earlier) {
-        Consent { ..earlier, answer: :silence, answered_at: earlier.reply_by }
-      } else {
-        earlier
-      }
-  }
+  claim every key, earlier in old @consents { @consents.get(key) == once_time_is(earlier, now) }
 
   for _, edit consent in @consents { consent.apply_deadline(now) }
 }

@@ -33,3 +33,48 @@ spec fn stays_within(before: [Crossing], now: [Crossing], key: Text, load_kg: In
     if crossing.key() == key { crossing.axle_load_kg <= load_kg }
   }
 }
+
+// A route change leaves these consents just as they were, so nobody is asked about them again.
+spec fn keeps_untouched(before: Movement, after: Map<Text, Consent>, route: [Crossing]) -> Bool {
+  every key, earlier in before.consents {
+    if is_untouched(earlier, before.plan.route.value, route, key) { after.get(key) == earlier }
+  }
+}
+
+spec fn is_untouched(consent: Consent, before: [Crossing], now: [Crossing], key: Text) -> Bool {
+  is_within = stays_within(before, now, key, consent.asked.axle_load_kg)
+  match consent.answer {
+    :yes => is_within
+    :silence | :waiting => is_within and is_critical_on(now, key) == consent.asked.is_critical
+    :no => demands(before).get(key)?.axle_load_kg == demands(now).get(key)?.axle_load_kg
+  }
+}
+
+// A request's deadline starts for each of its bridges.
+spec fn once_mailed(consent: Consent, request: Request, reply_by: Moment) -> Consent {
+  if is_mailing(:mailed(request, reply_by), consent, reply_by) {
+    Consent { ..consent, reply_by }
+  } else {
+    consent
+  }
+}
+
+// An owner's no is recorded from any of their links, and their yes from the bridge's latest one.
+spec fn once_answered(consent: Consent, reply: Reply, is_on_route: Bool) -> Consent {
+  if is_on_route and is_owners_no(reply, consent) {
+    Consent { ..consent, answer: :no, answered_at: reply.at }
+  } else if is_on_route and is_owners_yes(:replied(reply), consent) {
+    Consent { ..consent, answer: :yes, answered_at: reply.at }
+  } else {
+    consent
+  }
+}
+
+// A deadline that passes in silence becomes consent.
+spec fn once_time_is(consent: Consent, now: Moment) -> Consent {
+  if is_silent_deadline(:time_reached(now), consent) {
+    Consent { ..consent, answer: :silence, answered_at: consent.reply_by }
+  } else {
+    consent
+  }
+}
