@@ -34,7 +34,7 @@ pub fn Consent.after_change(self, before: Crossing?, now: Crossing, version: Int
   Consent { asked: now, asked_in: version }
 }
 
-fn Consent.needs_asking_again(self, before: Crossing, now: Crossing) -> Bool {
+pub fn Consent.needs_asking_again(self, before: Crossing, now: Crossing) -> Bool {
   is_heavier = now.axle_load_kg > @asked.axle_load_kg
   match @answer {
     :yes => is_heavier

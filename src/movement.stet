@@ -1,10 +1,12 @@
 // A movement and its consents, as one value. Every change to it is an Event.
-part movement_terms
+part movement_harms, movement_proofs, movement_terms
 
 import json { Json }
 import sql { Row }
 import ./consent { Choice, Consent }
-import ./route { Crossing, Route, bridge_key, demands, is_critical_on, is_on }
+import ./route {
+  Crossing, Route, bridge_key, demands, is_critical_on, is_heaviest, is_on, key_of, keys_differ,
+}
 
 pub type Status = waiting | cleared | blocked
 pub Status is Json
@@ -95,10 +97,16 @@ pub fn Movement.apply(edit self, event: Event) {
   }
 
   claim if event is :route_changed(route) { keeps_untouched(old self, @consents, route) }
+  claim if event is :route_changed(_) { asks_about_touched(old self, self) }
+
+  // This implies `is_whole`, so the store's check never has to refuse a change.
+  claim if is_sound(old self) { is_sound(self) }
 
   // Only a refusal outlasts its bridge's place on the route.
   claim every key, consent in @consents {
-    if event is :route_changed(route) { consent.answer == :no or is_on(route, key) }
+    if event is :route_changed(route) and not is_on(route, key) {
+      consent.answer == :no and (old @consents).get(key) == consent
+    }
   }
 
   // Every other event has its whole effect on each bridge that it's about, and none on the rest.
@@ -124,6 +132,13 @@ pub fn Movement.apply(edit self, event: Event) {
   }
 
   @plan.status = status_of(@plan.route.value, @consents)
+  prove if is_sound(old self) and event is :route_changed(_) { is_sound(self) } by {
+    route_change_is_sound(old self, self)
+  }
+
+  prove if is_sound(old self) and event is not :route_changed(_) { is_sound(self) } by {
+    answers_are_sound(old self, self)
+  }
 }
 
 fn status_of(route: [Crossing], consents: Map<Text, Consent>) -> Status {
@@ -138,7 +153,10 @@ fn status_of(route: [Crossing], consents: Map<Text, Consent>) -> Status {
 fn Movement.change_route(edit self, route: Route) {
   claim @plan == Plan { ..old @plan, route: json.AsText(route), version: old @plan.version + 1 }
   claim keeps_untouched(old self, @consents, route)
-  claim every key, consent in @consents { consent.answer == :no or is_on(route, key) }
+  claim asks_about_touched(old self, self)
+  claim every key, consent in @consents {
+    is_on(route, key) or (consent.answer == :no and (old @consents).get(key) == consent)
+  }
 
   // Each consent either stands as it was, or is asked for afresh. No refusal is lost.
   claim every key, consent in @consents {
@@ -161,6 +179,30 @@ fn Movement.change_route(edit self, route: Route) {
     @consents[key] = match @consents.get(key) {
       some(consent) => consent.after_change(before.get(key), demand, version)
       none => Consent { asked: demand, asked_in: version }
+    }
+  }
+
+  prove every key, demand in now {
+    if (old @consents).get(key) is some(earlier) {
+      @consents.get(key) == earlier.after_change(before.get(key), demand, version)
+    } else {
+      @consents.get(key) == Consent { asked: demand, asked_in: version }
+    }
+  }
+
+  prove every key, demand in now {
+    if (old @consents).get(key) is some(earlier) {
+      stays_within(@plan.route.value, route, key, earlier.asked.axle_load_kg)
+        == (before.has(key) and demand.axle_load_kg <= earlier.asked.axle_load_kg)
+    }
+  }
+
+  prove every key, demand in now { is_heaviest(route, key, demand.axle_load_kg) }
+  prove every key, demand in before { is_heaviest(@plan.route.value, key, demand.axle_load_kg) }
+  prove every key, demand in now {
+    if (old @consents).get(key) is some(earlier) {
+      is_untouched(earlier, @plan.route.value, route, key)
+        == (before.get(key) is some(was) and not earlier.needs_asking_again(was, demand))
     }
   }
 
@@ -208,6 +250,14 @@ fn Movement.apply_deadlines(edit self, now: Moment) {
 
 // Returns whether every bridge on the route has been put to its owner, at its load or more.
 pub fn Movement.is_whole(self) -> Bool {
+  claim if is_sound(self) { result }
+
+  prove every crossing in @plan.route.value {
+    if @consents.get(crossing.key()) is some(consent) and consent.asked.key() == crossing.key() {
+      consent.asked.owner_id == crossing.owner_id and consent.asked.bridge == crossing.bridge
+    }
+  }
+
   @plan.route.value.all(crossing => {
     @consents.get(crossing.key()) is some(consent) and consent.is_about(crossing)
   })

@@ -1,6 +1,24 @@
 // The terms that a Movement's claims use. The code calls none of them.
 part of movement
 
+// This is true of a new movement, and every event keeps it so.
+pub spec fn is_sound(movement: Movement) -> Bool {
+  route = movement.plan.route.value
+  is_each_asked = every crossing in route {
+    movement.consents.get(key_of(crossing)) is some(consent)
+      and consent.asked.axle_load_kg >= crossing.axle_load_kg
+  }
+
+  is_each_asked and every key, consent in movement.consents {
+    key_of(consent.asked) == key
+      and consent.asked_in <= movement.plan.version
+      and (consent.answer == :no or is_on(route, key))
+      and (consent.answer is :yes | :no or consent.asked.is_critical == is_critical_on(route, key))
+  }
+}
+
+pub proof fn new_movement_is_sound() { claim is_sound(Movement {}) }
+
 spec fn is_owners_yes(event: Event, consent: Consent) -> Bool {
   event is :replied(reply)
     and reply.request.owner_id == consent.asked.owner_id
@@ -30,7 +48,7 @@ spec fn is_mailing(event: Event, consent: Consent, deadline: Moment) -> Bool {
 
 spec fn stays_within(before: [Crossing], now: [Crossing], key: Text, load_kg: Int) -> Bool {
   is_on(before, key) and is_on(now, key) and every crossing in now {
-    if crossing.key() == key { crossing.axle_load_kg <= load_kg }
+    if key_of(crossing) == key { crossing.axle_load_kg <= load_kg }
   }
 }
 
@@ -41,12 +59,41 @@ spec fn keeps_untouched(before: Movement, after: Map<Text, Consent>, route: [Cro
   }
 }
 
+// It asks about every other bridge on the route, in the new version and as that version has it.
+spec fn asks_about_touched(before: Movement, after: Movement) -> Bool {
+  route = after.plan.route.value
+  every crossing in route {
+    key = key_of(crossing)
+    is_kept = before.consents.get(key) is some(earlier)
+      and is_untouched(earlier, before.plan.route.value, route, key)
+    is_kept
+      or (after.consents.get(key) is some(consent) and is_asked_afresh(consent, after.plan, key))
+  }
+}
+
+spec fn is_asked_afresh(consent: Consent, plan: Plan, key: Text) -> Bool {
+  key_of(consent.asked) == key
+    and is_heaviest(plan.route.value, key, consent.asked.axle_load_kg)
+    and consent.asked.is_critical == is_critical_on(plan.route.value, key)
+    and consent.asked_in == plan.version
+    and consent.answer is :waiting | :no
+    and consent.reply_by is none
+}
+
 spec fn is_untouched(consent: Consent, before: [Crossing], now: [Crossing], key: Text) -> Bool {
   is_within = stays_within(before, now, key, consent.asked.axle_load_kg)
   match consent.answer {
     :yes => is_within
     :silence | :waiting => is_within and is_critical_on(now, key) == consent.asked.is_critical
-    :no => demands(before).get(key)?.axle_load_kg == demands(now).get(key)?.axle_load_kg
+    :no => is_on(now, key) and is_no_heavier(now, before, key) and is_no_heavier(before, now, key)
+  }
+}
+
+spec fn is_no_heavier(route: [Crossing], than: [Crossing], key: Text) -> Bool {
+  every crossing in route {
+    key_of(crossing) != key or any other in than {
+      key_of(other) == key and other.axle_load_kg >= crossing.axle_load_kg
+    }
   }
 }
 

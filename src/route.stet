@@ -22,16 +22,21 @@ pub type Route = List<Crossing> where it.size <= max_crossings
 pub fn bridge_key(owner_id: Int, bridge: Str) -> Text { "{owner_id}/{bridge}" }
 
 pub proof fn keys_differ(a: Crossing, b: Crossing) {
-  claim (a.key() == b.key()) == (a.owner_id == b.owner_id and a.bridge == b.bridge)
+  claim (key_of(a) == key_of(b)) == (a.owner_id == b.owner_id and a.bridge == b.bridge)
 }
 
-pub fn Crossing.key(self) -> Text { bridge_key(@owner_id, @bridge) }
+pub fn Crossing.key(self) -> Text {
+  claim result == key_of(self)
+
+  bridge_key(@owner_id, @bridge)
+}
 
 // Returns what the route asks of each bridge, by its key and in the order that they're reached. A
 // bridge that's crossed more than once gets its heaviest load, and is critical if any entry says
 // so.
 pub fn demands(route: [Crossing]) -> Map<Text, Crossing> {
   claim every key: Text { result.has(key) == is_on(route, key) }
+  claim every key, demand in result { demand.key() == key }
   claim every key, demand in result { demand.is_critical == is_critical_on(route, key) }
   claim every crossing in route {
     result.get(crossing.key()) is some(demand) and demand.axle_load_kg >= crossing.axle_load_kg
@@ -53,10 +58,23 @@ pub fn demands(route: [Crossing]) -> Map<Text, Crossing> {
   by_key
 }
 
+// The terms below use this and not `key`, which a proof doesn't know to return.
+pub spec fn key_of(crossing: Crossing) -> Text { "{crossing.owner_id}/{crossing.bridge}" }
+
 pub spec fn is_on(route: [Crossing], key: Text) -> Bool {
-  any crossing in route { crossing.key() == key }
+  any crossing in route { key_of(crossing) == key }
 }
 
 pub spec fn is_critical_on(route: [Crossing], key: Text) -> Bool {
-  any crossing in route { crossing.key() == key and crossing.is_critical }
+  any crossing in route { key_of(crossing) == key and crossing.is_critical }
+}
+
+pub spec fn is_heaviest(route: [Crossing], key: Text, load_kg: Int) -> Bool {
+  is_reached = any crossing in route {
+    key_of(crossing) == key and crossing.axle_load_kg == load_kg
+  }
+
+  is_reached and every crossing in route {
+    if key_of(crossing) == key { crossing.axle_load_kg <= load_kg }
+  }
 }

@@ -1,0 +1,51 @@
+// What owners count on when a route changes, put in their terms. Nothing calls this code.
+part of movement
+
+// No bridge joins the route, or carries more than its owner was told, without being in that owner's
+// request for the new version.
+pub fn new_load_is_asked_about(edit movement: Movement, route: Route, crossing: Crossing) -> Bool {
+  proved require is_sound(movement) and route.has(crossing)
+  claim result
+
+  key = crossing.key()
+  is_new = not movement.plan.route.value.any(each => each.key() == key)
+  told_kg = movement.consents.get(key)?.asked.axle_load_kg else 0
+  if not is_new and crossing.axle_load_kg <= told_kg { return true }
+
+  spec before = movement
+  prove if before.consents.get(key) is some(earlier) {
+    not is_untouched(earlier, before.plan.route.value, route, key)
+  }
+
+  movement.apply(:route_changed(route))
+  consent = movement.consents.get(key) else return false
+  prove is_asked_afresh(consent, movement.plan, key)
+  proof keys_differ(consent.asked, crossing)
+  request = Request { owner_id: crossing.owner_id, version: movement.plan.version }
+  movement.owners_to_ask().has(crossing.owner_id)
+    and movement.covered_by(request).has(consent)
+    and consent.asked.bridge == crossing.bridge
+    and consent.asked.axle_load_kg >= crossing.axle_load_kg
+}
+
+// An owner isn't asked again if their own entries are the same, whatever happens to the rest.
+pub fn bystander_is_not_asked(edit movement: Movement, route: Route, owner_id: Int) -> Bool {
+  proved require is_sound(movement)
+  proved require has_same_entries(movement.plan.route.value, route, owner_id)
+  claim result
+
+  spec before = movement
+  movement.apply(:route_changed(route))
+  prove every key, consent in movement.consents {
+    if consent.asked.owner_id == owner_id { before.consents.get(key) == consent }
+  } by {
+    own_consent_stands(before, movement, key, consent)
+  }
+
+  not movement.owners_to_ask().has(owner_id)
+}
+
+pub spec fn has_same_entries(one: [Crossing], other: [Crossing], owner_id: Int) -> Bool {
+  (every crossing in one { crossing.owner_id != owner_id or other.has(crossing) })
+    and (every crossing in other { crossing.owner_id != owner_id or one.has(crossing) })
+}

@@ -1,0 +1,76 @@
+// Why a Movement stays sound.
+part of movement
+
+proof fn route_change_is_sound(before: Movement, after: Movement) {
+  require is_sound(before), after.plan.version == before.plan.version + 1
+  require keeps_untouched(before, after.consents, after.plan.route.value)
+  require asks_about_touched(before, after)
+  require every key, consent in after.consents {
+    is_on(after.plan.route.value, key)
+      or (consent.answer == :no and before.consents.get(key) == consent)
+  }
+
+  claim is_sound(after)
+
+  route = after.plan.route.value
+  prove every crossing in route {
+    key = key_of(crossing)
+    after.consents.get(key) is some(consent)
+      and consent.asked.axle_load_kg >= crossing.axle_load_kg
+      and key_of(consent.asked) == key
+      and consent.asked_in <= after.plan.version
+      and (consent.answer is :yes | :no or consent.asked.is_critical == is_critical_on(route, key))
+  }
+}
+
+proof fn answers_are_sound(before: Movement, after: Movement) {
+  require is_sound(before)
+  require after.plan.version == before.plan.version
+  require after.plan.route.value == before.plan.route.value
+  require every key: Text { after.consents.has(key) == before.consents.has(key) }
+  require every key, earlier in before.consents {
+    after.consents.get(key) is some(consent)
+      and (consent.asked, consent.asked_in) == (earlier.asked, earlier.asked_in)
+      and (consent.answer is :yes | :no or earlier.answer is :waiting | :silence)
+      and (consent.answer == earlier.answer
+        or earlier.answer != :no
+        or is_on(before.plan.route.value, key))
+  }
+
+  claim is_sound(after)
+}
+
+proof fn own_consent_stands(before: Movement, after: Movement, key: Text, consent: Consent) {
+  require is_sound(before), is_sound(after), after.consents.get(key) == consent
+  require keeps_untouched(before, after.consents, after.plan.route.value)
+  require is_on(after.plan.route.value, key) or before.consents.get(key) == consent
+  claim if has_same_entries(
+    before.plan.route.value, after.plan.route.value, consent.asked.owner_id,
+  ) {
+    before.consents.get(key) == consent
+  }
+
+  (was, now) = (before.plan.route.value, after.plan.route.value)
+  if not has_same_entries(was, now, consent.asked.owner_id) or not is_on(now, key) { return }
+  prove every crossing in was {
+    if key_of(crossing) == key {
+      any other in now { key_of(other) == key and identical(other, crossing) }
+    }
+  } by {
+    keys_differ(crossing, consent.asked)
+  }
+
+  prove every crossing in now {
+    if key_of(crossing) == key {
+      any other in was { key_of(other) == key and identical(other, crossing) }
+    }
+  } by {
+    keys_differ(crossing, consent.asked)
+  }
+
+  prove is_on(was, key) and is_critical_on(was, key) == is_critical_on(now, key)
+  prove before.consents.has(key)
+  earlier = before.consents[key]
+  prove stays_within(was, now, key, earlier.asked.axle_load_kg)
+  prove is_untouched(earlier, was, now, key)
+}
