@@ -71,3 +71,21 @@ test "an owner who was never mailed isn't silent" {
     expect status_of(ann) == "waiting"
   })
 }
+
+test "an owner has all of the operator's period, counted from when the relay accepts the mail" {
+  with_server(() => {
+    (ann, kent) = (add_planner("ann"), register_owner("kent"))
+    kill()
+    start(["REPLY_PERIOD=90m"])
+    set_peer("smtp", :down)
+    _ = plan(ann, [ordinary(kent, "Mill", 10)])
+    skip(80m)
+    set_peer("smtp", :ok)
+    expect mail_to("kent", 1).contains("within 90 minutes")
+
+    skip(89m)
+    expect status_of(ann) == "waiting"
+    skip(1m)
+    expect status_of(ann) == "cleared"
+  })
+}

@@ -18,6 +18,18 @@ import ./planning
 import ./replies
 import ./reports
 import ./requests { Terms }
+import ./store
+
+// A request's deadline is only ever the one that came of sending it.
+claim before store.update(_, _, movement_id, event) {
+  if event is :mailed(request, reply_by) {
+    any requests.send(_, _, _, job) returned deadline {
+      deadline == reply_by and any requests.find(_, _, id) returned saved {
+        id == job.value.request_id and saved.request == request and saved.movement_id == movement_id
+      }
+    }
+  }
+}
 
 fn add_routes(edit router: http.Router<Text>, outbox: Outbox, terms: Terms) {
   from outbox

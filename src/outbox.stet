@@ -25,6 +25,16 @@ pub const until_accepted = jobs.Options { give_up: :not_ever }
 // Fails unless the relay accepts the letter. Every try at one letter needs the same `key`, which
 // becomes its Message-ID, so that a mailbox can drop a second copy.
 pub fn Outbox.send(self, key: Str, to: Str, letter: Letter) {
+  claim if succeeds {
+    any mail.try_send_smtp(_, sent_key, sent, _, _) returned verdict {
+      verdict is :done(_)
+        and sent_key == key
+        and sent.text == letter.text
+        and sent.to is [recipient]
+        and smtp.Address.parse(to) == recipient.address
+    }
+  }
+
   address = smtp.Address.parse(to) else panic("an address is checked before it's stored")
   verdict = mail.try_send_smtp(@relay, key, smtp.Mail {
     sender: smtp.Mailbox { name: "Bridge Owner Consents", address: @sender },

@@ -67,6 +67,27 @@ pub fn run_mails(via: Outbox, terms: Terms) {
 // Returns the deadline, or none if later routes have left nothing to ask. A request only ever loses
 // bridges, so a mailbox that keeps just the first copy of its mail misses none.
 fn send(via: Outbox, terms: Terms, planner: auth.Owner, job: jobs.Job<Unsent>) -> Moment? {
+  // The mail is this request's, goes to its owner, and names the period that they'll be given.
+  claim before Outbox.send(_, key, to, letter) {
+    key == job.idempotency_key and any find(_, _, id) returned saved {
+      id == job.value.request_id
+        and (any owner_of(_, whose) returned owner { whose == saved and to == owner.email })
+        and any describe(_, _, described) returned asking {
+          described == saved and any letters.request(listed, _, period) returned written {
+            listed == asking and period == terms.reply_period and written == letter
+          }
+        }
+    }
+  }
+
+  // The whole period is counted from a time that's read after the relay has accepted the mail.
+  claim if succeeds and result is some(deadline) {
+    Outbox.send returned _
+      and after Outbox.send(_, _, _, _) returned _ {
+        any Clock.now() returned now { deadline == now + terms.reply_period }
+      }
+  }
+
   (asking, address) = db.snapshot(tx => {
     saved = find(edit tx, planner, job.value.request_id)
     (describe(edit tx, planner, saved), owner_of(edit tx, saved).email)
@@ -95,6 +116,12 @@ fn owner_of(edit tx: Tx, saved: SavedRequest) -> Owner {
 
 // Returns all that the request's owner may see of the movement. `tx` has to be a snapshot.
 pub fn describe(edit tx: Tx, planner: auth.Owner, saved: SavedRequest) -> Asking {
+  claim if succeeds {
+    any store.load(_, _, id) returned current {
+      id == saved.movement_id and result.consents == current.covered_by(saved.request)
+    }
+  }
+
   current = store.load(edit tx, planner, saved.movement_id)
   Asking {
     movement_id: saved.movement_id,
