@@ -87,7 +87,12 @@ Movements is tables.OfMember {
   member_column = "planner_id"
 }
 
-pub fn movements(planner: auth.Owner) -> sql.Writable<Movements> { Movements.writable(planner) }
+pub fn movements(planner: auth.Owner) -> sql.Rows<Movements> { Movements.readable(planner) }
+
+// A movement only changes by an event, so only store.stet may call this.
+pub fn movements_to_change(planner: auth.Owner) -> sql.Writable<Movements> {
+  Movements.writable(planner)
+}
 
 pub type Consents {}
 

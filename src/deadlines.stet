@@ -13,11 +13,14 @@ data Due is sql.Row { movement_id: Int, due_at: Moment }
 // This runs once, when the database's clock reaches the row's time. So it goes by that time, and
 // not by this machine's clock, which may be a little behind.
 fn pass_deadline(planner: auth.Owner, edit tx: Tx, id: Str) {
-  requests = access.requests(planner)
-  due = row.required(tx.one<Due>("""
-    select movement_id, due_at from {requests} where id = {id}::int8 and due_at is not null
-    """))
-
-  tx.must_change("update {requests} set due_at = null where id = {id}::int8")
+  due = find_due(edit tx, planner, id)
+  tx.must_change("update {access.requests(planner)} set due_at = null where id = {id}::int8")
   store.update(edit tx, planner, due.movement_id, :time_reached(due.due_at))
+}
+
+fn find_due(edit tx: Tx, planner: auth.Owner, id: Str) -> Due {
+  row.required(tx.one<Due>("""
+    select movement_id, due_at from {access.requests(planner)}
+    where id = {id}::int8 and due_at is not null
+    """))
 }

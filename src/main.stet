@@ -31,6 +31,25 @@ claim before store.update(_, _, movement_id, event) {
   }
 }
 
+// Every other event is tied to its cause, in the handler or the job that it belongs to.
+claim before store.update(_, _, movement_id, event) inside planning.change_route,
+    replies.record_reply,
+    requests.start_deadline,
+    deadlines.pass_deadline {
+  match event {
+    :route_changed(route) => planning.check_owners(_, route) returned _
+    :mailed(_, _) => true
+    :replied(reply) => any replies.find_link(_, _) returned found {
+      found is some(link)
+        and link.saved.request == reply.request
+        and link.saved.movement_id == movement_id
+    }
+    :time_reached(now) => any deadlines.find_due(_, _, _) returned due {
+      due.due_at == now and due.movement_id == movement_id
+    }
+  }
+}
+
 fn add_routes(edit router: http.Router<Text>, outbox: Outbox, terms: Terms) {
   from outbox
 

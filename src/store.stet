@@ -13,7 +13,7 @@ import ./reports
 // Adds a movement, and returns its id. Give it its first route in the same transaction.
 pub fn add(edit tx: Tx, planner: auth.Owner, description: Str) -> Int {
   row.required(tx.execute_one<Int>("""
-    insert into {access.movements(planner)} (description, version, route, status)
+    insert into {access.movements_to_change(planner)} (description, version, route, status)
     values ({description}, 0, '[]', 'waiting') returning id
     """))
 }
@@ -21,7 +21,7 @@ pub fn add(edit tx: Tx, planner: auth.Owner, description: Str) -> Int {
 // Applies the event while the movement is locked, and returns the movement as it's now stored.
 // Fails with 404 if the planner has no such movement.
 pub fn update(edit tx: Tx, planner: auth.Owner, id: Int, event: Event) -> ignorable Movement {
-  key = db_group.owned_tables(access.movements(planner))
+  key = db_group.owned_tables(access.movements_to_change(planner))
     .with_table(access.consents(planner))
     .key(["{id}"])
 
@@ -32,6 +32,8 @@ pub fn update(edit tx: Tx, planner: auth.Owner, id: Int, event: Event) -> ignora
     tables,
     Movement.is_whole,
     movement => {
+      claim identical(movement, after_event(old movement, event))
+
       plan = copy movement.plan
       movement.apply(event)
       plan
@@ -40,6 +42,13 @@ pub fn update(edit tx: Tx, planner: auth.Owner, id: Int, event: Event) -> ignora
 
   reports.add_if_news(edit tx, planner, id, before, saved.plan)
   saved
+}
+
+// Only the claim above calls this. It makes what's proved of `apply` true of what's saved.
+fn after_event(movement: Movement, event: Event) -> Movement {
+  var changed = copy movement
+  changed.apply(event)
+  changed
 }
 
 fn tables(edit movement: Movement, edit group: db_group.Tables) {
