@@ -43,16 +43,35 @@ Mails is jobs_sql.Queue<auth.Owner> {
 
 // Call this in the transaction that gave the movement a new route.
 pub fn ask_owners(edit tx: Tx, planner: auth.Owner, movement_id: Int, changed: Movement) {
-  for owner_id in changed.owners_to_ask() {
-    token = codec.hex(Random.bytes(32))
-    request_id = row.required(tx.execute_one<Int>("""
-      insert into {access.requests(planner)} (movement_id, version, owner_id, link_hash)
-      values ({movement_id}, {changed.plan.version}, {owner_id}, {sha256.sha256(token)})
-      returning id
-      """))
-
-    Mails {}.add(edit tx, planner, Unsent { request_id, token })
+  // Each of those owners is asked once, and nobody else is.
+  claim before ask(_, _, id, owner_id, version) {
+    (id, version) == (movement_id, changed.plan.version)
+      and changed.owners_to_ask().has(owner_id)
+      and ask(owner_id: owner_id) never called
   }
+
+  claim if succeeds {
+    every owner_id in changed.owners_to_ask() { ask(owner_id: owner_id) returned _ }
+  }
+
+  for owner_id in changed.owners_to_ask() {
+    ask(edit tx, planner, movement_id, owner_id, changed.plan.version)
+  }
+}
+
+fn ask(edit tx: Tx, planner: auth.Owner, movement_id: Int, owner_id: Int, version: Int) {
+  claim if succeeds {
+    jobs_sql.Queue.add.calls.size == 1 and jobs_sql.Queue.add returned _
+  }
+
+  token = codec.hex(Random.bytes(32))
+  request_id = row.required(tx.execute_one<Int>("""
+    insert into {access.requests(planner)} (movement_id, version, owner_id, link_hash)
+    values ({movement_id}, {version}, {owner_id}, {sha256.sha256(token)})
+    returning id
+    """))
+
+  Mails {}.add(edit tx, planner, Unsent { request_id, token })
 }
 
 pub fn run_mails(via: Outbox, terms: Terms) {
