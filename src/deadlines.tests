@@ -89,3 +89,20 @@ test "an owner has all of the operator's period, counted from when the relay acc
     expect status_of(ann) == "cleared"
   })
 }
+
+test "a mail that's on its way as the load rises starts no deadline for the heavier load" {
+  with_server(() => {
+    (ann, kent) = (add_planner("ann"), register_owner("kent"))
+    set_peer("smtp", :slow(10s))
+    _ = plan(ann, [ordinary(kent, "Mill", 10), ordinary(kent, "Ford", 10)])
+    wait(5s)
+    set_peer("smtp", :status(550))
+    _ = reroute(ann, 1, [ordinary(kent, "Mill", 10), ordinary(kent, "Ford", 11)])
+    wait(10s)
+
+    skip(120h)
+    shown = ann.get("/movements/1")
+    expect shown.text_at("route.0.answer") == "silence" and shown.text_at("status") == "waiting"
+    expect shown.json_at("route.1.reply_by") == "null"
+  })
+}

@@ -1,8 +1,10 @@
 // Tests of the whole service, under faults and against a nosy planner.
 import keys
+import tasks
 import server/access_test { Customer }
-import server/scenarios { becomes_true, checkpoint, kill, start, wait }
+import server/scenarios { OutgoingCall, TestClient, becomes_true, checkpoint, kill, start, wait }
 import server/test_db
+import ./route { Crossing }
 import ./sample { critical, ordinary }
 import ./scene {
   add_planner, answer, link_in, mail_to, mails_to, plan, register_owner, reroute, skip, status_of,
@@ -39,6 +41,90 @@ test "whatever fails, an owner gets one request, and its link works" {
 
     _ = answer(link_in(first), "Mill=yes")
     expect ann.get("/movements").text_at("items.0.status") == "cleared"
+  })
+}
+
+// Returns someone's mails, without the copies that are sent when a relay's confirmation is lost.
+fn requests_to(name: Str) -> List<OutgoingCall> {
+  var by_id = Map<Text, OutgoingCall>()
+  for mail in mails_to(name) {
+    expect by_id.get_or_insert(mail.header("message-id"), mail).body == mail.body
+  }
+
+  by_id.values()
+}
+
+// Clears a movement, and returns its planner and a route with two new loads for kent and none for
+// rail. The planner's requests all have one idempotency key.
+fn prepare_change() -> (TestClient, List<Crossing>) {
+  (ann, kent, rail) = (add_planner("ann"), register_owner("kent"), register_owner("rail"))
+  untouched = [ordinary(kent, "Mill", 10), critical(rail, "Arch", 10)]
+  _ = plan(ann, untouched + [ordinary(kent, "Ford", 10)])
+  _ = answer(link_in(mail_to("kent", 1)), "Mill=yes&Ford=yes")
+  _ = answer(link_in(mail_to("rail", 1)), "Arch=yes")
+  finish_jobs()
+  (
+    ann.with_header("idempotency-key", "change"),
+    untouched + [ordinary(kent, "Ford", 11), critical(kent, "Weir", 10)],
+  )
+}
+
+// Expects that change to have been made once, with one request whose link and deadline both work.
+fn expect_one_change(ann: TestClient) {
+  finish_jobs()
+  expect ann.get("/movements/1").int_at("version") == 2
+  expect mails_to("rail").size == 1 and requests_to("kent").size == 2
+  request = copy requests_to("kent")[1]
+  expect request.contains("- Ford:") and request.contains("- Weir:")
+  expect not request.contains("Mill")
+
+  _ = answer(link_in(request), "Weir=yes")
+  skip(119h)
+  expect status_of(ann) == "waiting"
+  skip(1h)
+  expect becomes_true(2m, () => status_of(ann) == "cleared")
+}
+
+test "whatever fails, a route change and its retry ask each affected owner once" {
+  set_time_limit(5m)
+  with_server(() => {
+    (ann, route) = prepare_change()
+    simulate(() => {
+      _ = reroute(ann, 1, route)
+      wait(1s)
+    })
+
+    expect reroute(ann, 1, route).body == `{"id":1,"version":2,"status":"waiting"}`
+    expect_one_change(ann)
+  })
+}
+
+test "a route change that races its own retry is made once" {
+  set_time_limit(5m)
+  with_server(() => {
+    (ann, route) = prepare_change()
+    replies = simulate(only: [], () => tasks.map_index(2, _ => reroute(ann, 1, route)))
+    for reply in replies {
+      expect reply.body == `{"id":1,"version":2,"status":"waiting"}`
+    }
+
+    expect_one_change(ann)
+  })
+}
+
+test "a retry that arrives after a later change doesn't bring its route back" {
+  with_server(() => {
+    (ann, kent) = (add_planner("ann"), register_owner("kent"))
+    (retrier, heavier) = (ann.with_header("idempotency-key", "2"), [ordinary(kent, "Mill", 11)])
+    _ = plan(ann, [])
+    _ = reroute(retrier, 1, heavier)
+    _ = mail_to("kent", 1)
+    _ = reroute(ann, 1, [])
+
+    expect reroute(retrier, 1, heavier).int_at("version") == 2
+    expect reroute(retrier, 1, [ordinary(kent, "Ford", 10)]).text_at("code") == "key_reused"
+    finish_jobs()
+    expect ann.get("/movements/1").int_at("version") == 3 and mails_to("kent").size == 1
   })
 }
 
