@@ -7,8 +7,8 @@ import server/test_db
 import ./route { Crossing }
 import ./sample { critical, ordinary }
 import ./scene {
-  add_planner, answer, link_in, mail_to, mails_to, plan, register_owner, reroute, skip, status_of,
-  test_keys, with_server,
+  add_planner, admin, answer, link_in, mail_to, mails_to, plan, register_owner, reroute, skip,
+  status_of, test_keys, with_server,
 }
 
 with scenarios
@@ -159,24 +159,43 @@ test "the server doesn't start on settings that would spoil its requests" {
 }
 
 fn set_up_planner(name: Str) -> Customer {
-  (planner, owner_id) = (add_planner(name), register_owner("county{Random.below(1_000_000)}"))
+  (planner, county) = (add_planner(name), "county{Random.below(1_000_000)}")
+  owner_id = register_owner(county)
   for _ in 0..2 {
     id = plan(planner, [ordinary(owner_id, "Bridge of {name}", 10)], "Load of {name}").int_at("id")
     _ = reroute(planner, id, [ordinary(owner_id, "Bridge of {name}", 11)])
   }
 
+  // The planner stands in for an owner here, so that the test has a link that works.
+  finish_jobs()
+  link = link_in(mails_to(county).last() else panic("the county has been mailed"))
+  _ = planner.get(link)
+  _ = planner.post(link, "Bridge+of+{name}=yes", :form)
+
   _ = planner.get("/movements?after={planner.get("/movements?limit=1").text_at("next")}")
-  Customer { people: [planner] }
+  Customer {
+    people: [planner],
+    staff: [admin()],
+    staff_only: ["/accounts/*", "POST PUT /owners/*"],
+    never_changes: [
+      ([planner], "select account::text from account"),
+      ([planner], "select * from bridge_owner"),
+    ],
+  }
 }
 
 // This finds each route by itself, and fails if one planner can see or change another's data.
 test "each route keeps planners apart" {
   set_time_limit(5m)
-  access_test.run(with_server, set_up_planner, [
-    :shared("/owners/*"),  // All planners use one list of owners.
-    :shared_input("POST /movements", "owner_id"),
-    :shared_input("PUT /movements/:id/route", "owner_id"),
-    :untested("/accounts/*"),  // Only staff can call these.
-    :untested("/replies/*"),   // These are for owners, and replies.tests tries them.
-  ])
+  access_test.run(
+    with_server,
+    set_up_planner,
+    [
+      :shared("/owners/*"),  // All planners use one list of owners.
+      :shared_input("POST /movements", "owner_id"),
+      :shared_input("PUT /movements/:id/route", "owner_id"),
+      :shared_input("/replies/:token", "token"),  // A link works for whoever has it.
+    ],
+    read_rows: test_db.rows,
+  )
 }
