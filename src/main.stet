@@ -15,6 +15,7 @@ import ./deadlines
 import ./outbox { Outbox }
 import ./owners
 import ./planning
+import ./privacy
 import ./replies
 import ./reports
 import ./requests { Terms }

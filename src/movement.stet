@@ -5,7 +5,8 @@ import json { Json }
 import sql { Row }
 import ./consent { Choice, Consent }
 import ./route {
-  Crossing, Route, bridge_key, demands, is_critical_on, is_heaviest, is_on, key_of, keys_differ,
+  Crossing, Route, bridge_key, demands, is_critical_on, is_heaviest, is_on, key_for, key_of,
+  keys_differ, keys_owned_by,
 }
 
 pub type Status = waiting | cleared | blocked
@@ -264,6 +265,8 @@ pub fn Movement.is_whole(self) -> Bool {
 }
 
 pub fn Movement.has_choice(self, owner_id: Int, bridge: Str, choice: Choice) -> Bool {
+  claim result == (@consents.get(key_for(owner_id, bridge))?.answer == choice.answer)
+
   @consents.get(bridge_key(owner_id, bridge))?.answer == choice.answer
 }
 
@@ -292,14 +295,22 @@ pub fn Movement.covered_by(self, request: Request) -> List<Consent> {
 
   claim every key, consent in @consents {
     if is_on(@plan.route.value, key)
+        and key_of(consent.asked) == key
         and consent.asked.owner_id == request.owner_id
         and consent.asked_in == request.version {
       result.has(consent)
     }
   }
 
-  demands(@plan.route.value)
-    .filter_map((key, _) => copy @consents.get(key))
+  prove every _, consent in @consents {
+    every crossing in @plan.route.value {
+      if key_of(crossing) == key_of(consent.asked) { crossing.owner_id == consent.asked.owner_id }
+    }
+  }
+
+  keys_owned_by(@plan.route.value, request.owner_id)
+    .map(key => copy @consents.get(key))
+    .filter_map(found => copy found)
     .filter(consent => request.covers(consent))
 }
 

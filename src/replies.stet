@@ -1,5 +1,6 @@
 // The link in a request's mail. Opening it changes nothing, since mail scanners open links too.
 import error
+import markup
 import sha256
 import url
 import server/auth
@@ -11,7 +12,7 @@ import server/row
 import server/verbs { Verbs }
 import ./access
 import ./consent { Choice }
-import ./movement { Reply }
+import ./movement { Movement, Reply }
 import ./pages
 import ./requests { SavedRequest }
 import ./route
@@ -45,13 +46,18 @@ fn record_reply(_: Anyone<Replies>, edit tx: Tx, token: Str, form: http.Body) ->
     find_link(edit tx, token) else return page.html(404, pages.unknown_link())
   reply = Reply { request: saved.request, choices: read_choices(form.bytes), at: Clock.now() }
   changed = store.update(edit tx, planner, saved.movement_id, :replied(reply))
+  page.html(200, receipt(changed, reply, token))
+}
+
+// privacy.stet's proof covers this and not the handler, so put any new logic here.
+pub fn receipt(changed: Movement, reply: Reply, token: Str) -> Html {
   lines = reply.choices.map((bridge, choice) => pages.ReceiptLine {
     bridge,
     choice,
-    is_recorded: changed.has_choice(saved.request.owner_id, bridge, choice),
+    is_recorded: changed.has_choice(reply.request.owner_id, bridge, choice),
   })
 
-  page.html(200, pages.receipt(lines, token))
+  pages.receipt(lines, token)
 }
 
 // The form has a field for each bridge that's answered, as in Mill+Lane=yes&Ford=no.

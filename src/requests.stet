@@ -133,21 +133,30 @@ fn owner_of(edit tx: Tx, saved: SavedRequest) -> Owner {
   row.required(tx.one<Owner>("select * from {access.owners()} where id = {saved.request.owner_id}"))
 }
 
-// Returns all that the request's owner may see of the movement. `tx` has to be a snapshot.
+// `tx` has to be a snapshot.
 pub fn describe(edit tx: Tx, planner: auth.Owner, saved: SavedRequest) -> Asking {
   claim if succeeds {
     any store.load(_, _, id) returned current {
-      id == saved.movement_id and result.consents == current.covered_by(saved.request)
+      id == saved.movement_id
+        and result == saved.asking(current, result.planner_name, result.owner_name)
     }
   }
 
   current = store.load(edit tx, planner, saved.movement_id)
+  planner_name = row.required(tx.one<Text>("select name from {access.own_account(planner)}"))
+  saved.asking(current, planner_name, owner_of(edit tx, saved).name)
+}
+
+// Returns all that the request's owner may see of the movement.
+pub fn SavedRequest.asking(self, current: Movement, planner_name: Str, owner_name: Str) -> Asking {
+  claim result.consents == current.covered_by(@request)
+
   Asking {
-    movement_id: saved.movement_id,
-    version: saved.request.version,
+    movement_id: @movement_id,
+    version: @request.version,
     description: current.plan.description,
-    planner_name: row.required(tx.one<Text>("select name from {access.own_account(planner)}")),
-    owner_name: owner_of(edit tx, saved).name,
-    consents: current.covered_by(saved.request),
+    planner_name,
+    owner_name,
+    consents: current.covered_by(@request),
   }
 }

@@ -58,8 +58,23 @@ pub fn demands(route: [Crossing]) -> Map<Text, Crossing> {
   by_key
 }
 
+// Returns the keys of the owner's bridges, in the order that they're reached.
+pub fn keys_owned_by(route: [Crossing], owner_id: Int) -> List<Text> {
+  claim every crossing in route {
+    crossing.owner_id != owner_id or result.has(key_of(crossing))
+  }
+
+  claim every key in result {
+    any crossing in route { crossing.owner_id == owner_id and key_of(crossing) == key }
+  }
+
+  demands(route.filter(crossing => crossing.owner_id == owner_id)).keys()
+}
+
 // The terms below use this and not `key`, which a proof doesn't know to return.
-pub spec fn key_of(crossing: Crossing) -> Text { "{crossing.owner_id}/{crossing.bridge}" }
+pub spec fn key_of(crossing: Crossing) -> Text { key_for(crossing.owner_id, crossing.bridge) }
+
+pub spec fn key_for(owner_id: Int, bridge: Str) -> Text { "{owner_id}/{bridge}" }
 
 pub spec fn is_on(route: [Crossing], key: Text) -> Bool {
   any crossing in route { key_of(crossing) == key }

@@ -1,0 +1,123 @@
+// Proves that an owner's page and receipt depend on no other owner's bridges or answers. Nothing
+// calls this code.
+import ./movement { Event, Movement, Reply, is_sound }
+import ./pages
+import ./replies
+import ./requests { SavedRequest }
+import ./route { Crossing, is_on, key_for, key_of, keys_owned_by }
+
+// The two may differ in anything else, including their status.
+spec fn have_same_share(one: Movement, other: Movement, owner_id: Int) -> Bool {
+  one.plan.description == other.plan.description
+    and entries_of(one.plan.route.value, owner_id) == entries_of(other.plan.route.value, owner_id)
+    and every bridge: Text {
+      one.consents.get(key_for(owner_id, bridge)) == other.consents.get(key_for(owner_id, bridge))
+    }
+}
+
+spec fn entries_of(route: [Crossing], owner_id: Int) -> [Crossing] {
+  route.filter(crossing => crossing.owner_id == owner_id)
+}
+
+pub fn page_is_private(
+  one: Movement,
+  other: Movement,
+  saved: SavedRequest,
+  planner_name: Text,
+  owner_name: Text,
+) -> ProofOnly<Bool> fails nothing {
+  proved require have_same_share(one, other, saved.request.owner_id)
+  claim result
+
+  keys = keys_owned_by(one.plan.route.value, saved.request.owner_id)
+  other_keys = keys_owned_by(other.plan.route.value, saved.request.owner_id)
+  prove keys == other_keys
+  prove every key in keys { one.consents.get(key) == other.consents.get(key) }
+  listed = one.covered_by(saved.request)
+  other_listed = other.covered_by(saved.request)
+  prove listed == other_listed
+  first = pages.request(saved.asking(one, planner_name, owner_name))
+  second = pages.request(saved.asking(other, planner_name, owner_name))
+  proof_only(identical(first, second))
+}
+
+pub fn receipt_is_private(
+  edit one: Movement,
+  edit other: Movement,
+  reply: Reply,
+  token: Str,
+) -> ProofOnly<Bool> fails nothing {
+  proved require have_same_share(one, other, reply.request.owner_id)
+  claim result
+
+  owner_id = reply.request.owner_id
+  prove every bridge: Text {
+    is_on(one.plan.route.value, key_for(owner_id, bridge))
+      == is_on(other.plan.route.value, key_for(owner_id, bridge))
+  } by {
+    own_entries_decide(one.plan.route.value, owner_id, bridge)
+    own_entries_decide(other.plan.route.value, owner_id, bridge)
+  }
+
+  one.apply(:replied(reply))
+  other.apply(:replied(reply))
+  prove have_same_share(one, other, owner_id)
+  prove every bridge, _ in reply.choices {
+    one.consents.get(key_for(owner_id, bridge)) == other.consents.get(key_for(owner_id, bridge))
+  }
+
+  prove every bridge, choice in reply.choices {
+    one.has_choice(owner_id, bridge, choice) == other.has_choice(owner_id, bridge, choice)
+  }
+
+  first = replies.receipt(one, reply, token)
+  second = replies.receipt(other, reply, token)
+  proof_only(identical(first, second))
+}
+
+// Nor does mailing another owner, or their reply, make a difference to the share that those show.
+pub fn others_leave_share_alone(
+  edit movement: Movement,
+  event: Event,
+  owner_id: Int,
+) -> ProofOnly<Bool> fails nothing {
+  proved require is_sound(movement)
+  claim result
+
+  other_id = match event {
+    :mailed(request, _) => request.owner_id
+    :replied(reply) => reply.request.owner_id
+    :route_changed(_) | :time_reached(_) => return proof_only(true)
+  }
+
+  if other_id == owner_id { return proof_only(true) }
+  spec before = movement
+  prove every bridge: Text {
+    if before.consents.get(key_for(owner_id, bridge)) is some(consent) {
+      consent.asked.owner_id == owner_id
+    }
+  } by {
+    if before.consents.get(key_for(owner_id, bridge)) is some(consent) {
+      key_names_bridge(consent.asked, owner_id, bridge)
+    }
+  }
+
+  movement.apply(event)
+  proof_only(have_same_share(before, movement, owner_id))
+}
+
+proof fn own_entries_decide(route: [Crossing], owner_id: Int, bridge: Text) {
+  claim is_on(route, key_for(owner_id, bridge))
+    == is_on(entries_of(route, owner_id), key_for(owner_id, bridge))
+
+  prove every crossing in route {
+    if key_of(crossing) == key_for(owner_id, bridge) { crossing.owner_id == owner_id }
+  } by {
+    key_names_bridge(crossing, owner_id, bridge)
+  }
+}
+
+proof fn key_names_bridge(crossing: Crossing, owner_id: Int, bridge: Text) {
+  claim (key_of(crossing) == key_for(owner_id, bridge))
+    == (crossing.owner_id == owner_id and crossing.bridge == bridge)
+}
