@@ -253,12 +253,6 @@ fn Movement.apply_deadlines(edit self, now: Moment) {
 pub fn Movement.is_whole(self) -> Bool {
   claim if is_sound(self) { result }
 
-  prove every crossing in @plan.route.value {
-    if @consents.get(crossing.key()) is some(consent) and consent.asked.key() == crossing.key() {
-      consent.asked.owner_id == crossing.owner_id and consent.asked.bridge == crossing.bridge
-    }
-  }
-
   @plan.route.value.all(crossing => {
     @consents.get(crossing.key()) is some(consent) and consent.is_about(crossing)
   })

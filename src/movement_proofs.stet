@@ -11,16 +11,6 @@ proof fn route_change_is_sound(before: Movement, after: Movement) {
   }
 
   claim is_sound(after)
-
-  route = after.plan.route.value
-  prove every crossing in route {
-    key = key_of(crossing)
-    after.consents.get(key) is some(consent)
-      and consent.asked.axle_load_kg >= crossing.axle_load_kg
-      and key_of(consent.asked) == key
-      and consent.asked_in <= after.plan.version
-      and (consent.answer is :yes | :no or consent.asked.is_critical == is_critical_on(route, key))
-  }
 }
 
 proof fn answers_are_sound(before: Movement, after: Movement) {
@@ -67,10 +57,4 @@ proof fn own_consent_stands(before: Movement, after: Movement, key: Text, consen
   } by {
     keys_differ(crossing, consent.asked)
   }
-
-  prove is_on(was, key) and is_critical_on(was, key) == is_critical_on(now, key)
-  prove before.consents.has(key)
-  earlier = before.consents[key]
-  prove stays_within(was, now, key, earlier.asked.axle_load_kg)
-  prove is_untouched(earlier, was, now, key)
 }

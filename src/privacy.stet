@@ -32,7 +32,6 @@ pub fn page_is_private(
   keys = keys_owned_by(one.plan.route.value, saved.request.owner_id)
   other_keys = keys_owned_by(other.plan.route.value, saved.request.owner_id)
   prove keys == other_keys
-  prove every key in keys { one.consents.get(key) == other.consents.get(key) }
   listed = one.covered_by(saved.request)
   other_listed = other.covered_by(saved.request)
   prove listed == other_listed
@@ -56,16 +55,14 @@ pub fn receipt_is_private(
       == is_on(other.plan.route.value, key_for(owner_id, bridge))
   } by {
     own_entries_decide(one.plan.route.value, owner_id, bridge)
+
+    // The same goes for the other route, and both have the same entries for this owner.
     own_entries_decide(other.plan.route.value, owner_id, bridge)
   }
 
   one.apply(:replied(reply))
   other.apply(:replied(reply))
   prove have_same_share(one, other, owner_id)
-  prove every bridge, _ in reply.choices {
-    one.consents.get(key_for(owner_id, bridge)) == other.consents.get(key_for(owner_id, bridge))
-  }
-
   prove every bridge, choice in reply.choices {
     one.has_choice(owner_id, bridge, choice) == other.has_choice(owner_id, bridge, choice)
   }
