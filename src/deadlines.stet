@@ -13,6 +13,10 @@ data Due is sql.Row { movement_id: Int, due_at: Moment }
 // This runs once, when the database's clock reaches the row's time. So it goes by that time, and
 // not by this machine's clock, which may be a little behind.
 fn pass_deadline(planner: auth.Owner, edit tx: Tx, id: Str) {
+  claim if succeeds {
+    any store.update(_, _, _, event) returned _ { event is :time_reached(_) }
+  }
+
   due = find_due(edit tx, planner, id)
   tx.must_change("update {access.requests(planner)} set due_at = null where id = {id}::int8")
   store.update(edit tx, planner, due.movement_id, :time_reached(due.due_at))

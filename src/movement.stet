@@ -97,10 +97,11 @@ pub fn Movement.apply(edit self, event: Event) {
     else => (old @plan.route.value, old @plan.version)
   }
 
+  // It leaves each bridge that it doesn't touch as it was, and asks afresh about all the others.
   claim if event is :route_changed(route) { keeps_untouched(old self, @consents, route) }
   claim if event is :route_changed(_) { asks_about_touched(old self, self) }
 
-  // This implies `is_whole`, so the store's check never has to refuse a change.
+  // A sound movement is whole, so the store's check never has to refuse a change.
   claim if is_sound(old self) { is_sound(self) }
 
   // Only a refusal outlasts its bridge's place on the route.

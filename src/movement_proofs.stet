@@ -1,4 +1,4 @@
-// Why a Movement stays sound.
+// The lemmas that a Movement's claims rest on.
 part of movement
 
 proof fn route_change_is_sound(before: Movement, after: Movement) {

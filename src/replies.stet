@@ -42,6 +42,15 @@ type Replies {}
 Replies is http.Limit { rate = rate.Rate { name: "replies", n: 600, per: 1m } }
 
 fn record_reply(_: Anyone<Replies>, edit tx: Tx, token: Str, form: http.Body) -> http.Response {
+  // Unless the link is unknown, a receipt means that the store was given all of the form's choices.
+  claim if succeeds {
+    find_link(_, token) returned none or any store.update(_, _, _, event) returned _ {
+      event is :replied(reply) and any read_choices(sent) returned choices {
+        sent == form.bytes and identical(choices, reply.choices)
+      }
+    }
+  }
+
   Link { planner, saved } =
     find_link(edit tx, token) else return page.html(404, pages.unknown_link())
   reply = Reply { request: saved.request, choices: read_choices(form.bytes), at: Clock.now() }

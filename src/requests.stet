@@ -99,6 +99,10 @@ fn send(via: Outbox, terms: Terms, planner: auth.Owner, job: jobs.Job<Unsent>) -
     }
   }
 
+  claim if succeeds and result is none {
+    any describe(_, _, _) returned asking { asking.consents.is_empty() }
+  }
+
   // The whole period is counted from a time that's read after the relay has accepted the mail.
   claim if succeeds and result is some(deadline) {
     Outbox.send returned _
@@ -119,6 +123,10 @@ fn send(via: Outbox, terms: Terms, planner: auth.Owner, job: jobs.Job<Unsent>) -
 }
 
 fn start_deadline(planner: auth.Owner, edit tx: Tx, sent: Unsent, deadline: Moment?) {
+  claim if succeeds and deadline is not none {
+    any store.update(_, _, _, event) returned _ { event is :mailed(_, _) }
+  }
+
   reply_by = deadline else return
   saved = find(edit tx, planner, sent.request_id)
   tx.must_change("update {access.requests(planner)} set due_at = {reply_by} where id = {saved.id}")
