@@ -16,12 +16,14 @@
 4. A route change voids a consent only if its bridge left the route or carries a heavier load, or if it was a consent by silence and the bridge has become critical, since that needs a yes. No owner is asked again about a bridge that the change didn't touch.
 5. An owner gets at most one request for each version of a route, and it covers all of their affected bridges.
 6. Only a bridge's owner answers for it, and only a movement's planner sees or changes it.
+7. An owner's page and receipt depend on no other owner's bridges or answers.
 
 ## Other rules
 - A bridge is known by its owner and its exact name. If either changes, that's another bridge.
 - A route may cross a bridge more than once. Its owner is asked once, about the heaviest load, and it's critical if any entry says so.
 - A route with no bridges is cleared at once.
 - Every route that's sent is a new version, even if it's the same as the last. Nobody is asked again in that case.
+- A retry with the same `Idempotency-Key`, within a day, gets the first reply and makes no new version, even if the route has changed since. A different request under that key gets 409.
 - If a load gets lighter while its owner hasn't answered, the request stands, with the heavier figure and its deadline.
 - A yes counts only by the link of the bridge's latest request. A no counts by any of that owner's links for the movement. The owner is told of each answer that wasn't recorded.
 - Links don't expire. Correcting an owner's address redirects mail that hasn't gone yet, but doesn't end a link or a deadline, or send anything again.

@@ -56,13 +56,42 @@ Send an `Idempotency-Key` header with a movement or a route, so that a retry isn
 
 ## What's proved, and what's tested
 
-These are **proved** of the code that changes a movement (src/movement.stet), for any route and any order of events:
+### Proved of a movement
+
+These hold for any route and any order of events. The claims are on `Movement.apply` (src/movement.stet), and it's proved that the store hands the database just what that call made.
 - It's cleared exactly when every bridge on its route has a yes, or isn't critical and has consent by silence, for at least its load. It's blocked exactly when one has a refusal.
-- A yes comes only from that owner's reply to the request that named the load. Only such a yes lifts a refusal.
-- Silence counts only from a deadline that was set by mailing that bridge's request, and only if the request didn't call it critical.
+- A yes comes only from that owner's reply to the request that named the load, and only such a yes lifts a refusal. If the bridge is on the route, that yes is always recorded, and so is the owner's no. A reply changes no other bridge.
+- Silence counts only from a deadline that was set by mailing that bridge's request, and only if the request didn't call it critical. Once the movement is told that the deadline has come, it always counts.
 - A route change leaves a yes as it is if its bridge stays and carries no more than was agreed. The same goes for silence and for a running deadline, unless the critical flag changes. A bridge that leaves loses its consent.
+- A bridge that's new, or heavier than its owner was told, is in that owner's request for the new version, at its full load. An owner whose own entries are the same isn't asked at all (src/movement_harms.stet).
 - The owners to ask are exactly those with a bridge asked about in this version. A request lists all of those bridges that are still its own, and no other owner's.
 
-These are **checked on every change**: each bridge on the route has been put to its owner at its load or more, and the database holds at most one request for an owner and a version.
+These proofs stop at the database. They take it that a movement starts empty, and loads as it was last saved.
 
-The rest is **only tested**. That includes saving and locking, wording, sending and retrying mail, starting a deadline only once the relay has accepted the mail, the deadline's length and acting on it in time, the planner's reports, which owner a link stands for, and keeping planners apart. The tests run the server with crashes, lost replies and races, and compare the rules with a plain model. test/largest.py runs the longest route through two copies of the built program. Nothing is tested against a real mail relay.
+### Proved of the server
+
+These claims are about which calls are made, and with what. Those that cover the whole program are at the top of src/main.stet.
+- A route change that succeeds has queued one request for each owner to ask, and none for anyone else.
+- A deadline starts only after the relay has accepted that request's mail to its owner's address. It's the whole reply period from a time that's read after that, and the mail is written for the same period.
+- An answer is given only for the request that its link found, and a receipt means that the form's choices were passed to the movement.
+- The only time that a movement is told has come is that of a deadline which was read from the database.
+
+They don't see what a SQL statement does, or whether the mail library is right about the relay. That a deadline's job runs at its time, and not before, is only tested, and relies on the server's and the database's clocks agreeing.
+
+### Proved of an owner's privacy
+
+An owner's page and receipt are the same for any two movements that have the same description, and the same bridges and consents for that owner. Mailing another owner, or their reply, changes none of that (src/privacy.stet). This covers the functions that make the two pages, and says nothing of timing. The handlers around them, and a change to another owner's bridges, are tested by running the server with and without it.
+
+### Checked at run time
+
+On every change, each bridge on the route has to have been put to its owner at its load or more. No event can break that, so it guards against rows that something else has changed. The database holds at most one request for an owner and a version.
+
+### Only tested
+
+The rest is only tested. That includes saving and locking, reading the settings and the form, wording, retrying mail, idempotency keys, the planner's reports, which request a link stands for, keeping planners apart, and keeping them from staff's routes.
+- A new movement, a route change with its retry, and a passing deadline are each run with crashes, lost replies and other faults. The gate tries a sample of those faults, and `stet test --for` tries more.
+- Replies, route changes and retries are raced against each other, and the rules are compared with a plain model.
+- A generated test tries every route as another planner.
+- test/largest.py runs the longest route through two copies of the built program.
+
+Nothing is tested against a real mail relay.
