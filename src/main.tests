@@ -2,7 +2,9 @@
 import keys
 import tasks
 import server/access_test { Customer }
-import server/scenarios { OutgoingCall, TestClient, becomes_true, checkpoint, kill, start, wait }
+import server/scenarios {
+  OutgoingCall, TestClient, anonymous, becomes_true, checkpoint, kill, start, wait,
+}
 import server/test_db
 import ./route { Crossing }
 import ./sample { critical, ordinary }
@@ -149,12 +151,30 @@ test "whatever fails as a deadline passes, a refusal that's confirmed has the la
 
 test "the server doesn't start on settings that would spoil its requests" {
   with_server(() => {
-    setting = each("REPLY_PERIOD=0", "PUBLIC_URL=consents", "MAIL_FROM=nobody", "SMTP=relay")
+    setting = each(
+      "REPLY_PERIOD=0",
+      "PUBLIC_URL=consents",
+      "PUBLIC_URL=https://consents.example.com/?from=mail",
+      "MAIL_FROM=nobody",
+      "SMTP=relay",
+    )
     kill()
     since = checkpoint()
     start([setting])
     expect becomes_true(5s, () => since.exit_codes() == [2])
     expect since.was_logged(setting.cut('=').0)
+  })
+}
+
+test "an owner can refuse by their link, even if HOSTS leaves out its name" {
+  with_server(() => {
+    start(["HOSTS=api.example.com"])
+    ann = add_planner("ann")
+    _ = plan(ann, [ordinary(register_owner("kent"), "Mill", 10)])
+    link = link_in(mail_to("kent", 1))
+    expect anonymous().with_host("consents.example.com").post(link, "Mill=no", :form).status()
+      == 200
+    expect status_of(ann) == "blocked"
   })
 }
 
