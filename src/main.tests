@@ -178,6 +178,30 @@ test "an owner can refuse by their link, even if HOSTS leaves out its name" {
   })
 }
 
+// Silence is only fair to an owner who could have refused.
+test "on any address that it starts with, an owner's browser can open their link and refuse" {
+  site = each("https://consents.example.com", "http://consents.example.com:8090")
+  (ending, hosts) = (each("", "/", "?", "/?from=mail", "/#top"), each("", "api.example.com"))
+  with_server(() => {
+    kill()
+    since = checkpoint()
+    start(["PUBLIC_URL={site}{ending}", "HOSTS={hosts}"])
+    wait(5s)
+    if ending is not "" | "/" and since.exit_codes() == [2] { return }
+
+    ann = add_planner("ann")
+    _ = plan(ann, [ordinary(register_owner("kent"), "Mill", 10)])
+    mail = mail_to("kent", 1)
+    address = mail.body.lines().first_where(line => line.starts_with(site))
+      else panic("the mail has no link")
+    link = Url.raw_parts(address) else panic("the link isn't a URL")
+    browser = anonymous().with_header("host", link.host_and_port)
+    expect browser.get(link.target()).contains("Mill: axle load")
+    expect browser.with_header("origin", site).post(link.target(), "Mill=no", :form).status() == 200
+    expect status_of(ann) == "blocked"
+  })
+}
+
 fn set_up_planner(name: Str) -> Customer {
   (planner, county) = (add_planner(name), "county{Random.below(1_000_000)}")
   owner_id = register_owner(county)
