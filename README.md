@@ -19,9 +19,9 @@ In production, build it with `stet release`, and set DATABASE_URL. Several copie
 | `ADMIN_TOKEN` | The first staff account's token, of at least 16 bytes |
 | `SMTP`, `SMTP_LOGIN` | The relay as HOST:PORT, which needs TLS, and if it has a login, user:password@HOST |
 | `MAIL_FROM` | The address that mail comes from |
-| `PUBLIC_URL` | Where owners reach the service. Links begin with it |
+| `PUBLIC_URL` | Where owners reach the service. Links begin with it, so it can't have a query |
 | `REPLY_PERIOD` | How long an owner has to reply, from `1s` to `365d`. The default is `5d` |
-| `HOST`, `PORT`, `HOSTS` | Where it listens (127.0.0.1:8080), and the names that it answers to, which have to include PUBLIC_URL's |
+| `HOST`, `PORT`, `HOSTS` | Where it listens (127.0.0.1:8080), and any names that it answers to besides PUBLIC_URL's |
 
 ## Using it
 

@@ -64,7 +64,7 @@ fn add_routes(edit router: http.Router<Text>, outbox: Outbox, terms: Terms) {
   router.health("/healthz", () => true)
 }
 
-// HOSTS lists the names that the server answers to, and DATABASE_URL names the database.
+// HOSTS lists any names besides PUBLIC_URL's, and DATABASE_URL names the database.
 pub fn main() {
   system.private_file_modes()  // so that this machine's other users can't read what it saves
   host = settings.host("HOST") else "127.0.0.1"
@@ -74,12 +74,15 @@ pub fn main() {
     fail config.invalid("ADMIN_TOKEN", "it's under 16 bytes, so it could be guessed")
   }
 
-  // A body has room for the longest route, with the longest names.
-  http_config = http.Config { max_body: 1 << 20, staff_role: Int(Role.staff) }
+  terms = Terms.from_settings()
+  http_config = http.Config {
+    max_body: 1 << 20,  // room for the longest route, with the longest names
+    staff_role: Int(Role.staff),
+    public_url: terms.public_url,  // so that it answers to the name in its own links
+  }
 
   // Check the settings first, since a migration can't be undone.
   http_config.validate(host)
-  terms = Terms.from_settings()
   _ = Outbox.from_settings()
 
   // Every change to a movement takes its lock in store.stet. So when many of its mails go out at

@@ -157,6 +157,7 @@ test "the server doesn't start on settings that would spoil its requests" {
       "PUBLIC_URL=https://consents.example.com/?from=mail",
       "MAIL_FROM=nobody",
       "SMTP=relay",
+      "SMTP=log",  // PUBLIC_URL is public here, and owners who aren't mailed would count as silent.
     )
     kill()
     since = checkpoint()

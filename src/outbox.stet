@@ -11,7 +11,10 @@ pub fn Outbox.from_settings() -> Outbox {
   sender = settings.parsed("MAIL_FROM", smtp.Address.parse, "an email address")
     else fail settings.invalid("MAIL_FROM", "is required")
   var relay = mail.relay("SMTP") catch _ {
-    fail settings.invalid("SMTP", "has to be HOST:PORT, or log")
+    fail settings.invalid(
+      "SMTP",
+      "has to be HOST:PORT, or log if the server has no public name or address",
+    )
   }
 
   if settings.has("SMTP_LOGIN") { relay = relay.with_login_from_env("SMTP_LOGIN") }

@@ -15,16 +15,17 @@ import ./movement { Movement, Request }
 import ./outbox { Outbox }
 import ./store
 
-pub data Terms { public_url: Text, reply_period: Duration }
+pub data Terms { public_url: Url, reply_period: Duration }
 
 pub fn Terms.from_settings() -> Terms {
   public_url = settings.url("PUBLIC_URL") else fail settings.invalid("PUBLIC_URL", "is required")
+  if Str(public_url).has('?') { fail settings.invalid("PUBLIC_URL", "can't have a query") }
   reply_period = settings.duration("REPLY_PERIOD") else (24h * 5)
   if not (1s <= reply_period <= 24h * 365) {
     fail settings.invalid("REPLY_PERIOD", "has to be from 1s to 365d")
   }
 
-  Terms { public_url: Str(public_url).trim_suffix("/"), reply_period }
+  Terms { public_url, reply_period }
 }
 
 pub data SavedRequest is Row { id: Int, movement_id: Int, request: Request }
@@ -117,7 +118,7 @@ fn send(via: Outbox, terms: Terms, planner: auth.Owner, job: jobs.Job<Unsent>) -
   })
 
   if asking.consents.is_empty() { return none }
-  link = "{terms.public_url}/replies/{job.value.token}"
+  link = "{Str(terms.public_url).trim_suffix("/")}/replies/{job.value.token}"
   via.send(job.idempotency_key, address, letters.request(asking, link, terms.reply_period))
   Clock.now() + terms.reply_period
 }

@@ -17,7 +17,7 @@ SETTINGS = {
     "ADMIN_TOKEN": TOKEN,
     "SMTP": "log",
     "MAIL_FROM": "consents@example.com",
-    "PUBLIC_URL": "http://consents.example.com/",
+    "PUBLIC_URL": "http://localhost/",
     "REPLY_PERIOD": "2s",
 }
 
@@ -57,7 +57,7 @@ def answer(copy, link, choices):
 
 def links():
     logs = "".join(log_of(port).read_text(errors="replace") for port in PORTS)
-    return re.findall(r"consents\.example\.com(/replies/[0-9a-f]{64})", logs)
+    return re.findall(r"localhost(/replies/[0-9a-f]{64})", logs)
 
 
 def status():
