@@ -106,3 +106,19 @@ test "a mail that's on its way as the load rises starts no deadline for the heav
     expect shown.json_at("route.1.reply_by") == "null"
   })
 }
+
+test "a request that's sent again after the period was shortened still gives the days that it named" {
+  with_server(() => {
+    (ann, kent) = (add_planner("ann"), register_owner("kent"))
+    set_peer("smtp", :drop)  // It takes the mail, but doesn't confirm it.
+    _ = plan(ann, [ordinary(kent, "Mill", 10)])
+    expect mail_to("kent", 1).contains("within 5 days")
+    kill()
+    set_peer("smtp", :ok)
+    start(["REPLY_PERIOD=1d"])
+    _ = mail_to("kent", 2)
+
+    skip(119h)
+    expect status_of(ann) == "waiting"
+  })
+}
