@@ -2,8 +2,8 @@ import keys
 import server/scenarios { anonymous, kill, move_clock, set_peer, start, wait }
 import ./sample { critical, ordinary }
 import ./scene {
-  add_planner, answer, link_in, mail_to, plan, register_owner, reroute, skip, status_of, test_keys,
-  with_server,
+  add_planner, answer, link_in, mail_to, mails_to, plan, register_owner, reroute, skip, status_of,
+  test_keys, with_server,
 }
 
 with scenarios
@@ -120,5 +120,29 @@ test "a request that's sent again after the period was shortened still gives the
 
     skip(119h)
     expect status_of(ann) == "waiting"
+  })
+}
+
+// A mailbox may keep any one of the copies, so each has to be true.
+test "whatever happens between tries, the deadline is the one that every copy of a request named" {
+  (first_hours, later_hours) = (each(2, 5), each(2, 5))
+  (is_cut_off, is_rerouted) = (each(false, true), each(false, true))
+  with_server(() => {
+    (ann, kent) = (add_planner("ann"), register_owner("kent"))
+    start(["REPLY_PERIOD={first_hours}h"])
+    set_peer("smtp", if is_cut_off { :slow(5s) } else { :drop })
+    _ = plan(ann, [ordinary(kent, "Mill", 10), ordinary(kent, "Ford", 10)])
+    _ = mail_to("kent", 1)
+    if is_rerouted { _ = reroute(ann, 1, [ordinary(kent, "Mill", 9)]) }
+    kill()
+    set_peer("smtp", :ok)
+    start(["REPLY_PERIOD={later_hours}h"])
+    _ = mail_to("kent", 2)
+    for mail in mails_to("kent") { expect mail.contains("within {first_hours} hours") }
+
+    skip(1h * first_hours - 1m)
+    expect status_of(ann) == "waiting"
+    skip(1m)
+    expect status_of(ann) == "cleared"
   })
 }
