@@ -51,14 +51,14 @@ claim before store.update(_, _, movement_id, event) inside planning.change_route
   }
 }
 
-fn add_routes(edit router: http.Router<Text>, outbox: Outbox, terms: Terms) {
+fn add_routes(edit router: http.Router<Text>, outbox: Outbox) {
   from outbox
 
   accounts.add_routes(edit router)
   owners.add_routes(edit router)
   planning.add_routes(edit router)
   replies.add_routes(edit router)
-  router.background(() => requests.run_mails(outbox, terms))
+  router.background(() => requests.run_mails(outbox))
   router.background(() => reports.run_mails(outbox))
   router.background(deadlines.run)
   router.health("/healthz", () => true)
@@ -94,14 +94,14 @@ pub fn main() {
   // connections. Each has its own copy of anything that's created inside this call.
   cores.each(config.core_count(port), _ => {
     outbox = Outbox.from_settings()
-    with Db = opened {
+    with Db = opened, settings.Given = settings.give(terms) {
       http.serve(
         host,
         port,
         http_config,
         request => access.sign_in(request, admin_token),
         http.json_errors,
-        router => add_routes(edit router, outbox, terms),
+        router => add_routes(edit router, outbox),
       )
     }
   })

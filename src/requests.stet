@@ -4,6 +4,7 @@ import json { Json }
 import settings
 import sha256
 import sql { Row }
+import time
 import server/auth
 import server/db { Tx }
 import server/jobs
@@ -30,10 +31,17 @@ pub fn Terms.from_settings() -> Terms {
 
 pub data SavedRequest is Row { id: Int, movement_id: Int, request: Request }
 
-// The link's token is kept here until the mail has gone, so that every try has the same link.
-// After that only its hash is left.
-data Unsent { request_id: Int, token: Text }
+// Every try has to give the same link and period, since a mailbox may keep any one copy. Once the
+// mail has gone, only the token's hash is left.
+data Unsent { request_id: Int, token: Text, reply_period: time.Milliseconds? = none }
 Unsent is Json { is_saved = true }
+
+// Only a job that an earlier release saved has no period of its own.
+fn Unsent.period(self, terms: Terms) -> Duration {
+  claim if @reply_period is some(own) { result == own }
+
+  @reply_period else terms.reply_period
+}
 
 data Mails {}
 
@@ -72,10 +80,12 @@ fn ask(edit tx: Tx, planner: auth.Owner, movement_id: Int, owner_id: Int, versio
     returning id
     """))
 
-  Mails {}.add(edit tx, planner, Unsent { request_id, token })
+  reply_period = settings.Given<Terms>.get().reply_period
+  Mails {}.add(edit tx, planner, Unsent { request_id, token, reply_period })
 }
 
-pub fn run_mails(via: Outbox, terms: Terms) {
+pub fn run_mails(via: Outbox) {
+  terms = settings.Given<Terms>.get()
   Mails {}.run(
     :one_peer,
     (planner: auth.Owner, job: jobs.Job<Unsent>) => send(via, terms, planner, job),
@@ -94,7 +104,7 @@ fn send(via: Outbox, terms: Terms, planner: auth.Owner, job: jobs.Job<Unsent>) -
         and (any owner_of(_, whose) returned owner { whose == saved and to == owner.email })
         and any describe(_, _, described) returned asking {
           described == saved and any letters.request(listed, _, period) returned written {
-            listed == asking and period == terms.reply_period and written == letter
+            listed == asking and period == job.value.period(terms) and written == letter
           }
         }
     }
@@ -108,7 +118,7 @@ fn send(via: Outbox, terms: Terms, planner: auth.Owner, job: jobs.Job<Unsent>) -
   claim if succeeds and result is some(deadline) {
     Outbox.send returned _
       and after Outbox.send(_, _, _, _) returned _ {
-        any Clock.now() returned now { deadline == now + terms.reply_period }
+        any Clock.now() returned now { deadline == now + job.value.period(terms) }
       }
   }
 
@@ -119,8 +129,9 @@ fn send(via: Outbox, terms: Terms, planner: auth.Owner, job: jobs.Job<Unsent>) -
 
   if asking.consents.is_empty() { return none }
   link = "{Str(terms.public_url).trim_suffix("/")}/replies/{job.value.token}"
-  via.send(job.idempotency_key, address, letters.request(asking, link, terms.reply_period))
-  Clock.now() + terms.reply_period
+  reply_period = job.value.period(terms)
+  via.send(job.idempotency_key, address, letters.request(asking, link, reply_period))
+  Clock.now() + reply_period
 }
 
 fn start_deadline(planner: auth.Owner, edit tx: Tx, sent: Unsent, deadline: Moment?) {

@@ -1,3 +1,4 @@
+import json
 import keys
 import server/scenarios { becomes_true, checkpoint, kill, move_clock, set_peer, start, wait }
 import server/test_db
@@ -94,4 +95,9 @@ test "a request that hasn't gone yet drops the bridges that a change took from i
     expect becomes_true(5m, () => test_db.rows("select id from st_jobs").is_empty())
     expect mails_to("rail").is_empty()
   })
+}
+
+test "a request that an earlier release queued gets the operator's period" {
+  saved = json.decode<Unsent>(`{"request_id":1,"token":"a"}`)
+  expect saved.period(Terms { public_url: "https://consents.example.com", reply_period: 2h }) == 2h
 }
