@@ -115,3 +115,17 @@ test "a link's token isn't logged, or kept once its mail has gone" {
     expect test_db.rows("select id from st_jobs where queue = 'requests'").is_empty()
   })
 }
+
+test "a yes to an old, heavier load isn't called recorded because a lighter one has a yes" {
+  with_server(() => {
+    (ann, kent) = (add_planner("ann"), register_owner("kent"))
+    _ = plan(ann, [critical(kent, "Mill", 20)])
+    heavier = link_in(mail_to("kent", 1))
+    _ = answer(heavier, "Mill=no")
+    _ = reroute(ann, 1, [critical(kent, "Mill", 10)])
+    _ = answer(link_in(mail_to("kent", 2)), "Mill=yes")
+
+    expect answer(heavier, "Mill=yes").contains("Mill: <strong>not recorded")
+    expect reroute(ann, 1, [critical(kent, "Mill", 20)]).text_at("status") == "waiting"
+  })
+}
