@@ -5,8 +5,8 @@ import json { Json }
 import sql { Row }
 import ./consent { Choice, Consent }
 import ./route {
-  Crossing, Route, bridge_key, demands, is_critical_on, is_heaviest, is_on, key_for, key_of,
-  keys_differ, keys_owned_by,
+  Crossing, Route, bridge_key, demands, is_critical_on, is_heaviest, is_on, key_for,
+  key_names_bridge, key_of, keys_differ, keys_owned_by,
 }
 
 pub type Status = waiting | cleared | blocked

@@ -1,4 +1,4 @@
-// What owners count on when a route changes, put in their terms. Nothing calls this code.
+// What owners count on, put in their terms. Nothing calls this code.
 part of movement
 
 // No bridge joins the route, or carries more than its owner was told, without being in that owner's
@@ -43,6 +43,30 @@ pub fn bystander_is_not_asked(edit movement: Movement, route: Route, owner_id: I
   }
 
   not movement.owners_to_ask().has(owner_id)
+}
+
+// A receipt calls an answer recorded only if that very answer is now on file, or if it's a no and a
+// refusal stands. Any other answer has changed nothing.
+pub fn receipt_is_true(
+  edit movement: Movement,
+  reply: Reply,
+  bridge: Text,
+  choice: Choice,
+) -> Bool {
+  proved require is_sound(movement) and reply.choices.get(bridge) == choice
+  claim result
+
+  key = bridge_key(reply.request.owner_id, bridge)
+  earlier = copy movement.consents.get(key)
+  if earlier is some(consent) {
+    proof key_names_bridge(consent.asked, reply.request.owner_id, bridge)
+  }
+
+  movement.apply(:replied(reply))
+  is_told = movement.has_choice(reply.request.owner_id, bridge, choice)
+  if not is_told { return movement.consents.get(key) == earlier }
+  now = movement.consents.get(key) else return false
+  now.answer == choice.answer and (choice == :no or now.answered_at == reply.at)
 }
 
 pub spec fn has_same_entries(one: [Crossing], other: [Crossing], owner_id: Int) -> Bool {

@@ -4,7 +4,7 @@ import ./movement { Event, Movement, Reply, is_sound }
 import ./pages
 import ./replies
 import ./requests { SavedRequest }
-import ./route { Crossing, is_on, key_for, key_of, keys_owned_by }
+import ./route { Crossing, is_on, key_for, key_names_bridge, key_of, keys_owned_by }
 
 // The two may differ in anything else, including their status.
 spec fn have_same_share(one: Movement, other: Movement, owner_id: Int) -> Bool {
@@ -112,9 +112,4 @@ proof fn own_entries_decide(route: [Crossing], owner_id: Int, bridge: Text) {
   } by {
     key_names_bridge(crossing, owner_id, bridge)
   }
-}
-
-proof fn key_names_bridge(crossing: Crossing, owner_id: Int, bridge: Text) {
-  claim (key_of(crossing) == key_for(owner_id, bridge))
-    == (crossing.owner_id == owner_id and crossing.bridge == bridge)
 }

@@ -25,6 +25,11 @@ pub proof fn keys_differ(a: Crossing, b: Crossing) {
   claim (key_of(a) == key_of(b)) == (a.owner_id == b.owner_id and a.bridge == b.bridge)
 }
 
+pub proof fn key_names_bridge(crossing: Crossing, owner_id: Int, bridge: Text) {
+  claim (key_of(crossing) == key_for(owner_id, bridge))
+    == (crossing.owner_id == owner_id and crossing.bridge == bridge)
+}
+
 pub fn Crossing.key(self) -> Text {
   claim result == key_of(self)
 
