@@ -259,10 +259,16 @@ pub fn Movement.is_whole(self) -> Bool {
   })
 }
 
-pub fn Movement.has_choice(self, owner_id: Int, bridge: Str, choice: Choice) -> Bool {
-  claim result == (@consents.get(key_for(owner_id, bridge))?.answer == choice.answer)
+// Returns whether a choice that was sent by the request's link is the bridge's answer. A yes to a
+// later request was about another load, or on other terms.
+pub fn Movement.has_choice(self, request: Request, bridge: Str, choice: Choice) -> Bool {
+  claim result
+    == (@consents.get(key_for(request.owner_id, bridge)) is some(consent)
+      and consent.answer == choice.answer
+      and (choice == :no or consent.asked_in == request.version))
 
-  @consents.get(bridge_key(owner_id, bridge))?.answer == choice.answer
+  consent = @consents.get(bridge_key(request.owner_id, bridge)) else return false
+  consent.answer == choice.answer and (choice == :no or request.version == consent.asked_in)
 }
 
 // Returns the owners who need a request for the route's current version.

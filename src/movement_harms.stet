@@ -63,7 +63,7 @@ pub fn receipt_is_true(
   }
 
   movement.apply(:replied(reply))
-  is_told = movement.has_choice(reply.request.owner_id, bridge, choice)
+  is_told = movement.has_choice(reply.request, bridge, choice)
   if not is_told { return movement.consents.get(key) == earlier }
   now = movement.consents.get(key) else return false
   now.answer == choice.answer and (choice == :no or now.answered_at == reply.at)

@@ -64,7 +64,7 @@ pub fn receipt_is_private(
   other.apply(:replied(reply))
   prove have_same_share(one, other, owner_id)
   prove every bridge, choice in reply.choices {
-    one.has_choice(owner_id, bridge, choice) == other.has_choice(owner_id, bridge, choice)
+    one.has_choice(reply.request, bridge, choice) == other.has_choice(reply.request, bridge, choice)
   }
 
   first = replies.receipt(one, reply, token)

@@ -63,7 +63,7 @@ pub fn receipt(changed: Movement, reply: Reply, token: Str) -> Html {
   lines = reply.choices.map((bridge, choice) => pages.ReceiptLine {
     bridge,
     choice,
-    is_recorded: changed.has_choice(reply.request.owner_id, bridge, choice),
+    is_recorded: changed.has_choice(reply.request, bridge, choice),
   })
 
   pages.receipt(lines, token)
