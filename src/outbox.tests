@@ -1,7 +1,8 @@
 import keys
 import server/scenarios { Behavior, becomes_true, set_peer_behavior, wait }
+import ./route { Crossing }
 import ./sample { ordinary }
-import ./scene { add_planner, mails_to, plan, register_owner, test_keys, with_server }
+import ./scene { add_planner, mails_to, plan, register_owner, skip, test_keys, with_server }
 
 with scenarios
 with Keys, keys.KeyChecks = test_keys()
@@ -16,5 +17,35 @@ test "requests to an address that the relay refuses don't hold up another owner'
       _ = plan(ann, [ordinary(kent, "Ford", 10)])
       expect becomes_true(2s, () => mails_to("kent").size == number)
     }
+  })
+}
+
+test "however the relay refuses an address, other mail goes at once, and that mail isn't lost" {
+  refusal = each(450, 452, 550, 552, 553, 554)
+  is_report = each(false, true)
+  with_server(() => {
+    (ann, kent) = (add_planner("ann"), register_owner("kent"))
+    sender = if is_report { add_planner("gone") } else { ann }
+    route: List<Crossing> = if is_report {
+      []
+    } else {
+      [ordinary(register_owner("gone"), "Mill", 10)]
+    }
+
+    set_peer_behavior("smtp", Behavior { response: :status(refusal), path: "gone@example.com" })
+    for _ in 0..50 { _ = plan(sender, route) }
+    for number in 1..=4 {
+      wait(5s)
+      _ = plan(ann, [ordinary(kent, "Ford", 10)])
+      _ = plan(ann, [])
+      expect becomes_true(
+        2s,
+        () => mails_to("kent").size == number and mails_to("ann").size == number,
+      )
+    }
+
+    set_peer_behavior("smtp", Behavior { path: "gone@example.com" })
+    skip(10m)
+    expect becomes_true(1m, () => mails_to("gone").size == 50)
   })
 }
