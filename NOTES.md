@@ -28,7 +28,7 @@
 - A yes counts only by the link of the bridge's latest request. A no counts by any of that owner's links for the movement. The owner is told of each answer that wasn't recorded.
 - Links don't expire. Correcting an owner's address redirects mail that hasn't gone yet, but doesn't end a link or a deadline, or send anything again.
 - A new reply period applies to routes that are sent after it's set. A request that's already queued keeps its own.
-- A mail is retried until the relay accepts it, even if the relay refuses its address.
+- A mail is retried until the relay accepts it. If the relay refuses its address, that's every five minutes, and holds up no mail to anyone else.
 - A request that hasn't gone yet leaves out bridges that later routes took from it, and isn't sent if none are left.
 - A planner is mailed when a version is cleared or blocked, and when the movement goes back to waiting. A report that has become untrue before it's sent is dropped, and an account with no address gets none.
 - Staff see only their own movements.

@@ -46,7 +46,11 @@ pub fn Outbox.send(self, key: Str, to: Str, letter: Letter) {
     text: letter.text,
   })
 
-  // Even a mail that's refused for good is kept, since staff can correct its address.
-  if verdict is :give_up(reason, _) { fail error.other("the relay refused a mail: {reason}") }
+  // Even a mail that's refused for good is kept, since staff can correct its address. It waits as a
+  // deferred one does, so that its tries don't crowd out other mail.
+  if verdict is :give_up(reason, _) {
+    return jobs.require_sent(:retry(error.with_retry_after(reason, 5m)))
+  }
+
   jobs.require_sent(verdict)
 }
