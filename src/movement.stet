@@ -253,6 +253,13 @@ fn Movement.apply_deadlines(edit self, now: Moment) {
 // Returns whether every bridge on the route has been put to its owner, at its load or more.
 pub fn Movement.is_whole(self) -> Bool {
   claim if is_sound(self) { result }
+  claim every crossing in @plan.route.value {
+    if result {
+      @consents.get(key_of(crossing)) is some(consent)
+        and (consent.asked.owner_id, consent.asked.bridge) == (crossing.owner_id, crossing.bridge)
+        and consent.asked.axle_load_kg >= crossing.axle_load_kg
+    }
+  }
 
   @plan.route.value.all(crossing => {
     @consents.get(crossing.key()) is some(consent) and consent.is_about(crossing)
