@@ -1,15 +1,20 @@
 # Notes
 
 ## Open questions about the spec
+- **What should correcting a wrong address do?** It only redirects mail that hasn't gone yet, and links never expire. So whoever got the earlier mail can still consent to a critical bridge, or lift the real owner's refusal, and their silence counts though the real owner was never mailed. We could end those links and deadlines and mail the request again, but that's a second request for one version, and is needless if the owner has merely moved.
+- **Does a refusal follow the bridge, or its name?** Its exact name, in one movement. If a planner respells it, even in a way that looks the same, or enters a new movement, the owner gets a fresh request, and silence clears it. Only a register of bridges would stop that, or stop a planner from unflagging a critical bridge.
+- **Should an owner who refuses an outdated, heavier load be asked about the lighter one?** They aren't. If 120 t is corrected to 12 t before they answer, they still see 120 t, and their no blocks the movement. The planner sees a no beside 12 t, and has to change the load again to ask about it. Asking at once would trouble owners at every lighter load.
 - **Whose figure is the axle load?** We take it as the load that this movement puts on the bridge, since a route change can make it heavier. The planner enters it, with the bridge's owner and its critical flag, and nothing checks them against a register of bridges.
 - **Heavier than what?** Than the load that the owner was asked about. So a yes for 10 t stands if the load drops to 8 t and then rises to 9 t.
-- **How long is the reply deadline?** Five calendar days, unless the operator sets another period. It starts when the mail relay accepts the request. A later bounce isn't noticed.
+- **How long is the reply deadline?** Five calendar days, unless the operator sets another period. It starts when the mail relay accepts the request. A later bounce isn't noticed, so that owner's silence counts. Nor does it pause while the service is down, when nobody can refuse.
 - **Does a route change end a refusal?** Only while the bridge is off the route. If its load changes, or it leaves and comes back, the owner is asked again, but the refusal blocks the movement until they say yes.
 - **What if only the critical flag changes?** A yes or a no stands. Otherwise the owner is asked again, since the last mail told them the wrong thing about what silence means. So a bridge that becomes critical loses a consent by silence, though the spec voids consents only for two other reasons.
 - **May an owner change an answer, or answer late?** Yes, at any time. So a refusal can block a movement that had been cleared.
 - **"At most one request", or "retried until it's accepted"?** If the relay takes a mail and its confirmation is lost, both can't hold. We send the same request again, with the same link and Message-ID.
 
 ## Rules that must always hold
+An owner here is whoever has a link that was mailed to that owner's address.
+
 1. A movement is cleared only when every critical bridge has its owner's yes, and every other bridge has a yes or a deadline that passed in silence, each for at least the load that it will carry.
 2. A refusal blocks the movement while its bridge is on the route, and only that owner's yes lifts it.
 3. An owner's silence never counts until they've been mailed and have had the whole reply period.
@@ -25,12 +30,11 @@
 - Every route that's sent is a new version, even if it's the same as the last. Nobody is asked again in that case.
 - A retry with the same `Idempotency-Key`, within a day, gets the first reply and makes no new version, even if the route has changed since. A different request under that key gets 409.
 - If a load gets lighter while its owner hasn't answered, the request stands, with the heavier figure and its deadline.
-- A yes counts only by the link of the bridge's latest request. A no counts by any of that owner's links for the movement. The owner is told of each answer that wasn't recorded.
-- Links don't expire. Correcting an owner's address redirects mail that hasn't gone yet, but doesn't end a link or a deadline, or send anything again.
+- An answer counts only while its bridge is on the route. A yes has to come by the link of the bridge's latest request, and a no by any of that owner's links for the movement. The owner is told of each answer that wasn't recorded.
 - A new reply period applies to routes that are sent after it's set. A request that's already queued keeps its own.
 - A mail is retried until the relay accepts it. If the relay refuses its address, that's every five minutes, and holds up no mail to anyone else.
 - A request that hasn't gone yet leaves out bridges that later routes took from it, and isn't sent if none are left.
 - A planner is mailed when a version is cleared or blocked, and when the movement goes back to waiting. A report that has become untrue before it's sent is dropped, and an account with no address gets none.
-- Staff see only their own movements.
+- Staff see only their own movements, though they can make a token for any account. `ADMIN_TOKEN` keeps working if the first account is given a token.
 - Names have up to 100 characters and a description up to 500, on one line. A load is in whole kilograms.
 - One address may send 600 replies a minute.

@@ -22,6 +22,7 @@ In production, build it with `stet release`, and set DATABASE_URL. Several copie
 | `PUBLIC_URL` | Where owners reach the service. Links begin with it, so it can't have a query |
 | `REPLY_PERIOD` | How long an owner has to reply, from `1s` to `365d`. The default is `5d` |
 | `HOST`, `PORT`, `HOSTS` | Where it listens (127.0.0.1:8080), and any names that it answers to besides PUBLIC_URL's |
+| `STET_BEHIND_PROXY` | Set it to `https` or `http` if there's a proxy in front. Otherwise all owners share one limit on replies, and a stranger who uses it up keeps them from refusing |
 
 ## Using it
 
@@ -56,11 +57,14 @@ Send an `Idempotency-Key` header with a movement or a route, so that a retry isn
 
 ## What's proved, and what's tested
 
+An owner here is whoever has a link, and being mailed means that the relay accepted the mail. Nothing shows that it reached the right person.
+
 ### Proved of a movement
 
 These hold for any route and any order of events. The claims are on `Movement.apply` (src/movement.stet), and it's proved that the store hands the database just what that call made.
 - It's cleared exactly when every bridge on its route has a yes, or isn't critical and has consent by silence, for at least its load. It's blocked exactly when one has a refusal.
 - A yes comes only from that owner's reply to the request that named the load, and only such a yes lifts a refusal. If the bridge is on the route, that yes is always recorded, and so is the owner's no. A reply changes no other bridge.
+- An answer is called recorded only if it's now on file, or is a no where a refusal already stands. Any other answer has changed nothing.
 - Silence counts only from a deadline that was set by mailing that bridge's request, and only if the request didn't call it critical. Once the movement is told that the deadline has come, it always counts.
 - A route change leaves a yes as it is if its bridge stays and carries no more than was agreed. The same goes for silence and for a running deadline, unless the critical flag changes. A bridge that leaves loses its consent.
 - A bridge that's new, or heavier than its owner was told, is in that owner's request for the new version, at its full load. An owner whose own entries are the same isn't asked at all (src/movement_harms.stet).
@@ -72,7 +76,7 @@ These proofs stop at the database. They take it that a movement starts empty, an
 
 These claims are about which calls are made, and with what. Those that cover the whole program are at the top of src/main.stet.
 - A route change that succeeds has queued one request for each owner to ask, and none for anyone else.
-- A deadline starts only after the relay has accepted that request's mail to its owner's address. It's the whole reply period from a time that's read after that, and the mail is written for the same period.
+- A deadline starts only after the relay has accepted that request's mail to its owner's address. It's the whole reply period from a time that's read after that, and the mail is written for the same period. That's the period saved with the request's job, so every try has the same one.
 - An answer is given only for the request that its link found, and a receipt means that the form's choices were passed to the movement.
 - The only time that a movement is told has come is that of a deadline which was read from the database.
 
@@ -88,10 +92,10 @@ On every change, each bridge on the route has to have been put to its owner at i
 
 ### Only tested
 
-The rest is only tested. That includes saving and locking, reading the settings and the form, wording, retrying mail, idempotency keys, the planner's reports, which request a link stands for, keeping planners apart, and keeping them from staff's routes.
+The rest is only tested. That includes saving and locking, reading the settings and the form, what the mails and pages say (including their lists of bridges and their links), retrying mail, idempotency keys, the planner's reports, which request a link stands for, keeping planners apart, and keeping them from staff's routes.
 - A new movement, a route change with its retry, and a passing deadline are each run with crashes, lost replies and other faults. The gate tries a sample of those faults, and `stet test --for` tries more.
 - Replies, route changes and retries are raced against each other, and the rules are compared with a plain model.
 - A generated test tries every route as another planner.
 - test/largest.py runs the longest route through two copies of the built program.
 
-Nothing is tested against a real mail relay.
+The tests' mail relay is simulated.
