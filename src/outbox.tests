@@ -13,7 +13,7 @@ test "requests to an address that the relay refuses don't hold up another owner'
     set_peer_behavior("smtp", Behavior { response: :status(550), path: "gone@example.com" })
     for _ in 0..100 { _ = plan(ann, [ordinary(gone, "Mill", 10)]) }
     for number in 1..=6 {
-      wait(10s)
+      if number == 4 { skip(6m) } else { wait(10s) }  // After the skip, they're all due again.
       _ = plan(ann, [ordinary(kent, "Ford", 10)])
       expect becomes_true(2s, () => mails_to("kent").size == number)
     }
