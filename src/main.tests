@@ -9,16 +9,12 @@ import server/test_db
 import ./route { Crossing }
 import ./sample { critical, ordinary }
 import ./scene {
-  add_planner, admin, answer, link_in, mail_to, mails_to, plan, register_owner, reroute, skip,
-  status_of, test_keys, with_server,
+  add_planner, admin, answer, finish_jobs, link_in, mail_to, mails_to, plan, register_owner,
+  reroute, skip, status_of, test_keys, with_server,
 }
 
 with scenarios
 with Keys, keys.KeyChecks = test_keys()
-
-fn finish_jobs() {
-  expect becomes_true(20m, () => test_db.rows("select id from st_jobs").is_empty())
-}
 
 test "whatever fails, an owner gets one request, and its link works" {
   set_time_limit(5m)

@@ -4,8 +4,8 @@ import server/scenarios { anonymous, checkpoint }
 import server/test_db
 import ./sample { critical, ordinary }
 import ./scene {
-  add_planner, answer, link_in, mail_to, plan, register_owner, reroute, status_of, test_keys,
-  with_server,
+  add_planner, answer, bridges_in, finish_jobs, link_in, mail_to, mails_to, plan, register_owner,
+  reroute, skip, status_of, summary_of, test_keys, with_server,
 }
 
 with scenarios
@@ -127,5 +127,53 @@ test "a yes to an old, heavier load isn't called recorded because a lighter one 
 
     expect answer(heavier, "Mill=yes").contains("Mill: <strong>not recorded")
     expect reroute(ann, 1, [critical(kent, "Mill", 20)]).text_at("status") == "waiting"
+  })
+}
+
+test "an owner who refuses a load that has since got lighter is asked about the present one" {
+  with_server(() => {
+    (ann, kent, rail) = (add_planner("ann"), register_owner("kent"), register_owner("rail"))
+    ford = ordinary(kent, "Ford", 12_000)
+    _ = plan(ann, [ordinary(rail, "Arch", 120_000), ford])
+    finish_jobs()
+    first = link_in(mail_to("rail", 1))
+    fords_deadline = ann.get("/movements/1").text_at("route.1.reply_by")
+    _ = reroute(ann, 1, [ordinary(rail, "Arch", 12_000), ford])
+    finish_jobs()
+    expect mails_to("rail").size == 1
+
+    expect answer(first, "Arch=no").contains("Arch: refusal recorded")
+    expect summary_of(ann) == "blocked at 3: Arch no, Ford waiting"
+    request = mail_to("rail", 2)
+    expect bridges_in(request) == ["Arch: axle load 12,000 kg"]
+    expect mail_to("ann", 1).header("subject") == "Blocked: movement 1, route version 3"
+    expect ann.get("/movements/1").text_at("route.1.reply_by") == fords_deadline
+
+    expect answer(first, "Arch=yes").contains("Arch: <strong>not recorded")
+    for link in [first, link_in(request)] { _ = answer(link, "Arch=no") }
+    finish_jobs()
+    expect summary_of(ann) == "blocked at 3: Arch no, Ford waiting"
+    expect mails_to("rail").size == 2 and mails_to("kent").size == 1 and mails_to("ann").size == 1
+
+    _ = answer(link_in(request), "Arch=yes")
+    expect summary_of(ann) == "waiting at 3: Arch yes, Ford waiting"
+  })
+}
+
+test "one reply that refuses several outdated loads makes one version and one request" {
+  with_server(() => {
+    (ann, kent) = (add_planner("ann"), register_owner("kent"))
+    weir = ordinary(kent, "Weir", 12_000)
+    _ = plan(ann, [ordinary(kent, "Mill", 12_000), ordinary(kent, "Ford", 12_000), weir])
+    link = link_in(mail_to("kent", 1))
+    _ = reroute(ann, 1, [ordinary(kent, "Mill", 8_000), ordinary(kent, "Ford", 9_000), weir])
+
+    _ = answer(link, "Mill=no&Ford=no&Weir=no")
+    expect summary_of(ann) == "blocked at 3: Mill no, Ford no, Weir no"
+    expect bridges_in(mail_to("kent", 2))
+      == ["Mill: axle load 8,000 kg", "Ford: axle load 9,000 kg"]
+    skip(121h)
+    expect summary_of(ann) == "blocked at 3: Mill no, Ford no, Weir no"
+    expect mails_to("kent").size == 2
   })
 }

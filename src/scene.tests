@@ -66,6 +66,10 @@ pub fn reroute(planner: TestClient, id: Int, route: List<Crossing>) -> Reply {
   planner.put("/movements/{id}/route", json.object().put("route", route).finish())
 }
 
+pub fn finish_jobs() {
+  expect becomes_true(20m, () => test_db.rows("select id from st_jobs").is_empty())
+}
+
 pub fn mails_to(name: Str) -> List<OutgoingCall> {
   Checkpoint {}.outgoing_calls("MAIL {name}@example.com")
 }
@@ -83,10 +87,25 @@ pub fn link_in(mail: OutgoingCall) -> Text {
     else panic("the mail has no link")
 }
 
+// Returns the bridges that a request lists, each as in "Mill: axle load 12,000 kg".
+pub fn bridges_in(mail: OutgoingCall) -> List<Text> {
+  mail.body.lines().filter_map(line => line.strip_prefix("- ")).map(line => Text(line.cut('.').0))
+}
+
 pub fn answer(link: Str, form: Str) -> Reply { anonymous().post(link, form, :form) }
 
 pub fn status_of(planner: TestClient, id: Int = 1) -> Text {
   planner.get("/movements/{id}").text_at("status")
+}
+
+// Returns what the planner sees, as in "blocked at 2: Mill yes, Ford no".
+pub fn summary_of(planner: TestClient, id: Int = 1) -> Text {
+  shown = planner.get("/movements/{id}")
+  steps = List.filled_by(shown.int_at("route.size"), at => {
+    "{shown.text_at("route.{at}.bridge")} {shown.text_at("route.{at}.answer")}"
+  })
+
+  "{shown.text_at("status")} at {shown.int_at("version")}: {steps.join(", ")}"
 }
 
 // Moves the date on, and gives the server's jobs time to notice.
