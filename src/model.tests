@@ -84,6 +84,10 @@ fn enter(edit real: Movement, edit model: Model, route: List<Entry>) {
   })))
 
   asked = model.enter(route)
+  expect_requests(real, model, asked)
+}
+
+fn expect_requests(real: Movement, model: Model, asked: Set<Bridge>) {
   expect real.owners_to_ask() == Set.of(asked.map(bridge => Int(bridge.owner_id)))
   for owner_id in 1..=2 {
     listed = real.covered_by(Request { owner_id, version: model.version })
@@ -114,9 +118,14 @@ fn take_step(edit real: Movement, edit model: Model, step: Step) {
       request = Request { owner_id: bridge.owner_id, version: model.version - ago }
       choices = Map.of_pairs([(Text(bridge.name.name), choice)])
       real.apply(:replied(Reply { request, choices, at: date(model.today) }))
-      if worst(model.route, bridge) is none { return }
+      planned = worst(model.route, bridge) else return
       edit question = model.questions[bridge]
       if choice == :no or question.version == request.version { question.said = choice == :yes }
+      if choice == :no and question.told.load > planned.load {
+        model.version += 1
+        model.questions[bridge] = Question { told: planned, version: model.version, said: false }
+        expect_requests(real, model, Set.of([bridge]))
+      }
     }
     :next_day => {
       model.today += 1
@@ -131,6 +140,7 @@ test "a movement agrees with the model" (first: Entries, steps: List<Step>) {
   for step in steps {
     take_step(edit real, edit model, step)
     expect real.plan.status.name == model.status()
+    expect real.plan.version == model.version
     expect real.is_whole()
   }
 }

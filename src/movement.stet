@@ -84,6 +84,12 @@ pub fn Movement.apply(edit self, event: Event) {
     }
   }
 
+  // No refusal blocks a load that its owner hasn't been asked about. A route change even mends one
+  // that an earlier release left so.
+  claim if is_sound(old self) and (are_refusals_current(old self) or event is :route_changed(_)) {
+    are_refusals_current(self)
+  }
+
   // Only its owner's yes lifts a refusal.
   claim every key, earlier in old @consents {
     if earlier.answer == :no and not is_owners_yes(event, earlier) {

@@ -17,7 +17,19 @@ pub spec fn is_sound(movement: Movement) -> Bool {
   }
 }
 
-pub proof fn new_movement_is_sound() { claim is_sound(Movement {}) }
+// The latest request for each refused bridge on the route names the load that's really planned.
+pub spec fn are_refusals_current(movement: Movement) -> Bool {
+  route = movement.plan.route.value
+  every key, consent in movement.consents {
+    if consent.answer == :no and is_on(route, key) {
+      is_heaviest(route, key, consent.asked.axle_load_kg)
+    }
+  }
+}
+
+pub proof fn new_movement_is_sound() {
+  claim is_sound(Movement {}) and are_refusals_current(Movement {})
+}
 
 spec fn is_owners_yes(event: Event, consent: Consent) -> Bool {
   event is :replied(reply)
