@@ -3,7 +3,6 @@
 ## Open questions about the spec
 - **What should correcting a wrong address do?** It only redirects mail that hasn't gone yet, and links never expire. So whoever got the earlier mail can still consent to a critical bridge, or lift the real owner's refusal, and their silence counts though the real owner was never mailed. We could end those links and deadlines and mail the request again, but that's a second request for one version, and is needless if the owner has merely moved.
 - **Does a refusal follow the bridge, or its name?** Its exact name, in one movement. If a planner respells it, even in a way that looks the same, or enters a new movement, the owner gets a fresh request, and silence clears it. Only a register of bridges would stop that, or stop a planner from unflagging a critical bridge.
-- **Should an owner who refuses an outdated, heavier load be asked about the lighter one?** They aren't. If 120 t is corrected to 12 t before they answer, they still see 120 t, and their no blocks the movement. The planner sees a no beside 12 t, and has to change the load again to ask about it. Asking at once would trouble owners at every lighter load.
 - **Whose figure is the axle load?** We take it as the load that this movement puts on the bridge, since a route change can make it heavier. The planner enters it, with the bridge's owner and its critical flag, and nothing checks them against a register of bridges.
 - **Heavier than what?** Than the load that the owner was asked about. So a yes for 10 t stands if the load drops to 8 t and then rises to 9 t.
 - **How long is the reply deadline?** Five calendar days, unless the operator sets another period. It starts when the mail relay accepts the request. A later bounce isn't noticed, so that owner's silence counts. Nor does it pause while the service is down, when nobody can refuse.
@@ -18,18 +17,21 @@ An owner here is whoever has a link that was mailed to that owner's address.
 1. A movement is cleared only when every critical bridge has its owner's yes, and every other bridge has a yes or a deadline that passed in silence, each for at least the load that it will carry.
 2. A refusal blocks the movement while its bridge is on the route, and only that owner's yes lifts it.
 3. An owner's silence never counts until they've been mailed and have had the whole reply period.
-4. A route change voids a consent only if its bridge left the route or carries a heavier load, or if it was a consent by silence and the bridge has become critical, since that needs a yes. No owner is asked again about a bridge that the change didn't touch.
+4. A route change voids a consent only if its bridge left the route or carries a heavier load, or if it was a consent by silence and the bridge has become critical, since that needs a yes. No owner is asked again about a bridge that the change didn't touch, except by rule 8.
 5. An owner gets at most one request for each version of a route, and it covers all of their affected bridges.
-6. Only a bridge's owner answers for it, and only a movement's planner sees or changes it.
+6. Only a bridge's owner answers for it, and only a movement's planner sees it or changes its route.
 7. An owner's page and receipt depend on no other owner's bridges or answers.
+8. A refusal of a heavier load always leads to its owner being asked about the load that's really planned.
 
 ## Other rules
 - A bridge is known by its owner and its exact name. If either changes, that's another bridge.
 - A route may cross a bridge more than once. Its owner is asked once, about the heaviest load, and it's critical if any entry says so.
 - A route with no bridges is cleared at once.
-- Every route that's sent is a new version, even if it's the same as the last. Nobody is asked again in that case.
+- Every route that's sent is a new version, even if it's the same as the last. That alone asks nobody again.
 - A retry with the same `Idempotency-Key`, within a day, gets the first reply and makes no new version, even if the route has changed since. A different request under that key gets 409.
 - If a load gets lighter while its owner hasn't answered, the request stands, with the heavier figure and its deadline.
+- If a no is recorded for a bridge whose latest request named a heavier load than the route now puts on it, its owner is asked at once about the present load. The refusal blocks until they say yes by the new link. One that an earlier release recorded is asked about when the planner next sends a route, even the same one, or the owner says no again.
+- To ask again, the service makes the movement's next version, with the same route and one request for all the bridges concerned. Other consents and deadlines stand. With nothing to ask, it makes no version.
 - An answer counts only while its bridge is on the route. A yes has to come by the link of the bridge's latest request, and a no by any of that owner's links for the movement. The owner is told of each answer that wasn't recorded.
 - A new reply period applies to routes that are sent after it's set. A request that's already queued keeps its own.
 - A mail is retried until the relay accepts it. If the relay refuses its address, that's every five minutes, and holds up no mail to anyone else.

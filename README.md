@@ -1,6 +1,6 @@
 # Bridge Owner Consents
 
-An HTTP service on Postgres that gets the consent of the counties and railways whose bridges an abnormal load will cross. A planner enters a route, and each owner is mailed one request with a link to answer by. Silence counts as consent, except for critical bridges. A route change asks again only about the bridges that it affects. The planner is mailed when the movement is cleared or blocked.
+An HTTP service on Postgres that gets the consent of the counties and railways whose bridges an abnormal load will cross. A planner enters a route, and each owner is mailed one request with a link to answer by. Silence counts as consent, except for critical bridges. A route change asks again only about the bridges that it affects. An owner who refuses a load that has since got lighter is asked about the present one. The planner is mailed when the movement is cleared or blocked.
 
 NOTES.md has the rules, and the choices made where SPEC.md is silent.
 
@@ -68,14 +68,15 @@ These hold for any route and any order of events. The claims are on `Movement.ap
 - Silence counts only from a deadline that was set by mailing that bridge's request, and only if the request didn't call it critical. Once the movement is told that the deadline has come, it always counts.
 - A route change leaves a yes as it is if its bridge stays and carries no more than was agreed. The same goes for silence and for a running deadline, unless the critical flag changes. A bridge that leaves loses its consent.
 - A bridge that's new, or heavier than its owner was told, is in that owner's request for the new version, at its full load. An owner whose own entries are the same isn't asked at all (src/movement_harms.stet).
+- The latest request for a refused bridge on the route always names the load that's really planned. If a no comes for a heavier one, the bridge is asked about again, in the next version of the same route. No other reply makes a version.
 - The owners to ask are exactly those with a bridge asked about in this version. A request lists all of those bridges that are still its own, and no other owner's.
 
-These proofs stop at the database. They take it that a movement starts empty, and loads as it was last saved.
+These proofs stop at the database. They take it that a movement starts empty, and loads as it was last saved. If an earlier release left a refusal at a heavier load, it's proved that the next route change asks about the present one, even if that owner's entries are the same.
 
 ### Proved of the server
 
 These claims are about which calls are made, and with what. Those that cover the whole program are at the top of src/main.stet.
-- A route change that succeeds has queued one request for each owner to ask, and none for anyone else.
+- A change that makes a version has queued one request for each owner to ask, and none for anyone else. Any other change queues none.
 - A deadline starts only after the relay has accepted that request's mail to its owner's address. It's the whole reply period from a time that's read after that, and the mail is written for the same period. That's the period saved with the request's job, so every try has the same one.
 - An answer is given only for the request that its link found, and a receipt means that the form's choices were passed to the movement.
 - The only time that a movement is told has come is that of a deadline which was read from the database.

@@ -25,7 +25,11 @@ pub data Consent is Row {
 // is the last version's demand, or none if the bridge wasn't on it.
 pub fn Consent.after_change(self, before: Crossing?, now: Crossing, version: Int) -> Consent {
   if before is some(earlier) and not @needs_asking_again(earlier, now) { return self }
+  @asked_again(now, version)
+}
 
+// Returns the consent once the request for `version` has put the demand `now` to its owner.
+pub fn Consent.asked_again(self, now: Crossing, version: Int) -> Consent {
   // A refusal carries over, or a planner could turn it into silence by asking again.
   if @answer == :no {
     return Consent { ..self, asked: now, asked_in: version, reply_by: none }
@@ -38,7 +42,9 @@ pub fn Consent.needs_asking_again(self, before: Crossing, now: Crossing) -> Bool
   is_heavier = now.axle_load_kg > @asked.axle_load_kg
   match @answer {
     :yes => is_heavier
-    :no => now.axle_load_kg != before.axle_load_kg
+
+    // The last two loads only differ for a refusal that an earlier release recorded.
+    :no => not (now.axle_load_kg == before.axle_load_kg == @asked.axle_load_kg)
 
     // The request said what silence would mean, and that depends on the flag.
     :waiting | :silence => is_heavier or now.is_critical != @asked.is_critical

@@ -97,13 +97,15 @@ pub fn Movement.apply(edit self, event: Event) {
     }
   }
 
-  // Only a route change alters the route, and it makes the next version.
+  // Only a route change alters the route, and it makes the next version. Any other event makes one
+  // just if it has something to ask again.
   claim (@plan.route.value, @plan.version) == match event {
     :route_changed(route) => (route, old @plan.version + 1)
-    else => (old @plan.route.value, old @plan.version)
+    else =>
+      (old @plan.route.value, old @plan.version + if asks_again(event, old self) { 1 } else { 0 })
   }
 
-  // It leaves each bridge that it doesn't touch as it was, and asks afresh about all the others.
+  // A route change leaves each bridge that it doesn't touch as it was, and asks about the others.
   claim if event is :route_changed(route) { keeps_untouched(old self, @consents, route) }
   claim if event is :route_changed(_) { asks_about_touched(old self, self) }
 
@@ -126,8 +128,12 @@ pub fn Movement.apply(edit self, event: Event) {
     match event {
       :route_changed(_) => true
       :mailed(request, reply_by) => @consents.get(key) == once_mailed(earlier, request, reply_by)
-      :replied(reply) =>
-        @consents.get(key) == once_answered(earlier, reply, is_on(@plan.route.value, key))
+      :replied(reply) => has_become(
+        self,
+        key,
+        once_answered(earlier, reply, is_on(@plan.route.value, key)),
+        is_to_ask_again(event, earlier, @plan.route.value, key),
+      )
       :time_reached(now) => @consents.get(key) == once_time_is(earlier, now)
     }
   }
@@ -135,7 +141,11 @@ pub fn Movement.apply(edit self, event: Event) {
   match event {
     :route_changed(route) => @change_route(route)
     :mailed(request, reply_by) => @start_deadline(request, reply_by)
-    :replied(reply) => @record(reply)
+    :replied(reply) => {
+      outdated = @outdated_refusals(reply)
+      @record(reply)
+      @ask_again(outdated)
+    }
     :time_reached(now) => @apply_deadlines(now)
   }
 
@@ -247,6 +257,50 @@ fn Reply.record_in(self, edit consent: Consent) {
   if consent.asked.owner_id != @request.owner_id { return }
   choice = @choices.get(consent.asked.bridge) else return
   consent.record(choice, @request.version, @at)
+}
+
+// Returns the keys of the bridges that the reply refuses, and whose latest request named a heavier
+// load than the route now has.
+fn Movement.outdated_refusals(self, reply: Reply) -> Set<Text> {
+  claim are_to_ask_again(result, :replied(reply), self)
+
+  on_route = demands(@plan.route.value)
+  var keys = Set<Text>()
+  for key, consent in @consents {
+    invariant every done: Text {
+      keys.has(done)
+        == (not _rest.has(done)
+          and @consents.get(done) is some(seen)
+          and is_to_ask_again(:replied(reply), seen, @plan.route.value, done))
+    }
+
+    demand = on_route.get(key) else continue
+    is_refused = consent.asked.owner_id == reply.request.owner_id
+      and reply.choices.get(consent.asked.bridge) == :no
+    if is_refused and demand.axle_load_kg < consent.asked.axle_load_kg { keys.add(key) }
+  }
+
+  keys
+}
+
+// Makes the next version, with the same route, to ask about those of its bridges that have these
+// keys. With none to ask about, it does nothing.
+fn Movement.ask_again(edit self, keys: Set<Text>) {
+  claim @plan.route.value == old @plan.route.value
+  claim @plan.version == old @plan.version + if keys.is_empty() { 0 } else { 1 }
+  claim every key: Text { @consents.has(key) == (old @consents).has(key) }
+  claim every key, earlier in old @consents {
+    has_become(self, key, earlier, keys.has(key) and is_on(@plan.route.value, key))
+  }
+
+  if keys.is_empty() { return }
+  @plan.version += 1
+  on_route = demands(@plan.route.value)
+  for key, edit consent in @consents {
+    if keys.has(key) and on_route.get(key) is some(demand) {
+      consent = consent.asked_again(demand, @plan.version)
+    }
+  }
 }
 
 fn Movement.apply_deadlines(edit self, now: Moment) {

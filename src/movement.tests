@@ -132,3 +132,21 @@ test "asking again doesn't turn a refusal into silence" {
   movement.answer(kent, 5, "A", :yes)
   expect movement.plan.status == :cleared
 }
+
+test "a lighter load is only asked about once its owner refuses, even after a yes or silence" {
+  var movement = planned([ordinary(kent, "A", 10), ordinary(rail, "A", 10)])
+  if each(false, true) { movement.answer(kent, 1, "A", :yes) } else { movement.wait_out() }
+  route: Route = [ordinary(kent, "A", 7), ordinary(kent, "A", 8), ordinary(rail, "A", 8)]
+  expect movement.reroute(route) == []
+  movement.answer(kent, 1, "A", :no)
+  expect movement.plan.version == 3 and movement.owners_to_ask() == Set.of([kent])
+  expect movement.consents["1/A"].asked == ordinary(kent, "A", 8)
+}
+
+test "sending the route again mends a refusal that an earlier release left at a heavier load" {
+  var movement = planned([ordinary(kent, "A", 120)])
+  movement.reroute([ordinary(kent, "A", 12)])
+  movement.consents["1/A"].answer = :no
+  expect movement.reroute([ordinary(kent, "A", 12)]) == ["1: A"]
+  expect movement.reroute([ordinary(kent, "A", 12)]) == []
+}

@@ -30,7 +30,7 @@ pub fn new_load_is_asked_about(edit movement: Movement, route: Route, crossing: 
 
 // An owner isn't asked again if their own entries are the same, whatever happens to the rest.
 pub fn bystander_is_not_asked(edit movement: Movement, route: Route, owner_id: Int) -> Bool {
-  proved require is_sound(movement)
+  proved require is_sound(movement) and are_refusals_current(movement)
   proved require has_same_entries(movement.plan.route.value, route, owner_id)
   claim result
 

@@ -15,16 +15,16 @@ proof fn route_change_is_sound(before: Movement, after: Movement) {
 
 proof fn answers_are_sound(before: Movement, after: Movement) {
   require is_sound(before)
-  require after.plan.version == before.plan.version
+  require after.plan.version >= before.plan.version
   require after.plan.route.value == before.plan.route.value
   require every key: Text { after.consents.has(key) == before.consents.has(key) }
   require every key, earlier in before.consents {
+    is_on_route = is_on(before.plan.route.value, key)
     after.consents.get(key) is some(consent)
-      and (consent.asked, consent.asked_in) == (earlier.asked, earlier.asked_in)
-      and (consent.answer is :yes | :no or earlier.answer is :waiting | :silence)
-      and (consent.answer == earlier.answer
-        or earlier.answer != :no
-        or is_on(before.plan.route.value, key))
+      and ((is_on_route and is_asked_afresh(consent, after.plan, key))
+        or ((consent.asked, consent.asked_in) == (earlier.asked, earlier.asked_in)
+          and (consent.answer is :yes | :no or earlier.answer is :waiting | :silence)
+          and (consent.answer == earlier.answer or earlier.answer != :no or is_on_route)))
   }
 
   claim is_sound(after)
@@ -32,6 +32,7 @@ proof fn answers_are_sound(before: Movement, after: Movement) {
 
 proof fn own_consent_stands(before: Movement, after: Movement, key: Text, consent: Consent) {
   require is_sound(before), is_sound(after), after.consents.get(key) == consent
+  require are_refusals_current(before)
   require keeps_untouched(before, after.consents, after.plan.route.value)
   require is_on(after.plan.route.value, key) or before.consents.get(key) == consent
   claim if has_same_entries(

@@ -97,16 +97,46 @@ spec fn is_untouched(consent: Consent, before: [Crossing], now: [Crossing], key:
   match consent.answer {
     :yes => is_within
     :silence | :waiting => is_within and is_critical_on(now, key) == consent.asked.is_critical
-    :no => is_on(now, key) and is_no_heavier(now, before, key) and is_no_heavier(before, now, key)
+    :no => is_heaviest(before, key, consent.asked.axle_load_kg)
+      and is_heaviest(now, key, consent.asked.axle_load_kg)
   }
 }
 
-spec fn is_no_heavier(route: [Crossing], than: [Crossing], key: Text) -> Bool {
-  every crossing in route {
-    key_of(crossing) != key or any other in than {
-      key_of(other) == key and other.axle_load_kg >= crossing.axle_load_kg
+// These are the only reasons for the service itself to ask about a bridge again.
+pub spec fn is_to_ask_again(event: Event, consent: Consent, route: [Crossing], key: Text) -> Bool {
+  is_on(route, key) and match event {
+    :replied(reply) => is_owners_no(reply, consent) and every crossing in route {
+      if key_of(crossing) == key { crossing.axle_load_kg < consent.asked.axle_load_kg }
     }
+    else => false
   }
+}
+
+spec fn are_to_ask_again(keys: Set<Text>, event: Event, movement: Movement) -> Bool {
+  every key: Text {
+    keys.has(key)
+      == (movement.consents.get(key) is some(consent)
+        and is_to_ask_again(event, consent, movement.plan.route.value, key))
+  }
+}
+
+spec fn asks_again(event: Event, movement: Movement) -> Bool {
+  any key, consent in movement.consents {
+    is_to_ask_again(event, consent, movement.plan.route.value, key)
+  }
+}
+
+// The bridge's consent is `expected`, unless it's been asked about again. Then only a refusal
+// lasts.
+spec fn has_become(movement: Movement, key: Text, expected: Consent, is_asked_again: Bool) -> Bool {
+  movement.consents.get(key) is some(consent)
+    and if is_asked_again {
+      is_asked_afresh(consent, movement.plan, key)
+        and (consent.answer == :no) == (expected.answer == :no)
+        and consent.answered_at == if expected.answer == :no { expected.answered_at } else { none }
+    } else {
+      consent == expected
+    }
 }
 
 // A request's deadline starts for each of its bridges.

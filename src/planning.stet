@@ -11,7 +11,6 @@ import ./access
 import ./consent { Answer }
 import ./fields { Description }
 import ./movement { Movement, Status }
-import ./requests
 import ./route { Crossing, Route }
 import ./store
 
@@ -72,22 +71,16 @@ fn add_movement(planner: SignedIn<Text>, edit tx: Tx, new: NewMovement) -> Creat
 }
 
 fn change_route(planner: SignedIn<Text>, edit tx: Tx, id: Int, new: NewRoute) -> Saved {
-  // A route is never saved without its requests, since a failure rolls both back.
   claim if succeeds {
-    any store.update(_, _, changed_id, event) returned changed {
-      changed_id == id
-        and event == :route_changed(new.route)
-        and any requests.ask_owners(_, _, asked_id, asked) returned _ {
-          asked_id == id and identical(asked, changed)
-        }
+    any store.update(_, _, changed_id, event) returned _ {
+      changed_id == id and event == :route_changed(new.route)
     }
   }
 
-  claim store.update.calls.size <= 1 and requests.ask_owners.calls.size <= 1
+  claim store.update.calls.size <= 1
 
   check_owners(edit tx, new.route)
   changed = store.update(edit tx, planner.owner(), id, :route_changed(new.route))
-  requests.ask_owners(edit tx, planner.owner(), id, changed)
   Saved { id, version: changed.plan.version, status: changed.plan.status }
 }
 

@@ -62,7 +62,6 @@ pub fn receipt_is_private(
 
   one.apply(:replied(reply))
   other.apply(:replied(reply))
-  prove have_same_share(one, other, owner_id)
   prove every bridge, choice in reply.choices {
     one.has_choice(reply.request, bridge, choice) == other.has_choice(reply.request, bridge, choice)
   }

@@ -50,7 +50,7 @@ Mails is jobs_sql.Queue<auth.Owner> {
   Value = Unsent
 }
 
-// Call this in the transaction that gave the movement a new route.
+// Call this in the transaction that gave the movement a new version.
 pub fn ask_owners(edit tx: Tx, planner: auth.Owner, movement_id: Int, changed: Movement) {
   // Each of those owners is asked once, and nobody else is.
   claim before ask(_, _, id, owner_id, version) {

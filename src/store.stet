@@ -9,6 +9,7 @@ import ./access
 import ./consent { Consent }
 import ./movement { Event, Movement, Plan }
 import ./reports
+import ./requests
 
 // Adds a movement, and returns its id. Give it its first route in the same transaction.
 pub fn add(edit tx: Tx, planner: auth.Owner, description: Str) -> Int {
@@ -18,30 +19,45 @@ pub fn add(edit tx: Tx, planner: auth.Owner, description: Str) -> Int {
     """))
 }
 
-// Applies the event while the movement is locked, and returns the movement as it's now stored.
-// Fails with 404 if the planner has no such movement.
+// Applies the event while the movement is locked, queues the mail that this calls for, and returns
+// the movement as it's now stored. Fails with 404 if the planner has no such movement.
 pub fn update(edit tx: Tx, planner: auth.Owner, id: Int, event: Event) -> ignorable Movement {
+  // A new version is never saved without its requests, since a failure rolls both back. Nothing
+  // else makes a request.
+  claim if succeeds {
+    any apply_locked(_, _, _, _) returned (before, saved) {
+      identical(result, saved)
+        and if saved.plan.version == before.version {
+          requests.ask_owners never called
+        } else {
+          any requests.ask_owners(_, _, asked_id, asked) returned _ {
+            asked_id == id and identical(asked, saved)
+          }
+        }
+    }
+  }
+
+  claim apply_locked.calls.size <= 1 and requests.ask_owners.calls.size <= 1
+
+  (before, saved) = apply_locked(edit tx, planner, id, event)
+  if saved.plan.version != before.version { requests.ask_owners(edit tx, planner, id, saved) }
+  reports.add_if_news(edit tx, planner, id, before, saved.plan)
+  saved
+}
+
+// Returns the plan as it was, and the movement as it's now stored.
+fn apply_locked(edit tx: Tx, planner: auth.Owner, id: Int, event: Event) -> (Plan, Movement) {
   key = db_group.owned_tables(access.movements_to_change(planner))
     .with_table(access.consents(planner))
     .key(["{id}"])
 
-  (before, saved) = db_group.update(
-    edit tx,
-    key,
-    Movement {},
-    tables,
-    Movement.is_whole,
-    movement => {
-      claim identical(movement, after_event(old movement, event))
+  db_group.update(edit tx, key, Movement {}, tables, Movement.is_whole, movement => {
+    claim identical(movement, after_event(old movement, event))
 
-      plan = copy movement.plan
-      movement.apply(event)
-      plan
-    },
-  )
-
-  reports.add_if_news(edit tx, planner, id, before, saved.plan)
-  saved
+    plan = copy movement.plan
+    movement.apply(event)
+    plan
+  })
 }
 
 // Only the claim above calls this. It makes what's proved of `apply` true of what's saved.
