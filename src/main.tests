@@ -9,8 +9,8 @@ import server/test_db
 import ./route { Crossing }
 import ./sample { critical, ordinary }
 import ./scene {
-  add_planner, admin, answer, finish_jobs, link_in, mail_to, mails_to, plan, register_owner,
-  reroute, skip, status_of, test_keys, with_server,
+  add_planner, admin, answer, finish_jobs, link_in, mail_to, mails_to, plan, readdress,
+  register_owner, reroute, skip, status_of, test_keys, with_server,
 }
 
 with scenarios
@@ -201,7 +201,8 @@ test "on any address that it starts with, an owner's browser can open their link
 
 fn set_up_planner(name: Str) -> Customer {
   (planner, county) = (add_planner(name), "county{Random.below(1_000_000)}")
-  owner_id = register_owner(county)
+  owner_id = register_owner("old.{county}")
+  _ = readdress(owner_id, county, was_wrong: true)
   for _ in 0..2 {
     id = plan(planner, [ordinary(owner_id, "Bridge of {name}", 10)], "Load of {name}").int_at("id")
     _ = reroute(planner, id, [ordinary(owner_id, "Bridge of {name}", 11)])

@@ -30,8 +30,25 @@ fn add_owner(staff: Staff<Text>, edit tx: Tx, new: OwnerDetails) -> Created<Owne
     """)))
 }
 
-fn replace_owner(staff: Staff<Text>, edit tx: Tx, id: Int, new: OwnerDetails) -> Owner {
-  error.found(tx.execute_one<Owner>("""
+// Only staff know whether an address was wrong or the owner has moved, so they have to say.
+data NewDetails is Json {
+  name: Name,
+  kind: OwnerKind,
+  email: Email,
+  old_email_was_wrong: Bool? = none,
+}
+
+fn replace_owner(staff: Staff<Text>, edit tx: Tx, id: Int, new: NewDetails) -> Owner {
+  before = error.found(tx.find_for_update<Owner>(access.owners_for_staff(staff), id))
+  if new.email != before.email and new.old_email_was_wrong is none {
+    fail error.bad_request("a change of email needs old_email_was_wrong, as true or false")
+  }
+
+  if new.email == before.email and new.old_email_was_wrong == true {
+    fail error.bad_request("old_email_was_wrong can't be true unless the email changes")
+  }
+
+  row.required(tx.execute_one<Owner>("""
     update {access.owners_for_staff(staff)}
     set name = {new.name}, kind = {new.kind}, email = {new.email}
     where id = {id} returning *

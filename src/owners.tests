@@ -1,6 +1,10 @@
 import keys
 import server/scenarios
-import ./scene { register_owner, add_planner, admin, owner_json, test_keys, with_server }
+import ./sample { critical }
+import ./scene {
+  add_planner, admin, answer, finish_jobs, link_in, mail_to, mails_to, owner_json, plan, readdress,
+  register_owner, summary_of, test_keys, with_server,
+}
 
 with scenarios
 with Keys, keys.KeyChecks = test_keys()
@@ -10,7 +14,7 @@ test "staff keep the list of owners, and planners only read it" {
     (ann, kent) = (add_planner("ann"), register_owner("kent"))
     expect ann.post("/owners", owner_json("essex", "ann@example.com")).status() == 403
     expect ann.put("/owners/{kent}", owner_json("kent", "ann@example.com")).status() == 403
-    expect admin().put("/owners/{kent}", owner_json("kent", "new@example.com")).status() == 200
+    expect readdress(kent, "new", was_wrong: false).status() == 200
     expect ann.get("/owners").text_at("items.0.email") == "new@example.com"
   })
 }
@@ -22,5 +26,30 @@ test "an owner needs a name of its own, a kind and a real address" {
     expect admin().post("/owners", owner_json("essex", "a@example.com", "canal")).status() == 400
     expect admin().post("/owners", owner_json("essex", "a@example.com, b@c.com")).status() == 400
     expect admin().put("/owners/99", owner_json("essex", "a@example.com")).status() == 404
+  })
+}
+
+test "a change of address has to say whether the old one was wrong, and a move asks nobody again" {
+  with_server(() => {
+    (ann, kent) = (add_planner("ann"), register_owner("kent"))
+    _ = plan(ann, [critical(kent, "Mill", 12_000)])
+    link = link_in(mail_to("kent", 1))
+    listed = ann.get("/owners").body
+    for body in [
+      `{"name":"Kent","kind":"railway","email":"new@example.com"}`,
+      `{"name":"Kent","kind":"railway","email":"new@example.com","old_email_was_wrong":null}`,
+      `{"name":"Kent","kind":"railway","email":"kent@example.com","old_email_was_wrong":true}`,
+    ] {
+      expect admin().put("/owners/{kent}", body).status() == 400
+      expect ann.get("/owners").body == listed
+    }
+
+    expect admin().put("/owners/{kent}", owner_json("Kent", "kent@example.com")).status() == 200
+    expect readdress(kent, "kent", was_wrong: false).status() == 200
+    expect readdress(kent, "new", was_wrong: false).status() == 200
+    finish_jobs()
+    expect mails_to("kent").size == 1 and mails_to("new").is_empty()
+    _ = answer(link, "Mill=yes")
+    expect summary_of(ann) == "cleared at 1: Mill yes"
   })
 }

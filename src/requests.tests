@@ -4,8 +4,8 @@ import server/scenarios { becomes_true, checkpoint, kill, move_clock, set_peer, 
 import server/test_db
 import ./sample { critical, ordinary }
 import ./scene {
-  add_planner, admin, link_in, mail_to, mails_to, owner_json, plan, register_owner, reroute,
-  test_keys, with_server,
+  add_planner, link_in, mail_to, mails_to, plan, readdress, register_owner, reroute, test_keys,
+  with_server,
 }
 
 with scenarios
@@ -75,7 +75,7 @@ test "a request that the relay refuses goes to the corrected address" {
     wait(10s)
     expect ann.get("/movements/1").json_at("route.0.reply_by") == "null"
 
-    _ = admin().put("/owners/{kent}", owner_json("kent", "kent@example.com"))
+    _ = readdress(kent, "kent", was_wrong: false)
     set_peer("smtp", :ok)
     expect mail_to("kent", 1).contains("- Mill:")
   })

@@ -55,6 +55,17 @@ pub fn register_owner(name: Str, kind: Str = "county") -> Int {
   admin().post("/owners", owner_json(name, "{name}@example.com", kind)).int_at("id")
 }
 
+// Gives the owner the address that `mails_to(to)` reads.
+pub fn readdress(owner_id: Int, to: Str, was_wrong: Bool) -> Reply {
+  body = json.object()
+    .text("name", "Owner {owner_id}")
+    .text("kind", "county")
+    .text("email", "{to}@example.com")
+    .put("old_email_was_wrong", was_wrong)
+    .finish()
+  admin().put("/owners/{owner_id}", body)
+}
+
 pub fn plan(planner: TestClient, route: List<Crossing>, description: Str = "A boiler") -> Reply {
   planner.post(
     "/movements",
