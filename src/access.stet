@@ -9,6 +9,7 @@ import server/db
 import server/http { Staff }
 import server/jobs_sql
 import server/owned
+import server/row
 import server/row_ids { Id }
 import server/tables
 
@@ -76,6 +77,14 @@ pub fn owners() -> sql.Rows<Owner> { Owners.readable() }
 
 pub fn owners_for_staff(staff: Staff<Text>) -> sql.Writable<Owners, sql.Everyone> {
   Owners.whole().for_staff(staff)
+}
+
+// Returns the owner's address, which then can't change until the commit. Only rows that are writable
+// can be locked, so these mustn't leave this function.
+pub fn hold_address(edit tx: db.Tx, owner_id: Int) -> Text {
+  row.required(
+    tx.one<Text>("select email from {Owners.whole().shared()} where id = {owner_id} for share")
+  )
 }
 
 // A movement belongs to the planner who entered it, and so do its consents and requests.

@@ -85,5 +85,15 @@ pub Migrations is db.Schema {
         """,
     ),
     db.step("add_account_email", "alter table account add column email text"),
+
+    // An older build would mail requests without saving where to, so it mustn't start.
+    db.step(
+      "add_request_sent_to",
+      """
+        alter table request add column sent_to text[] not null default '\{}';
+        update request set sent_to = array[lower(email collate "C")]
+        from bridge_owner where bridge_owner.id = owner_id
+        """,
+    ).block_rollback(),
   ]
 }

@@ -10,6 +10,10 @@ pub type Description = Text
 
 pub type Email = Text where smtp.Address.parse(it) is not none, "must be an email address"
 
+// Addresses that differ only in their capitals nearly always reach the same people. The result is
+// stored, so don't change its form.
+pub fn mailbox_of(address: Str) -> Text { address.lower_ascii() }
+
 fn is_one_line(text: Str, max_chars: Int) -> Bool {
   1 <= text.char_count() <= max_chars
     and unicode.trim(text) == text

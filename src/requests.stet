@@ -11,6 +11,7 @@ import server/jobs
 import server/jobs_sql
 import server/row
 import ./access { Owner }
+import ./fields
 import ./letters { Asking }
 import ./movement { Movement, Request }
 import ./outbox { Outbox }
@@ -97,11 +98,12 @@ pub fn run_mails(via: Outbox) {
 // Returns the deadline, or none if later routes have left nothing to ask. A request only ever loses
 // bridges, so a mailbox that keeps just the first copy of its mail misses none.
 fn send(via: Outbox, terms: Terms, planner: auth.Owner, job: jobs.Job<Unsent>) -> Moment? {
-  // The mail is this request's, goes to its owner, and names the period that they'll be given.
+  // The mail is this request's, goes to the address that was saved for it, and names the period
+  // that its owner will be given.
   claim before Outbox.send(_, key, to, letter) {
     key == job.idempotency_key and any find(_, _, id) returned saved {
       id == job.value.request_id
-        and (any owner_of(_, whose) returned owner { whose == saved and to == owner.email })
+        and (any save_address(_, _, whose) returned address { whose == id and to == address })
         and any describe(_, _, described) returned asking {
           described == saved and any letters.request(listed, _, period) returned written {
             listed == asking and period == job.value.period(terms) and written == letter
@@ -122,9 +124,10 @@ fn send(via: Outbox, terms: Terms, planner: auth.Owner, job: jobs.Job<Unsent>) -
       }
   }
 
-  (asking, address) = db.snapshot(tx => {
+  address = db.transaction(tx => save_address(edit tx, planner, job.value.request_id))
+  asking = db.snapshot(tx => {
     saved = find(edit tx, planner, job.value.request_id)
-    (describe(edit tx, planner, saved), owner_of(edit tx, saved).email)
+    describe(edit tx, planner, saved)
   })
 
   if asking.consents.is_empty() { return none }
@@ -132,6 +135,21 @@ fn send(via: Outbox, terms: Terms, planner: auth.Owner, job: jobs.Job<Unsent>) -
   reply_period = job.value.period(terms)
   via.send(job.idempotency_key, address, letters.request(asking, link, reply_period))
   Clock.now() + reply_period
+}
+
+// Returns the address of the request's owner, and adds it to those that the link may have reached.
+// That comes before each try, since even one that fails may have been delivered. The lock makes a
+// change of address either come first, or see this.
+fn save_address(edit tx: Tx, planner: auth.Owner, id: Int) -> Text {
+  owner_id = find(edit tx, planner, id).request.owner_id
+  address = access.hold_address(edit tx, owner_id)
+  mailbox = fields.mailbox_of(address)
+  tx.execute("""
+    update {access.requests(planner)} set sent_to = array_append(sent_to, {mailbox})
+    where id = {id} and {mailbox} <> all(sent_to)
+    """)
+
+  address
 }
 
 fn start_deadline(planner: auth.Owner, edit tx: Tx, sent: Unsent, deadline: Moment?) {

@@ -101,3 +101,17 @@ test "a request that an earlier release queued gets the operator's period" {
   saved = json.decode<Unsent>(`{"request_id":1,"token":"a"}`)
   expect saved.period(Terms { public_url: "https://consents.example.com", reply_period: 2h }) == 2h
 }
+
+test "each address that a request is tried at is saved, even if the relay never confirms it" {
+  with_server(() => {
+    (ann, kent) = (add_planner("ann"), register_owner("Typo"))
+    set_peer("smtp", :drop)
+    _ = plan(ann, [ordinary(kent, "Mill", 10)])
+    wait(10s)
+    _ = readdress(kent, "kent", was_wrong: false)
+    set_peer("smtp", :ok)
+    _ = mail_to("kent", 1)
+    expect test_db.rows("select unnest(sent_to) from request")
+      == [["typo@example.com"], ["kent@example.com"]]
+  })
+}
