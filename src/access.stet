@@ -79,8 +79,8 @@ pub fn owners_for_staff(staff: Staff<Text>) -> sql.Writable<Owners, sql.Everyone
   Owners.whole().for_staff(staff)
 }
 
-// Returns the owner's address, which then can't change until the commit. Only rows that are writable
-// can be locked, so these mustn't leave this function.
+// Returns the owner's address, which then can't change until the commit. Only rows that are
+// writable can be locked, so these mustn't leave this function.
 pub fn hold_address(edit tx: db.Tx, owner_id: Int) -> Text {
   row.required(
     tx.one<Text>("select email from {Owners.whole().shared()} where id = {owner_id} for share")

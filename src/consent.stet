@@ -19,6 +19,11 @@ pub data Consent is Row {
   answer: Answer = :waiting,
   answered_at: Moment? = none,
   reply_by: Moment? = none,  // None until the relay has accepted that request.
+
+  // The latest refusal is remembered after it's lifted, in case that yes came from a wrong address.
+  refused_at: Moment? = none,
+  refused_in: Int? = none,  // The version whose link gave it.
+  lifted_in: Int? = none,   // The version whose link lifted it.
 }
 
 // Returns the bridge's consent once `version` of the route makes the demand `now` of it. `before`
@@ -30,12 +35,10 @@ pub fn Consent.after_change(self, before: Crossing?, now: Crossing, version: Int
 
 // Returns the consent once the request for `version` has put the demand `now` to its owner.
 pub fn Consent.asked_again(self, now: Crossing, version: Int) -> Consent {
-  // A refusal carries over, or a planner could turn it into silence by asking again.
-  if @answer == :no {
-    return Consent { ..self, asked: now, asked_in: version, reply_by: none }
-  }
+  again = Consent { ..self, asked: now, asked_in: version, reply_by: none }
 
-  Consent { asked: now, asked_in: version }
+  // A refusal carries over, or a planner could turn it into silence by asking again.
+  if @answer == :no { again } else { Consent { ..again, answer: :waiting, answered_at: none } }
 }
 
 pub fn Consent.needs_asking_again(self, before: Crossing, now: Crossing) -> Bool {
@@ -67,9 +70,42 @@ pub fn Consent.allows(self, crossing: Crossing) -> Bool {
 // refusal and lose it.
 pub fn Consent.record(edit self, choice: Choice, version: Int, now: Moment) {
   if choice == :yes and version != @asked_in { return }
+  if choice == :no {
+    @refused_at = now
+    @refused_in = version
+    @lifted_in = none
+  } else if @answer == :no {
+    @lifted_in = version
+  }
+
   @answer = choice.answer
   @answered_at = now
 }
+
+// Returns whether where the bridge stands is owed to a link for one of these versions.
+pub fn Consent.rests_on(self, versions: [Int]) -> Bool {
+  versions.has(@asked_in) or match @answer {
+    :yes => false  // It came by the link that asked.
+    :no => is_among(@refused_in, versions)
+    :waiting | :silence => is_among(@lifted_in, versions)
+  }
+}
+
+// Brings back a refusal that was lifted by a link for one of these versions. But if the answer is
+// now a yes by another link, that's what lifts it from here on.
+pub fn Consent.restore_refusal(edit self, versions: [Int]) {
+  if not is_among(@lifted_in, versions) { return }
+  if @answer == :yes and not versions.has(@asked_in) {
+    @lifted_in = @asked_in
+    return
+  }
+
+  @answer = :no
+  @answered_at = @refused_at
+  @lifted_in = none
+}
+
+fn is_among(version: Int?, versions: [Int]) -> Bool { version is some(it) and versions.has(it) }
 
 pub fn Consent.apply_deadline(edit self, now: Moment) {
   deadline = @reply_by else return

@@ -95,5 +95,17 @@ pub Migrations is db.Schema {
         from bridge_owner where bridge_owner.id = owner_id
         """,
     ).block_rollback(),
+
+    // Every earlier link counts as sent to one address, so it's no matter which gave a refusal.
+    db.step(
+      "add_consent_refusal",
+      """
+        alter table consent
+          add column refused_at timestamptz,
+          add column refused_in bigint,
+          add column lifted_in bigint;
+        update consent set refused_at = answered_at, refused_in = asked_in where answer = 'no'
+        """,
+    ),
   ]
 }

@@ -40,6 +40,7 @@ claim before store.update(_, _, movement_id, event) inside planning.change_route
   match event {
     :route_changed(route) => planning.check_owners(_, route) returned _
     :mailed(_, _) => true
+    :address_corrected(_) => false
     :replied(reply) => any replies.find_link(_, _) returned found {
       found is some(link)
         and link.saved.request == reply.request

@@ -1,7 +1,7 @@
 // Compares a Movement with a plain model of the rules in SPEC.md and NOTES.md. The model shares no
 // code with it.
 import ./consent { Choice }
-import ./movement { Movement, Reply, Request }
+import ./movement { Misdirected, Movement, Reply, Request }
 import ./route { Crossing }
 
 // There are few of everything, so that steps often meet at one bridge.
@@ -21,6 +21,7 @@ type Step =
   | mail(OwnerId, VersionsAgo)
   | answer(Bridge, VersionsAgo, Choice)
   | next_day
+  | correct(OwnerId, Set<VersionsAgo>)  // These of its links went to the wrong address.
 
 const reply_days = 2
 
@@ -32,6 +33,9 @@ data Model {
   version: Int = 0,
   today: Int = 0,
   questions: Map<Bridge, Question> = Map(),
+  last_answered_by: Map<Bridge, Int> = Map(),
+  refusal_lifted_by: Map<Bridge, Int> = Map(),
+  dead_links: Set<Request> = Set(),
 }
 
 fn worst(route: [Entry], bridge: Bridge) -> Entry? {
@@ -52,14 +56,41 @@ fn Model.must_ask(self, wanted: Entry) -> Bool {
 fn Model.enter(edit self, route: List<Entry>) -> Set<Bridge> {
   @version += 1
   asks = route.filter_map(entry => worst(route, entry.bridge)).filter(each => @must_ask(each))
-  for told in asks {
-    was_refused = @questions.get(told.bridge)?.said == false
-    said: Bool? = if was_refused { false } else { none }
-    @questions[told.bridge] = Question { told, version: @version, said }
+  for told in asks { @ask(told) }
+  @route = route
+  @refusal_lifted_by.retain((bridge, _) => worst(route, bridge) is not none)
+  Set.of(asks.map(told => told.bridge))
+}
+
+fn Model.ask(edit self, told: Entry) {
+  was_refused = @questions.get(told.bridge)?.said == false
+  said: Bool? = if was_refused { false } else { none }
+  @questions[told.bridge] = Question { told, version: @version, said }
+}
+
+// Returns the bridges that have to be asked about.
+fn Model.correct(edit self, owner_id: Int, wrong: [Int]) -> Set<Bridge> {
+  var asks = Set<Bridge>()
+  for entry in copy @route {
+    bridge = entry.bridge
+    if bridge.owner_id != owner_id { continue }
+    edit question = @questions[bridge]
+    is_void = wrong.has(question.version)
+      or (question.said is not none and wrong.has(@last_answered_by[bridge]))
+    if is_void { asks.add(bridge) }
+    if not wrong.any(version => @refusal_lifted_by.get(bridge) == version) { continue }
+    if question.said == true and not is_void {
+      @refusal_lifted_by[bridge] = question.version
+    } else {
+      _ = @refusal_lifted_by.swap_remove(bridge)
+      question.said = false
+      asks.add(bridge)
+    }
   }
 
-  @route = route
-  Set.of(asks.map(told => told.bridge))
+  if not asks.is_empty() { @version += 1 }
+  for bridge in asks { @ask(worst(@route, bridge) else panic("it's on the route")) }
+  asks
 }
 
 fn Model.status(self) -> Str {
@@ -116,20 +147,37 @@ fn take_step(edit real: Movement, edit model: Model, step: Step) {
     }
     :answer(bridge, ago, choice) => {
       request = Request { owner_id: bridge.owner_id, version: model.version - ago }
+      if model.dead_links.has(request) { return }
       choices = Map.of_pairs([(Text(bridge.name.name), choice)])
       real.apply(:replied(Reply { request, choices, at: date(model.today) }))
       planned = worst(model.route, bridge) else return
       edit question = model.questions[bridge]
-      if choice == :no or question.version == request.version { question.said = choice == :yes }
+      if choice == :yes and question.version != request.version { return }
+      if choice == :yes and question.said == false {
+        model.refusal_lifted_by[bridge] = request.version
+      }
+
+      if choice == :no { _ = model.refusal_lifted_by.swap_remove(bridge) }
+      question.said = choice == :yes
+      model.last_answered_by[bridge] = request.version
       if choice == :no and question.told.load > planned.load {
         model.version += 1
-        model.questions[bridge] = Question { told: planned, version: model.version, said: false }
+        model.ask(planned)
         expect_requests(real, model, Set.of([bridge]))
       }
     }
     :next_day => {
       model.today += 1
       real.apply(:time_reached(date(model.today)))
+    }
+    :correct(owner_id, agos) => {
+      versions = agos
+        .map(ago => model.version - ago)
+        .filter(version => not model.dead_links.has(Request { owner_id, version }))
+      model.dead_links.extend(versions.map(version => Request { owner_id, version }))
+      real.apply(:address_corrected(Misdirected { owner_id, versions }))
+      asked = model.correct(owner_id, versions)
+      if not asked.is_empty() { expect_requests(real, model, asked) }
     }
   }
 }

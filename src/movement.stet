@@ -30,11 +30,15 @@ pub data Request is Row { owner_id: Int, version: Int }
 // An owner's choices, by the names of their bridges.
 pub data Reply { request: Request, choices: Map<Text, Choice>, at: Moment }
 
+// The requests to one owner that went to an address which staff have called wrong.
+pub data Misdirected { owner_id: Int, versions: List<Int> }
+
 pub type Event =
   | route_changed(Route)
   | mailed(Request, reply_by: Moment)
   | replied(Reply)
   | time_reached(Moment)
+  | address_corrected(Misdirected)
 
 pub fn Movement.apply(edit self, event: Event) {
   claim (@plan.status == :cleared) == every crossing in @plan.route.value {
@@ -88,6 +92,8 @@ pub fn Movement.apply(edit self, event: Event) {
   // that an earlier release left so.
   claim if is_sound(old self) and (are_refusals_current(old self) or event is :route_changed(_)) {
     are_refusals_current(self)
+  } by {
+    cases event
   }
 
   // Only its owner's yes lifts a refusal.
@@ -119,6 +125,9 @@ pub fn Movement.apply(edit self, event: Event) {
     }
   }
 
+  // A route change remembers each refusal, and who lifted it, while its bridge stays.
+  claim if event is :route_changed(_) { remembers_refusals(old @consents, @consents) }
+
   // Every other event has its whole effect on each bridge that it's about, and none on the rest.
   claim every key: Text {
     if event is not :route_changed(_) { @consents.has(key) == (old @consents).has(key) }
@@ -135,6 +144,12 @@ pub fn Movement.apply(edit self, event: Event) {
         is_to_ask_again(event, earlier, @plan.route.value, key),
       )
       :time_reached(now) => @consents.get(key) == once_time_is(earlier, now)
+      :address_corrected(wrong) => has_become(
+        self,
+        key,
+        once_corrected(earlier, wrong),
+        is_to_ask_again(event, earlier, @plan.route.value, key),
+      )
     }
   }
 
@@ -147,6 +162,11 @@ pub fn Movement.apply(edit self, event: Event) {
       @ask_again(outdated)
     }
     :time_reached(now) => @apply_deadlines(now)
+    :address_corrected(wrong) => {
+      void = @resting_on(wrong)
+      @restore_refusals(wrong)
+      @ask_again(void)
+    }
   }
 
   @plan.status = status_of(@plan.route.value, @consents)
@@ -175,6 +195,8 @@ fn Movement.change_route(edit self, route: Route) {
   claim every key, consent in @consents {
     is_on(route, key) or (consent.answer == :no and (old @consents).get(key) == consent)
   }
+
+  claim remembers_refusals(old @consents, @consents)
 
   // Each consent either stands as it was, or is asked for afresh. No refusal is lost.
   claim every key, consent in @consents {
@@ -281,6 +303,29 @@ fn Movement.outdated_refusals(self, reply: Reply) -> Set<Text> {
   }
 
   keys
+}
+
+// Returns the keys of the bridges on the route whose standing is owed to those requests.
+fn Movement.resting_on(self, wrong: Misdirected) -> Set<Text> {
+  claim are_to_ask_again(result, :address_corrected(wrong), self)
+
+  on_route = demands(@plan.route.value)
+  var keys = Set<Text>()
+  for key, consent in @consents {
+    is_owners = consent.asked.owner_id == wrong.owner_id
+    if on_route.has(key) and is_owners and consent.rests_on(wrong.versions) { keys.add(key) }
+  }
+
+  keys
+}
+
+fn Movement.restore_refusals(edit self, wrong: Misdirected) {
+  claim every key: Text { @consents.has(key) == (old @consents).has(key) }
+  claim every key, earlier in old @consents { @consents.get(key) == once_corrected(earlier, wrong) }
+
+  for _, edit consent in @consents {
+    if consent.asked.owner_id == wrong.owner_id { consent.restore_refusal(wrong.versions) }
+  }
 }
 
 // Makes the next version, with the same route, to ask about those of its bridges that have these

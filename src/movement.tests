@@ -150,3 +150,63 @@ test "sending the route again mends a refusal that an earlier release left at a 
   expect movement.reroute([ordinary(kent, "A", 12)]) == ["1: A"]
   expect movement.reroute([ordinary(kent, "A", 12)]) == []
 }
+
+fn Movement.correct(edit self, versions: List<Int>) {
+  @apply(:address_corrected(Misdirected { owner_id: kent, versions }))
+}
+
+// Kent refuses A by version 1's link, and lifts that by version 2's.
+fn refused_and_lifted() -> Movement {
+  var movement = planned([ordinary(kent, "A", 10)])
+  movement.answer(kent, 1, "A", :no)
+  movement.reroute([ordinary(kent, "A", 9)])
+  movement.answer(kent, 2, "A", :yes)
+  movement
+}
+
+test "a refusal that a wrong address lifted comes back after a heavier load, but not after a detour" {
+  var movement = refused_and_lifted()
+  has_left = each(false, true)
+  if has_left { movement.reroute([]) }
+  movement.reroute([ordinary(kent, "A", 11)])
+  if each(false, true) { movement.answer(kent, movement.plan.version, "A", :yes) }
+  movement.correct(if has_left { [2, 4] } else { [2, 3] })
+  expect movement.plan.status == if has_left { :waiting } else { :blocked }
+}
+
+test "a refusal that the right address lifted stays lifted" {
+  var movement = refused_and_lifted()
+  movement.reroute([ordinary(kent, "A", 11)])
+  movement.answer(kent, 3, "A", :yes)
+  movement.correct([3])
+  expect movement.plan.status == :waiting and movement.plan.version == 4
+}
+
+test "a later yes from another address keeps a refusal lifted, until that's called wrong too" {
+  var movement = refused_and_lifted()
+  movement.reroute([ordinary(kent, "A", 11)])
+  movement.answer(kent, 3, "A", :yes)
+  movement.correct([2])
+  expect movement.plan.status == :cleared and movement.plan.version == 3
+  movement.correct([3])
+  expect movement.plan.status == :blocked and movement.plan.version == 4
+}
+
+test "a no from a wrong address still blocks, and its bridge is asked about at its present load" {
+  var movement = planned([ordinary(kent, "A", 10), ordinary(kent, "B", 10)])
+  movement.reroute([ordinary(kent, "A", 10), ordinary(kent, "B", 10), ordinary(kent, "C", 10)])
+  movement.answer(kent, 2, "A", :no)
+  movement.reroute([ordinary(kent, "A", 10), ordinary(kent, "B", 10), critical(kent, "C", 8)])
+  movement.correct([2, 3])
+  listed = movement.covered_by(Request { owner_id: kent, version: 4 })
+  expect listed.map(each => copy each.asked) == [ordinary(kent, "A", 10), critical(kent, "C", 8)]
+  expect movement.plan.status == :blocked
+}
+
+test "a wrong address's bridges that have left the route make no version" {
+  var movement = planned([ordinary(kent, "A", 10), ordinary(kent, "B", 10)])
+  movement.answer(kent, 1, "A", :no)
+  movement.reroute([])
+  movement.correct([1])
+  expect movement.plan.version == 2 and movement.plan.status == :cleared
+}

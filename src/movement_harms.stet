@@ -69,6 +69,68 @@ pub fn receipt_is_true(
   now.answer == choice.answer and (choice == :no or now.answered_at == reply.at)
 }
 
+// Once an address is called wrong, no bridge on the route stands on a request that went there, and
+// no refusal stays lifted by one. A yes, a deadline and silence only come of that request.
+pub fn wrong_address_loses_its_say(edit movement: Movement, wrong: Misdirected) -> ProofOnly<Bool>
+    fails nothing {
+  proved require is_sound(movement) and are_sent(wrong, movement)
+  claim result
+
+  movement.apply(:address_corrected(wrong))
+  proof_only(owes_nothing_to(movement, wrong))
+}
+
+// Nothing that happens afterwards gives it back.
+pub fn wrong_address_never_regains_it(
+  edit movement: Movement,
+  wrong: Misdirected,
+  event: Event,
+) -> ProofOnly<Bool> fails nothing {
+  proved require is_sound(movement) and are_sent(wrong, movement)
+  proved require owes_nothing_to(movement, wrong)
+  claim result
+
+  spec before = movement
+  movement.apply(event)
+  prove every key, consent in movement.consents {
+    if is_on(movement.plan.route.value, key) {
+      consent.asked_in > before.plan.version
+        or (is_on(before.plan.route.value, key)
+          and before.consents.get(key) is some(earlier)
+          and (earlier.asked, earlier.asked_in) == (consent.asked, consent.asked_in))
+    }
+  } by {
+    cases event
+  }
+
+  prove every key, consent in movement.consents {
+    if before.consents.get(key) is some(earlier) {
+      earlier.asked.owner_id == consent.asked.owner_id
+    }
+  } by {
+    if before.consents.get(key) is some(earlier) { keys_differ(earlier.asked, consent.asked) }
+  }
+
+  prove every _, consent in movement.consents {
+    not is_wrong(wrong, consent, consent.lifted_in)
+  } by {
+    cases event
+  }
+
+  proof_only(owes_nothing_to(movement, wrong) and are_sent(wrong, movement))
+}
+
+pub spec fn are_sent(wrong: Misdirected, movement: Movement) -> Bool {
+  every version in wrong.versions { version <= movement.plan.version }
+}
+
+pub spec fn owes_nothing_to(movement: Movement, wrong: Misdirected) -> Bool {
+  every key, consent in movement.consents {
+    not is_wrong(wrong, consent, consent.lifted_in)
+      and not (is_on(movement.plan.route.value, key) and is_wrong(wrong, consent, consent.asked_in))
+  }
+}
+
 pub spec fn has_same_entries(one: [Crossing], other: [Crossing], owner_id: Int) -> Bool {
   (every crossing in one { crossing.owner_id != owner_id or other.has(crossing) })
     and (every crossing in other { crossing.owner_id != owner_id or one.has(crossing) })

@@ -108,7 +108,33 @@ pub spec fn is_to_ask_again(event: Event, consent: Consent, route: [Crossing], k
     :replied(reply) => is_owners_no(reply, consent) and every crossing in route {
       if key_of(crossing) == key { crossing.axle_load_kg < consent.asked.axle_load_kg }
     }
+    :address_corrected(wrong) => {
+      is_asked_wrongly = is_wrong(wrong, consent, consent.asked_in)
+      is_refused_wrongly = consent.answer == :no and is_wrong(wrong, consent, consent.refused_in)
+      is_lifted_wrongly =
+        consent.answer is :waiting | :silence and is_wrong(wrong, consent, consent.lifted_in)
+      is_asked_wrongly or is_refused_wrongly or is_lifted_wrongly
+    }
     else => false
+  }
+}
+
+// The link that this bridge's owner had for `version` went to the wrong address.
+pub spec fn is_wrong(wrong: Misdirected, consent: Consent, version: Int?) -> Bool {
+  consent.asked.owner_id == wrong.owner_id and version is some(sent) and wrong.versions.has(sent)
+}
+
+spec fn has_same_refusal(one: Consent, other: Consent) -> Bool {
+  (one.refused_at, one.refused_in, one.lifted_in)
+    == (other.refused_at, other.refused_in, other.lifted_in)
+}
+
+spec fn remembers_refusals(before: Map<Text, Consent>, after: Map<Text, Consent>) -> Bool {
+  every key, consent in after {
+    match before.get(key) {
+      some(earlier) => has_same_refusal(consent, earlier)
+      none => consent.lifted_in is none
+    }
   }
 }
 
@@ -132,6 +158,7 @@ spec fn has_become(movement: Movement, key: Text, expected: Consent, is_asked_ag
   movement.consents.get(key) is some(consent)
     and if is_asked_again {
       is_asked_afresh(consent, movement.plan, key)
+        and has_same_refusal(consent, expected)
         and (consent.answer == :no) == (expected.answer == :no)
         and consent.answered_at == if expected.answer == :no { expected.answered_at } else { none }
     } else {
@@ -151,9 +178,17 @@ spec fn once_mailed(consent: Consent, request: Request, reply_by: Moment) -> Con
 // An owner's no is recorded from any of their links, and their yes from the bridge's latest one.
 spec fn once_answered(consent: Consent, reply: Reply, is_on_route: Bool) -> Consent {
   if is_on_route and is_owners_no(reply, consent) {
-    Consent { ..consent, answer: :no, answered_at: reply.at }
+    Consent {
+      ..consent,
+      answer: :no,
+      answered_at: reply.at,
+      refused_at: reply.at,
+      refused_in: reply.request.version,
+      lifted_in: none,
+    }
   } else if is_on_route and is_owners_yes(:replied(reply), consent) {
-    Consent { ..consent, answer: :yes, answered_at: reply.at }
+    lifted_in = if consent.answer == :no { some(reply.request.version) } else { consent.lifted_in }
+    Consent { ..consent, answer: :yes, answered_at: reply.at, lifted_in }
   } else {
     consent
   }
@@ -165,5 +200,16 @@ spec fn once_time_is(consent: Consent, now: Moment) -> Consent {
     Consent { ..consent, answer: :silence, answered_at: consent.reply_by }
   } else {
     consent
+  }
+}
+
+// A refusal that the wrong address lifted is back, unless the bridge has a yes from another.
+spec fn once_corrected(consent: Consent, wrong: Misdirected) -> Consent {
+  if not is_wrong(wrong, consent, consent.lifted_in) {
+    consent
+  } else if consent.answer == :yes and not is_wrong(wrong, consent, consent.asked_in) {
+    Consent { ..consent, lifted_in: consent.asked_in }
+  } else {
+    Consent { ..consent, answer: :no, answered_at: consent.refused_at, lifted_in: none }
   }
 }

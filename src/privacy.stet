@@ -71,7 +71,8 @@ pub fn receipt_is_private(
   proof_only(identical(first, second))
 }
 
-// Nor does mailing another owner, or their reply, make a difference to the share that those show.
+// Nor does mailing another owner, their reply or a correction of their address make a difference to
+// the share that those show.
 pub fn others_leave_share_alone(
   edit movement: Movement,
   event: Event,
@@ -83,6 +84,7 @@ pub fn others_leave_share_alone(
   other_id = match event {
     :mailed(request, _) => request.owner_id
     :replied(reply) => reply.request.owner_id
+    :address_corrected(wrong) => wrong.owner_id
     :route_changed(_) | :time_reached(_) => return proof_only(true)
   }
 
