@@ -1,27 +1,28 @@
 # Notes
 
 ## Open questions about the spec
-- **What should correcting a wrong address do?** It only redirects mail that hasn't gone yet, and links never expire. So whoever got the earlier mail can still consent to a critical bridge, or lift the real owner's refusal, and their silence counts though the real owner was never mailed. We could end those links and deadlines and mail the request again, but that's a second request for one version, and is needless if the owner has merely moved.
-- **Does a refusal follow the bridge, or its name?** Its exact name, in one movement. If a planner respells it, even in a way that looks the same, or enters a new movement, the owner gets a fresh request, and silence clears it. Only a register of bridges would stop that, or stop a planner from unflagging a critical bridge.
+- **Is an address that was called wrong barred for good?** No. Staff call it wrong for one owner, and for the mail that has set out so far. If they enter it again, or another owner has it too, new requests to it count. The ended links stay ended.
+- **Does a refusal that the wrong address lifted come back, if another address has since said yes?** Not while that yes is on file, since what other addresses answered stands. It comes back if that address is called wrong too. This only arises if staff go back to an address before they call it wrong.
 - **Whose figure is the axle load?** We take it as the load that this movement puts on the bridge, since a route change can make it heavier. The planner enters it, with the bridge's owner and its critical flag, and nothing checks them against a register of bridges.
 - **Heavier than what?** Than the load that the owner was asked about. So a yes for 10 t stands if the load drops to 8 t and then rises to 9 t.
-- **How long is the reply deadline?** Five calendar days, unless the operator sets another period. It starts when the mail relay accepts the request. A later bounce isn't noticed, so that owner's silence counts. Nor does it pause while the service is down, when nobody can refuse.
+- **How long is the reply deadline?** Five calendar days, unless the operator sets another period. It starts when the mail relay accepts the request.
 - **Does a route change end a refusal?** Only while the bridge is off the route. If its load changes, or it leaves and comes back, the owner is asked again, but the refusal blocks the movement until they say yes.
 - **What if only the critical flag changes?** A yes or a no stands. Otherwise the owner is asked again, since the last mail told them the wrong thing about what silence means. So a bridge that becomes critical loses a consent by silence, though the spec voids consents only for two other reasons.
 - **May an owner change an answer, or answer late?** Yes, at any time. So a refusal can block a movement that had been cleared.
 - **"At most one request", or "retried until it's accepted"?** If the relay takes a mail and its confirmation is lost, both can't hold. We send the same request again, with the same link and Message-ID.
 
 ## Rules that must always hold
-An owner here is whoever has a link that was mailed to that owner's address.
+An owner here is whoever has a link that was mailed to that owner's address, unless staff have since called that address wrong.
 
 1. A movement is cleared only when every critical bridge has its owner's yes, and every other bridge has a yes or a deadline that passed in silence, each for at least the load that it will carry.
 2. A refusal blocks the movement while its bridge is on the route, and only that owner's yes lifts it.
 3. An owner's silence never counts until they've been mailed and have had the whole reply period.
-4. A route change voids a consent only if its bridge left the route or carries a heavier load, or if it was a consent by silence and the bridge has become critical, since that needs a yes. No owner is asked again about a bridge that the change didn't touch, except by rule 8.
+4. A route change voids a consent only if its bridge left the route or carries a heavier load, or if it was a consent by silence and the bridge has become critical, since that needs a yes. No owner is asked again about a bridge that the change didn't touch, except by rules 8 and 9.
 5. An owner gets at most one request for each version of a route, and it covers all of their affected bridges.
 6. Only a bridge's owner answers for it, and only a movement's planner sees it or changes its route.
 7. An owner's page and receipt depend on no other owner's bridges or answers.
 8. A refusal of a heavier load always leads to its owner being asked about the load that's really planned.
+9. Once staff have called an address wrong, no yes or silence from it helps to clear a movement. They learn nothing of the movements by doing so.
 
 ## Other rules
 - A bridge is known by its owner and its exact name. If either changes, that's another bridge.
@@ -31,6 +32,10 @@ An owner here is whoever has a link that was mailed to that owner's address.
 - A retry with the same `Idempotency-Key`, within a day, gets the first reply and makes no new version, even if the route has changed since. A different request under that key gets 409.
 - If a load gets lighter while its owner hasn't answered, the request stands, with the heavier figure and its deadline.
 - If a no is recorded for a bridge whose latest request named a heavier load than the route now puts on it, its owner is asked at once about the present load. The refusal blocks until they say yes by the new link. One that an earlier release recorded is asked about when the planner next sends a route, even the same one, or the owner says no again.
+- After a correction, a bridge on the route is asked about again if its latest request, or the answer that's on file, came through the wrong address. Its yes, silence or deadline is void, and a no still blocks.
+- If a yes from the wrong address lifted a refusal, and the bridge has stayed on the route since, the refusal is back with its own time, and the bridge is asked about again.
+- A link counts as sent to each address that it was tried at, even if the relay was down or refused it, and capitals make no difference. So a correction replaces a queued request that was tried at the wrong address by one for the next version. Any other queued request just goes to the new address.
+- A request from before addresses were saved counts as sent to the one that was on file at the upgrade. A refusal that had been lifted by then isn't remembered.
 - To ask again, the service makes the movement's next version, with the same route and one request for all the bridges concerned. Other consents and deadlines stand. With nothing to ask, it makes no version.
 - An answer counts only while its bridge is on the route. A yes has to come by the link of the bridge's latest request, and a no by any of that owner's links for the movement. The owner is told of each answer that wasn't recorded.
 - A new reply period applies to routes that are sent after it's set. A request that's already queued keeps its own.

@@ -12,7 +12,7 @@ This starts it on a development database, and prints mail to the log instead of 
     export ADMIN_TOKEN=choose-a-long-secret SMTP=log MAIL_FROM=consents@example.com PUBLIC_URL=http://127.0.0.1:8080
     kit/bin/with-database tmp/main
 
-In production, build it with `stet release`, and set DATABASE_URL. Several copies can share a database.
+In production, build it with `stet release`, and set DATABASE_URL. Several copies can share a database. When you upgrade from a release without `old_email_was_wrong`, stop all of its copies first, since they don't save where a link was mailed. That release won't start on the database afterwards.
 
 | Setting | |
 |-|-|
@@ -45,7 +45,7 @@ Open the link in the log to answer as Kent. The movement's `status` is `waiting`
 |-|-|-|
 | `POST /accounts`, `PUT /accounts/:id/email` | Staff | Adds a `planner` or `staff` account, or sets its `email` |
 | `POST /accounts/:id/token` | Staff | Replaces the account's token |
-| `POST /owners`, `PUT /owners/:id` | Staff | Adds or corrects a `county` or a `railway` |
+| `POST /owners`, `PUT /owners/:id` | Staff | Adds or corrects a `county` or a `railway`. A change of `email` needs `old_email_was_wrong` |
 | `GET /owners`, `GET /movements` | Any account | Lists the owners, or the caller's movements. Pass a page's `next` as `?after=` |
 | `POST /movements` | Any account | Adds a movement. A route has up to 500 entries |
 | `GET /movements/:id` | Its planner | Shows it, with where each bridge stands |
@@ -54,6 +54,25 @@ Open the link in the log to answer as Kent. The movement's `status` is `waiting`
 | `GET /healthz` | Anyone | Says that the server is up |
 
 Send an `Idempotency-Key` header with a movement or a route, so that a retry isn't taken for a new one.
+
+### Changing an owner's address
+
+Only staff know whether an address was wrong or the owner has moved, so a change of `email` has to say which. It gets 400 if it doesn't, or if it calls an unchanged address wrong.
+
+    curl -X PUT 127.0.0.1:8080/owners/1 -H "$admin" --json '{"name": "Kent", "kind": "county",
+      "email": "structures@kent.example", "old_email_was_wrong": true}'
+
+- With `false`, new mail goes to the new address, and old links, answers and deadlines stand.
+- With `true`, each of that owner's links that went to the old address gets 404, and any yes, silence or deadline that came of it is void. A refusal that it lifted blocks again. Each movement with such a bridge on its route gets its next version, and the owner gets one request for it. Links that went to an earlier address still work.
+
+**If you see a request bounce,** get the owner's right address and send it with `true`, at once. Until then their silence counts as consent. Do that even if the owner has only moved, since `false` mails nothing again. If the address was right and is working again, change it to `nobody@example.invalid` and straight back, both with `true`. Either way, the owner is asked again about everything that went to the old address.
+
+### Limits
+
+- A bridge is known by its exact name, and a refusal belongs to one movement. If a planner respells a refused bridge, even in a way that looks the same, or enters a new movement, the owner gets a fresh request, and silence clears it.
+- The service doesn't notice bounces, so someone has to read the mail that comes back to `MAIL_FROM`.
+- Deadlines run while the service is down, when nobody can refuse.
+- A movement is never finished, so a correction also asks again about those that have already been made.
 
 ## What's proved, and what's tested
 

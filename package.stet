@@ -11,5 +11,6 @@ limits src/main.stet
   only src/store may use src/access.consents, src/access.movements_to_change
   only src/store may use src/requests.ask_owners
   only src/replies may use src/access.planner_of_link
+  only src/corrections may use src/access.planner_of_movement, src/access.requests_for_staff
   only src/deadlines may use src/access.request_deadlines
   nobody may use db.unchecked

@@ -103,6 +103,11 @@ pub fn movements_to_change(planner: auth.Owner) -> sql.Writable<Movements> {
   Movements.writable(planner)
 }
 
+// A correction acts for each movement's planner, so only corrections.stet may call this.
+pub fn planner_of_movement(edit tx: db.Tx, id: Int) -> auth.Owner? {
+  owned.owner_by_row_in(edit tx, Movements.whole(), "id", id)
+}
+
 pub type Consents {}
 
 Consents is tables.OfMember {
@@ -120,6 +125,11 @@ Requests is tables.OfMember {
 }
 
 pub fn requests(planner: auth.Owner) -> sql.Writable<Requests> { Requests.writable(planner) }
+
+// Staff mustn't be shown these, so only corrections.stet may call this.
+pub fn requests_for_staff(staff: Staff<Text>) -> sql.Writable<Requests, sql.Everyone> {
+  Requests.whole().for_staff(staff)
+}
 
 pub fn request_deadlines() -> jobs_sql.Times<Requests, auth.MemberMarker> {
   jobs_sql.times(Requests.whole(), "due_at", key: "id")

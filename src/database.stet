@@ -107,5 +107,8 @@ pub Migrations is db.Schema {
         update consent set refused_at = answered_at, refused_in = asked_in where answer = 'no'
         """,
     ),
+
+    // A request whose link has been ended has no hash.
+    db.step("allow_ended_links", "alter table request alter column link_hash drop not null"),
   ]
 }

@@ -10,6 +10,7 @@ import server/db { Db, Tx }
 import server/http
 import ./access { Role }
 import ./accounts
+import ./corrections
 import ./database
 import ./deadlines
 import ./outbox { Outbox }
@@ -36,18 +37,21 @@ claim before store.update(_, _, movement_id, event) {
 claim before store.update(_, _, movement_id, event) inside planning.change_route,
     replies.record_reply,
     requests.start_deadline,
-    deadlines.pass_deadline {
+    deadlines.pass_deadline,
+    owners.replace_owner {
   match event {
     :route_changed(route) => planning.check_owners(_, route) returned _
     :mailed(_, _) => true
-    :address_corrected(_) => false
-    :replied(reply) => any replies.find_link(_, _) returned found {
+    :replied(reply) => any replies.hold_link(_, _) returned found {
       found is some(link)
         and link.saved.request == reply.request
         and link.saved.movement_id == movement_id
     }
     :time_reached(now) => any deadlines.find_due(_, _, _) returned due {
       due.due_at == now and due.movement_id == movement_id
+    }
+    :address_corrected(wrong) => any corrections.end_links(_, _, _, _) returned affected {
+      any each in affected { each.movement_id == movement_id and each.wrong == wrong }
     }
   }
 }

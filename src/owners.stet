@@ -8,6 +8,7 @@ import server/owned
 import server/row
 import server/verbs { Verbs }
 import ./access { Owner, OwnerKind }
+import ./corrections
 import ./fields { Email, Name }
 
 pub fn add_routes(edit router: http.Router<Text>) {
@@ -39,7 +40,18 @@ data NewDetails is Json {
 }
 
 fn replace_owner(staff: Staff<Text>, edit tx: Tx, id: Int, new: NewDetails) -> Owner {
-  before = error.found(tx.find_for_update<Owner>(access.owners_for_staff(staff), id))
+  // Mail is undone just when staff call the address wrong, and for the address that was on file.
+  claim if succeeds and new.old_email_was_wrong == true {
+    any lock_owner(_, _, locked_id) returned before {
+      locked_id == id and any corrections.undo_mail_to(_, _, whose, address) returned _ {
+        whose == id and address == before.email
+      }
+    }
+  }
+
+  claim if new.old_email_was_wrong != true { corrections.undo_mail_to never called }
+
+  before = lock_owner(staff, edit tx, id)
   if new.email != before.email and new.old_email_was_wrong is none {
     fail error.bad_request("a change of email needs old_email_was_wrong, as true or false")
   }
@@ -48,9 +60,16 @@ fn replace_owner(staff: Staff<Text>, edit tx: Tx, id: Int, new: NewDetails) -> O
     fail error.bad_request("old_email_was_wrong can't be true unless the email changes")
   }
 
+  // This comes first because a new name blocks rows that refer to the owner, and a change that's
+  // adding one has a movement's lock.
+  if new.old_email_was_wrong == true { corrections.undo_mail_to(staff, edit tx, id, before.email) }
   row.required(tx.execute_one<Owner>("""
     update {access.owners_for_staff(staff)}
     set name = {new.name}, kind = {new.kind}, email = {new.email}
     where id = {id} returning *
     """))
+}
+
+fn lock_owner(staff: Staff<Text>, edit tx: Tx, id: Int) -> Owner {
+  error.found(tx.find_for_update<Owner>(access.owners_for_staff(staff), id))
 }

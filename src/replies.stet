@@ -8,7 +8,6 @@ import server/db { Tx }
 import server/http { Anyone }
 import server/page
 import server/rate
-import server/row
 import server/verbs { Verbs }
 import ./access
 import ./consent { Choice }
@@ -29,7 +28,19 @@ fn find_link(edit tx: Tx, token: Str) -> Link? {
   hash = sha256.sha256(token)
   planner = try access.planner_of_link(edit tx, hash)
   saved = tx.one<SavedRequest>("select * from {access.requests(planner)} where link_hash = {hash}")
-  Link { planner, saved: row.required(saved) }
+  Link { planner, saved: try saved }
+}
+
+// Also keeps the link from being ended until the commit. So a correction of its address either
+// comes first, or sees the reply and undoes it.
+fn hold_link(edit tx: Tx, token: Str) -> Link? {
+  link = try find_link(edit tx, token)
+  _ = try tx.one<Int>("""
+    select id from {access.requests(link.planner)}
+    where id = {link.saved.id} and link_hash is not null for share
+    """)
+
+  link
 }
 
 fn show_request(_: Anyone, edit tx: Tx, token: Str) -> http.Response {
@@ -44,7 +55,7 @@ Replies is http.Limit { rate = rate.Rate { name: "replies", n: 600, per: 1m } }
 fn record_reply(_: Anyone<Replies>, edit tx: Tx, token: Str, form: http.Body) -> http.Response {
   // Unless the link is unknown, a receipt means that the store was given all of the form's choices.
   claim if succeeds {
-    find_link(_, token) returned none or any store.update(_, _, _, event) returned _ {
+    hold_link(_, token) returned none or any store.update(_, _, _, event) returned _ {
       event is :replied(reply) and any read_choices(sent) returned choices {
         sent == form.bytes and identical(choices, reply.choices)
       }
@@ -52,7 +63,7 @@ fn record_reply(_: Anyone<Replies>, edit tx: Tx, token: Str, form: http.Body) ->
   }
 
   Link { planner, saved } =
-    find_link(edit tx, token) else return page.html(404, pages.unknown_link())
+    hold_link(edit tx, token) else return page.html(404, pages.unknown_link())
   reply = Reply { request: saved.request, choices: read_choices(form.bytes), at: Clock.now() }
   changed = store.update(edit tx, planner, saved.movement_id, :replied(reply))
   page.html(200, receipt(changed, reply, token))

@@ -95,8 +95,8 @@ pub fn run_mails(via: Outbox) {
   )
 }
 
-// Returns the deadline, or none if later routes have left nothing to ask. A request only ever loses
-// bridges, so a mailbox that keeps just the first copy of its mail misses none.
+// Returns the deadline, or none if later versions have left nothing to ask. A request only ever
+// loses bridges, so a mailbox that keeps just the first copy of its mail misses none.
 fn send(via: Outbox, terms: Terms, planner: auth.Owner, job: jobs.Job<Unsent>) -> Moment? {
   // The mail is this request's, goes to the address that was saved for it, and names the period
   // that its owner will be given.
@@ -124,6 +124,8 @@ fn send(via: Outbox, terms: Terms, planner: auth.Owner, job: jobs.Job<Unsent>) -
       }
   }
 
+  // In this order, a link that a correction has ended is never sent on to the new address, since
+  // its request then has no bridges left.
   address = db.transaction(tx => save_address(edit tx, planner, job.value.request_id))
   asking = db.snapshot(tx => {
     saved = find(edit tx, planner, job.value.request_id)
