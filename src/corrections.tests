@@ -1,9 +1,10 @@
 import keys
-import server/scenarios { anonymous }
+import tasks
+import server/scenarios { anonymous, set_peer, wait }
 import ./sample { critical, ordinary }
 import ./scene {
-  add_planner, answer, bridges_in, finish_jobs, link_in, mail_to, mails_to, plan, readdress,
-  register_owner, reroute, skip, summary_of, test_keys, with_server,
+  add_planner, admin, answer, requests_to, bridges_in, finish_jobs, link_in, mail_to, mails_to,
+  plan, readdress, register_owner, reroute, skip, summary_of, test_keys, with_server,
 }
 
 with scenarios
@@ -110,5 +111,159 @@ test "a correction reaches every planner's movements, and only those with someth
       "Consent requested: movement 1, route version 2",
       "Consent requested: movement 2, route version 2",
     ]
+  })
+}
+
+test "a request that's queued or on its way reaches the right address once, and only there counts" {
+  with_server(() => {
+    (ann, kent) = (add_planner("ann"), register_owner("typo"))
+    set_peer("smtp", each(:down, :status(550), :drop, :slow(10s)), optional: true)
+    _ = plan(ann, [ordinary(kent, "Ford", 10)])
+    wait(each(0s, 5s))
+    correct(kent)
+    set_peer("smtp", :ok)
+    skip(6m)
+    finish_jobs()
+
+    expect mails_to("kent").size == 1
+    for mail in mails_to("typo") { expect is_dead(link_in(mail)) }
+    expect answer(link_in(mail_to("kent", 1)), "Ford=yes").contains("consent recorded")
+  })
+}
+
+test "a request that was never tried at the wrong address goes as it is" {
+  with_server(() => {
+    (ann, kent) = (add_planner("ann"), register_owner("gone"))
+    set_peer("smtp", :status(550))
+    _ = plan(ann, [ordinary(kent, "Ford", 10)])
+    wait(5s)
+    _ = readdress(kent, "typo", was_wrong: false)
+    correct(kent)
+    set_peer("smtp", :ok)
+    skip(6m)
+    finish_jobs()
+    expect mails_to("kent").size == 1 and summary_of(ann) == "waiting at 1: Ford waiting"
+  })
+}
+
+test "a correction goes by the mailbox, whenever it was on file, and only for that owner" {
+  with_server(() => {
+    (ann, kent, rail) = (add_planner("ann"), register_owner("Typo"), register_owner("typo"))
+    route = [ordinary(kent, "Mill", 10), ordinary(rail, "Arch", 10)]
+    _ = plan(ann, route)
+    finish_jobs()
+    _ = readdress(kent, "depot", was_wrong: false)
+    _ = reroute(ann, 1, route + [ordinary(kent, "Ford", 10)])
+    finish_jobs()
+    skip(120h)
+    _ = readdress(kent, "TYPO", was_wrong: false)
+    correct(kent)
+    expect summary_of(ann) == "waiting at 3: Mill waiting, Arch silence, Ford silence"
+  })
+}
+
+test "a reply that races a correction is either refused or undone" {
+  set_time_limit(5m)
+  with_server(() => {
+    (ann, kent) = (add_planner("ann"), register_owner("kent"))
+    mill = critical(kent, "Mill", 10)
+    _ = plan(ann, [mill])
+    _ = answer(link_in(mail_to("kent", 1)), "Mill=yes")
+    _ = readdress(kent, "typo", was_wrong: false)
+    _ = reroute(ann, 1, [mill, critical(kent, "Ford", 10)])
+    wrong = link_in(mail_to("typo", 1))
+    (receipt, _) = simulate(
+      only: [],
+      () => tasks.all(() => answer(wrong, "Mill=no&Ford=yes"), () => correct(kent)),
+    )
+
+    listed = bridges_in(mail_to("kent", 2))
+    if receipt.status() == 404 {
+      expect summary_of(ann) == "waiting at 3: Mill yes, Ford waiting" and listed.size == 1
+    } else {
+      expect summary_of(ann) == "blocked at 3: Mill no, Ford waiting" and listed.size == 2
+    }
+  })
+}
+
+test "a correction that races a new route, its mail and itself leaves one live request" {
+  set_time_limit(5m)
+  with_server(() => {
+    (ann, kent) = (add_planner("ann"), register_owner("typo"))
+    _ = plan(ann, [])
+    finish_jobs()
+    delay = each(0ms, 1ms, 500ms)
+    (_, statuses) = simulate(
+      only: [],
+      () => tasks.all(
+        () => reroute(ann, 1, [ordinary(kent, "Ford", 10)]),
+        () => {
+          wait(delay)
+          tasks.map_index(2, _ => readdress(kent, "kent", was_wrong: true).status())
+        },
+      ),
+    )
+
+    expect statuses.sorted() == [200, 400]
+    finish_jobs()
+    expect mails_to("kent").size == 1
+    for mail in mails_to("typo") { expect is_dead(link_in(mail)) }
+    expect answer(link_in(mail_to("kent", 1)), "Ford=yes").contains("consent recorded")
+  })
+}
+
+test "no request sets out for the wrong address while a long correction is under way" {
+  with_server(() => {
+    (ann, kent) = (add_planner("ann"), register_owner("typo"))
+    route = [ordinary(kent, "Ford", 10)]
+    for _ in 0..20 { _ = plan(ann, route) }
+    finish_jobs()
+    set_peer("sql", :slow(50ms))
+    _ = tasks.all(
+      () => correct(kent),
+      () => {
+        wait(1s)
+        plan(ann, route)
+      },
+    )
+
+    set_peer("sql", :ok)
+    finish_jobs()
+    expect mails_to("typo").size == 20 and mails_to("kent").size == 21
+  })
+}
+
+test "whatever fails, a correction and its retry reach every movement once" {
+  set_time_limit(5m)
+  with_server(() => {
+    (ann, kent) = (add_planner("ann"), register_owner("typo"))
+    for number in 1..=2 {
+      _ = plan(ann, [critical(kent, "Mill", 10)])
+      _ = answer(link_in(mail_to("typo", number)), "Mill=yes")
+    }
+
+    finish_jobs()
+    simulate(() => {
+      _ = readdress(kent, "kent", was_wrong: true)
+      wait(1s)
+    })
+
+    is_saved = ann.get("/owners").text_at("items.0.email") == "kent@example.com"
+    expect readdress(kent, "kent", was_wrong: true).status() == if is_saved { 400 } else { 200 }
+    for id in 1..=2 { expect summary_of(ann, id) == "waiting at 2: Mill waiting" }
+    finish_jobs()
+    expect requests_to("kent").size == 2
+    for mail in mails_to("typo") { expect is_dead(link_in(mail)) }
+  })
+}
+
+test "staff get the same reply, whether or not a correction changes any movement" {
+  with_server(() => {
+    (ann, kent) = (add_planner("ann"), register_owner("typo"))
+    if each(false, true) { _ = plan(ann, [ordinary(kent, "Ford", 10)]) }
+    finish_jobs()
+    expect readdress(kent, "kent", was_wrong: true).body
+      == `{"id":1,"name":"Owner 1","kind":"county","email":"kent@example.com"}`
+    expect admin().get("/movements").int_at("items.size") == 0
   })
 }

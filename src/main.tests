@@ -2,15 +2,13 @@
 import keys
 import tasks
 import server/access_test { Customer }
-import server/scenarios {
-  OutgoingCall, TestClient, anonymous, becomes_true, checkpoint, kill, start, wait,
-}
+import server/scenarios { TestClient, anonymous, becomes_true, checkpoint, kill, start, wait }
 import server/test_db
 import ./route { Crossing }
 import ./sample { critical, ordinary }
 import ./scene {
   add_planner, admin, answer, finish_jobs, link_in, mail_to, mails_to, plan, readdress,
-  register_owner, reroute, skip, status_of, test_keys, with_server,
+  register_owner, requests_to, reroute, skip, status_of, test_keys, with_server,
 }
 
 with scenarios
@@ -40,16 +38,6 @@ test "whatever fails, an owner gets one request, and its link works" {
     _ = answer(link_in(first), "Mill=yes")
     expect ann.get("/movements").text_at("items.0.status") == "cleared"
   })
-}
-
-// Returns someone's mails, without the copies that are sent when a relay's confirmation is lost.
-fn requests_to(name: Str) -> List<OutgoingCall> {
-  var by_id = Map<Text, OutgoingCall>()
-  for mail in mails_to(name) {
-    expect by_id.get_or_insert(mail.header("message-id"), mail).body == mail.body
-  }
-
-  by_id.values()
 }
 
 // Clears a movement, and returns its planner and a route with two new loads for kent and none for

@@ -177,3 +177,24 @@ test "one reply that refuses several outdated loads makes one version and one re
     expect mails_to("kent").size == 2
   })
 }
+
+test "refusals that race each other and a lighter load lead to one request about it" {
+  set_time_limit(5m)
+  with_server(() => {
+    (ann, rail) = (add_planner("ann"), register_owner("rail"))
+    _ = plan(ann, [ordinary(rail, "Arch", 120)])
+    link = link_in(mail_to("rail", 1))
+    _ = simulate(
+      only: [],
+      () => tasks.all(
+        () => answer(link, "Arch=no"),
+        () => reroute(ann, 1, [ordinary(rail, "Arch", 12)]),
+        () => answer(link, "Arch=no"),
+      ),
+    )
+
+    finish_jobs()
+    expect status_of(ann) == "blocked" and mails_to("rail").size == 2
+    expect bridges_in(mail_to("rail", 2)) == ["Arch: axle load 12 kg"]
+  })
+}

@@ -2,6 +2,7 @@
 // clock.
 import json
 import keys { FakeKeys }
+import sql
 import server/db { Schema }
 import server/scenarios {
   Checkpoint, OutgoingCall, Reply, TestClient, anonymous, as_user, becomes_true, mail_relay_address,
@@ -21,14 +22,17 @@ pub fn test_keys() -> FakeKeys {
 
 const public_url: Str = "https://consents.example.com"
 
-pub fn with_server(scene: fn()) {
+pub fn with_server(scene: fn()) { with_upgraded_server(database.Migrations.steps, [], scene) }
+
+// The database starts with just those migrations and rows, and the server runs the rest.
+pub fn with_upgraded_server(migrations: [db.Step], inserts: [Sql], scene: fn()) {
   relay = "SMTP={mail_relay_address("smtp")}"
   settings = [
     relay[..],
     "MAIL_FROM=consents@example.com",
     "PUBLIC_URL=https://consents.example.com",
   ]
-  test_db.run(main.main, database.Migrations.steps, settings: settings, scene)
+  test_db.run(main.main, migrations, settings: settings, inserts: inserts, scene)
 }
 
 fn with_token(name: Str, token: Str) -> TestClient {
@@ -83,6 +87,16 @@ pub fn finish_jobs() {
 
 pub fn mails_to(name: Str) -> List<OutgoingCall> {
   Checkpoint {}.outgoing_calls("MAIL {name}@example.com")
+}
+
+// Returns someone's mails, without the copies that are sent when a relay's confirmation is lost.
+pub fn requests_to(name: Str) -> List<OutgoingCall> {
+  var by_id = Map<Text, OutgoingCall>()
+  for mail in mails_to(name) {
+    expect by_id.get_or_insert(mail.header("message-id"), mail).body == mail.body
+  }
+
+  by_id.values()
 }
 
 // Waits for someone's first mail, or second and so on, and for the server to save that it has gone.

@@ -1,0 +1,49 @@
+import keys
+import sql
+import server/db { Schema }
+import server/scenarios { anonymous }
+import ./scene {
+  admin, answer, bridges_in, mail_to, readdress, summary_of, test_keys, with_upgraded_server,
+}
+
+with scenarios
+with Keys, keys.KeyChecks = test_keys()
+
+// The owner has said yes to Mill and no to Ford, by the link /replies/old.
+const old_rows: Sql = `
+  insert into bridge_owner (name, kind, email) values ('Kent', 'county', 'Typo@example.com');
+  insert into movement (planner_id, description, version, route, status)
+  values (1, 'A boiler', 1, '[
+    {"owner_id":1,"bridge":"Mill","axle_load_kg":10,"is_critical":true},
+    {"owner_id":1,"bridge":"Ford","axle_load_kg":10,"is_critical":false}]', 'blocked');
+  insert into consent values
+    (1, 1, '1/Mill', 1, 'Mill', 10, true, 1, 'yes', '2027-02-01 12:00Z', null),
+    (1, 1, '1/Ford', 1, 'Ford', 10, false, 1, 'no', '2027-02-01 12:00Z', null);
+  insert into request (planner_id, movement_id, version, owner_id, link_hash)
+  values (1, 1, 1, 1, sha256('old'))
+  `
+
+fn with_old_rows(scene: fn()) {
+  with_upgraded_server(Migrations.steps[..10], [old_rows], scene)
+}
+
+test "an earlier release's request counts as mailed to the address on file at the upgrade" {
+  with_old_rows(() => {
+    _ = answer("/replies/old", "Ford=yes")
+    expect summary_of(admin()) == "cleared at 1: Mill yes, Ford yes"
+    _ = readdress(1, "kent", was_wrong: true)
+    expect summary_of(admin()) == "blocked at 2: Mill waiting, Ford no"
+    expect admin().get("/movements/1").text_at("route.1.answered_at").starts_with("2027-02-01T12")
+    expect anonymous().get("/replies/old").status() == 404
+    expect bridges_in(mail_to("kent", 1)).size == 2
+  })
+}
+
+test "an earlier release's request isn't touched when a later address is called wrong" {
+  with_old_rows(() => {
+    _ = readdress(1, "depot", was_wrong: false)
+    _ = readdress(1, "kent", was_wrong: true)
+    expect summary_of(admin()) == "blocked at 1: Mill yes, Ford no"
+    expect anonymous().get("/replies/old").status() == 200
+  })
+}
