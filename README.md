@@ -65,6 +65,8 @@ Only staff know whether an address was wrong or the owner has moved, so a change
 - With `false`, new mail goes to the new address, and old links, answers and deadlines stand.
 - With `true`, each of that owner's links that went to the old address gets 404, and any yes, silence or deadline that came of it is void. A refusal that it lifted blocks again. Each movement with such a bridge on its route gets its next version, and the owner gets one request for it. Links that went to an earlier address still work.
 
+A correction is made whole before it's answered, or not at all. It took 35 s for 20,000 short routes, or 49 s for 900 of the longest, and is given up after 30 minutes. Meanwhile requests, and changes to those movements, may have to wait.
+
 **If you see a request bounce,** get the owner's right address and send it with `true`, at once. Until then their silence counts as consent. Do that even if the owner has only moved, since `false` mails nothing again. If the address was right and is working again, change it to `nobody@example.invalid` and straight back, both with `true`. Either way, the owner is asked again about everything that went to the old address.
 
 ### Limits

@@ -233,6 +233,20 @@ test "no request sets out for the wrong address while a long correction is under
   })
 }
 
+test "a correction that takes longer than other calls may is still made" {
+  with_server(() => {
+    (ann, kent) = (add_planner("ann"), register_owner("typo"))
+    for _ in 0..20 { _ = plan(ann, [ordinary(kent, "Ford", 10)]) }
+    finish_jobs()
+    began = Clock.monotonic()
+    set_peer("sql", :slow(500ms))
+    correct(kent)
+    set_peer("sql", :ok)
+    expect Clock.monotonic() - began > 30s
+    expect summary_of(ann, 20) == "waiting at 2: Ford waiting"
+  })
+}
+
 test "whatever fails, a correction and its retry reach every movement once" {
   set_time_limit(5m)
   with_server(() => {

@@ -14,7 +14,12 @@ import ./fields { Email, Name }
 pub fn add_routes(edit router: http.Router<Text>) {
   router.read("GET /owners", list_owners)
   router.change("POST /owners", add_owner)
-  router.change("PUT /owners/:id", replace_owner)
+
+  // A correction goes through every movement that the address was ever mailed about.
+  router.with(
+    http.Options { time_limit: 30m },
+    group => group.change("PUT /owners/:id", replace_owner),
+  )
 }
 
 fn list_owners(_: SignedIn<Text>, paging: owned.Wanted<100>) -> Page<Owner> {

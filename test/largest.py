@@ -5,6 +5,7 @@ import os
 import re
 import subprocess
 import time
+import urllib.error
 import urllib.parse
 import urllib.request
 from concurrent.futures import ThreadPoolExecutor
@@ -96,6 +97,39 @@ def every_bridge_has_a_silent_owner(owners):
     assert len(links()) == len(set(links())) == 1 + BRIDGES
 
 
+def next_link(what, known):
+    wait_until(what, lambda: set(links()) - known)
+    [link] = set(links()) - known
+    return link
+
+
+def is_dead(link):
+    try:
+        send(1, "GET", link)
+    except urllib.error.HTTPError as error:
+        return error.code == 404
+    return False
+
+
+def every_bridge_is_asked_about_again(owner):
+    known = set(links())
+    api("PUT", "/movements/1/route", {"route": route(lambda _: owner, 120_000, True)})
+    heavier = next_link("a request for the heavier load", known)
+    api("PUT", "/movements/1/route", {"route": route(lambda _: owner, 12_000, True)})
+    answer(1, heavier, {name: "no" for name in NAMES})
+    lighter = next_link("a request for the lighter load", known | {heavier})
+    assert send(1, "GET", lighter).count("up to 12,000 kg") == BRIDGES
+    answer(1, lighter, {name: "yes" for name in NAMES})
+    assert status() == "cleared"
+
+    details = {"name": "Kent", "kind": "county", "email": "kent@example.com", "old_email_was_wrong": True}
+    api("PUT", f"/owners/{owner}", details)
+    assert [step["answer"] for step in api("GET", "/movements/1")["route"]] == ["no"] * BRIDGES
+    assert is_dead(heavier) and is_dead(lighter)
+    corrected = next_link("a request to the right address", known | {heavier, lighter})
+    assert send(1, "GET", corrected).count("You refused this bridge") == BRIDGES
+
+
 def main():
     servers = [start(port) for port in PORTS]
     try:
@@ -106,6 +140,7 @@ def main():
         ]
         one_owner_answers_for_every_bridge(owners[0])
         every_bridge_has_a_silent_owner(owners[1:])
+        every_bridge_is_asked_about_again(owners[1])
     finally:
         for server in servers:
             server.terminate()
