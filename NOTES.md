@@ -38,9 +38,9 @@ An owner here is whoever has a link that was mailed to that owner's address, unl
 - A request from before addresses were saved counts as sent to the one that was on file at the upgrade. A refusal that had been lifted by then isn't remembered.
 - To ask again, the service makes the movement's next version, with the same route and one request for all the bridges concerned. Other consents and deadlines stand. With nothing to ask, it makes no version.
 - An answer counts only while its bridge is on the route. A yes has to come by the link of the bridge's latest request, and a no by any of that owner's links for the movement. The owner is told of each answer that wasn't recorded.
-- A new reply period applies to routes that are sent after it's set. A request that's already queued keeps its own.
+- A new reply period applies to versions that are made after it's set. A request that's already queued keeps its own.
 - A mail is retried until the relay accepts it. If the relay refuses its address, that's every five minutes, and holds up no mail to anyone else.
-- A request that hasn't gone yet leaves out bridges that later routes took from it, and isn't sent if none are left.
+- A request that hasn't gone yet leaves out bridges that later versions took from it, and isn't sent if none are left.
 - A planner is mailed when a version is cleared or blocked, and when the movement goes back to waiting. A report that has become untrue before it's sent is dropped, and an account with no address gets none.
 - Staff see only their own movements, though they can make a token for any account. `ADMIN_TOKEN` keeps working if the first account is given a token.
 - Names have up to 100 characters and a description up to 500, on one line. A load is in whole kilograms.

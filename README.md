@@ -90,6 +90,8 @@ These hold for any route and any order of events. The claims are on `Movement.ap
 - A route change leaves a yes as it is if its bridge stays and carries no more than was agreed. The same goes for silence and for a running deadline, unless the critical flag changes. A bridge that leaves loses its consent.
 - A bridge that's new, or heavier than its owner was told, is in that owner's request for the new version, at its full load. An owner whose own entries are the same isn't asked at all (src/movement_harms.stet).
 - The latest request for a refused bridge on the route always names the load that's really planned. If a no comes for a heavier one, the bridge is asked about again, in the next version of the same route. No other reply makes a version.
+- Once the movement is told which requests went to a wrong address, no bridge on its route has a yes, silence or a deadline from one of them, and no refusal stays lifted by one. No later event changes that (src/movement_harms.stet).
+- It then asks again about just the bridges that those requests last asked about or refused, or whose refusal they lifted. That refusal is back, unless a yes from another request is on file. Every no stands, and so does every other answer and deadline. With nothing to ask, it makes no version.
 - The owners to ask are exactly those with a bridge asked about in this version. A request lists all of those bridges that are still its own, and no other owner's.
 
 These proofs stop at the database. They take it that a movement starts empty, and loads as it was last saved. If an earlier release left a refusal at a heavier load, it's proved that the next route change asks about the present one, even if that owner's entries are the same.
@@ -99,6 +101,7 @@ These proofs stop at the database. They take it that a movement starts empty, an
 These claims are about which calls are made, and with what. Those that cover the whole program are at the top of src/main.stet.
 - A change that makes a version has queued one request for each owner to ask, and none for anyone else. Any other change queues none.
 - A deadline starts only after the relay has accepted that request's mail to its owner's address. It's the whole reply period from a time that's read after that, and the mail is written for the same period. That's the period saved with the request's job, so every try has the same one.
+- A call that says an address was wrong succeeds only if each movement that was found for that owner and that address has been told. No other call tells one so. Finding those movements and their requests, and ending the links, are only tested.
 - An answer is given only for the request that its link found, and a receipt means that the form's choices were passed to the movement.
 - The only time that a movement is told has come is that of a deadline which was read from the database.
 
@@ -106,7 +109,7 @@ They don't see what a SQL statement does, or whether the mail library is right a
 
 ### Proved of an owner's privacy
 
-An owner's page and receipt are the same for any two movements that have the same description, and the same bridges and consents for that owner. Mailing another owner, or their reply, changes none of that (src/privacy.stet). This covers the functions that make the two pages, and says nothing of timing. The handlers around them, and a change to another owner's bridges, are tested by running the server with and without it.
+An owner's page and receipt are the same for any two movements that have the same description, and the same bridges and consents for that owner. Mailing another owner, their reply or a correction of their address changes none of that (src/privacy.stet). This covers the functions that make the two pages, and says nothing of timing. The handlers around them, and a change to another owner's bridges, are tested by running the server with and without it.
 
 ### Checked at run time
 
@@ -114,10 +117,11 @@ On every change, each bridge on the route has to have been put to its owner at i
 
 ### Only tested
 
-The rest is only tested. That includes saving and locking, reading the settings and the form, what the mails and pages say (including their lists of bridges and their links), retrying mail, idempotency keys, the planner's reports, which request a link stands for, keeping planners apart, and keeping them from staff's routes.
-- A new movement, a route change with its retry, and a passing deadline are each run with crashes, lost replies and other faults. The gate tries a sample of those faults, and `stet test --for` tries more.
-- Replies, route changes and retries are raced against each other, and the rules are compared with a plain model.
-- A generated test tries every route as another planner.
+The rest is only tested. That includes saving and locking, reading the settings and the form, what the mails and pages say (including their lists of bridges and their links), retrying mail, idempotency keys, the planner's reports, which request a link stands for, keeping planners apart, keeping them from staff's routes, and what staff's replies show.
+- A new movement, a route change or a correction with its retry, and a passing deadline are each run with crashes, lost replies and other faults. The gate tries a sample of those faults, and `stet test --for` tries more.
+- Replies, route changes, corrections and retries are raced against each other, and the rules are compared with a plain model.
+- A generated test tries every route as another planner. Another moves and corrects an address at random, and judges the movement by what each mailbox got and answered.
+- The upgrade is tried on rows in the last release's form.
 - test/largest.py runs the longest route through two copies of the built program.
 
 The tests' mail relay is simulated.

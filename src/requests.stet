@@ -143,6 +143,14 @@ fn send(via: Outbox, terms: Terms, planner: auth.Owner, job: jobs.Job<Unsent>) -
 // That comes before each try, since even one that fails may have been delivered. The lock makes a
 // change of address either come first, or see this.
 fn save_address(edit tx: Tx, planner: auth.Owner, id: Int) -> Text {
+  claim if succeeds {
+    any find(_, _, found_id) returned saved {
+      found_id == id and any access.hold_address(_, whose) returned held {
+        whose == saved.request.owner_id and result == held
+      }
+    }
+  }
+
   owner_id = find(edit tx, planner, id).request.owner_id
   address = access.hold_address(edit tx, owner_id)
   mailbox = fields.mailbox_of(address)

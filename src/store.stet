@@ -25,8 +25,10 @@ pub fn update(edit tx: Tx, planner: auth.Owner, id: Int, event: Event) -> ignora
   // A new version is never saved without its requests, since a failure rolls both back. Nothing
   // else makes a request.
   claim if succeeds {
-    any apply_locked(_, _, _, _) returned (before, saved) {
-      identical(result, saved)
+    any apply_locked(_, _, locked_id, applied) returned (before, saved) {
+      locked_id == id
+        and identical(applied, event)
+        and identical(result, saved)
         and if saved.plan.version == before.version {
           requests.ask_owners never called
         } else {
@@ -52,7 +54,7 @@ fn apply_locked(edit tx: Tx, planner: auth.Owner, id: Int, event: Event) -> (Pla
     .key(["{id}"])
 
   db_group.update(edit tx, key, Movement {}, tables, Movement.is_whole, movement => {
-    claim identical(movement, after_event(old movement, event))
+    claim identical(movement, after_event(old movement, event)) and result == old movement.plan
 
     plan = copy movement.plan
     movement.apply(event)
