@@ -34,6 +34,7 @@ data Model {
   today: Int = 0,
   questions: Map<Bridge, Question> = Map(),
   last_answered_by: Map<Bridge, Int> = Map(),
+  last_refused_by: Map<Bridge, Int> = Map(),
   refusal_lifted_by: Map<Bridge, Int> = Map(),
   dead_links: Set<Request> = Set(),
 }
@@ -84,6 +85,7 @@ fn Model.correct(edit self, owner_id: Int, wrong: [Int]) -> Set<Bridge> {
     } else {
       _ = @refusal_lifted_by.swap_remove(bridge)
       question.said = false
+      @last_answered_by[bridge] = @last_refused_by[bridge]  // The yes is void.
       asks.add(bridge)
     }
   }
@@ -157,7 +159,11 @@ fn take_step(edit real: Movement, edit model: Model, step: Step) {
         model.refusal_lifted_by[bridge] = request.version
       }
 
-      if choice == :no { _ = model.refusal_lifted_by.swap_remove(bridge) }
+      if choice == :no {
+        model.last_refused_by[bridge] = request.version
+        _ = model.refusal_lifted_by.swap_remove(bridge)
+      }
+
       question.said = choice == :yes
       model.last_answered_by[bridge] = request.version
       if choice == :no and question.told.load > planned.load {

@@ -210,3 +210,10 @@ test "a wrong address's bridges that have left the route make no version" {
   movement.correct([1])
   expect movement.plan.version == 2 and movement.plan.status == :cleared
 }
+
+test "a refusal that came back is asked about again if its own address is then called wrong" {
+  var movement = refused_and_lifted()
+  movement.correct([2])
+  movement.correct([1])
+  expect movement.plan.status == :blocked and movement.plan.version == 4
+}
