@@ -110,5 +110,11 @@ pub Migrations is db.Schema {
 
     // A request whose link has been ended has no hash.
     db.step("allow_ended_links", "alter table request alter column link_hash drop not null"),
+
+    // An older build would clear a movement whatever its dates, so it mustn't start.
+    db.step(
+      "add_movement_window",
+      "alter table movement add column dates jsonb not null default 'null'",
+    ).block_rollback(),
   ]
 }

@@ -47,3 +47,10 @@ test "an earlier release's request isn't touched when a later address is called 
     expect anonymous().get("/replies/old").status() == 200
   })
 }
+
+test "an earlier release's movement has a null window" {
+  with_old_rows(() => {
+    expect admin().get("/movements/1").json_at("window") == "null"
+    expect admin().get("/movements").json_at("items.0.window") == "null"
+  })
+}

@@ -40,7 +40,7 @@ claim before store.update(_, _, movement_id, event) inside planning.change_route
     deadlines.pass_deadline,
     owners.replace_owner {
   match event {
-    :route_changed(route) => planning.check_owners(_, route) returned _
+    :route_changed(route, _) => planning.check_owners(_, route) returned _
     :mailed(_, _) => true
     :replied(reply) => any replies.hold_link(_, _) returned found {
       found is some(link)

@@ -109,12 +109,17 @@ fn Model.status(self) -> Str {
 fn date(day: Int) -> Moment { Moment.epoch() + 24h * day }
 
 fn enter(edit real: Movement, edit model: Model, route: List<Entry>) {
-  real.apply(:route_changed(route.map(entry => Crossing {
-    owner_id: entry.bridge.owner_id,
-    bridge: entry.bridge.name.name,
-    axle_load_kg: entry.load,
-    is_critical: entry.is_critical,
-  })))
+  real.apply(
+    :route_changed(
+      route.map(entry => Crossing {
+        owner_id: entry.bridge.owner_id,
+        bridge: entry.bridge.name.name,
+        axle_load_kg: entry.load,
+        is_critical: entry.is_critical,
+      }),
+      none,
+    )
+  )
 
   asked = model.enter(route)
   expect_requests(real, model, asked)

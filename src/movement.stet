@@ -8,18 +8,22 @@ import ./route {
   Crossing, Route, bridge_key, demands, is_critical_on, is_heaviest, is_on, key_for,
   key_names_bridge, key_of, keys_differ, keys_owned_by,
 }
+import ./window { SavedWindow, Window }
 
 pub type Status = waiting | cleared | blocked
 pub Status is Json
 pub Status is Row
 
 // The first route is version 1.
-pub data Plan is Row {
+pub data Plan {
   description: Text = "",
   version: Int = 0,
   route: json.AsText<Route> = json.AsText([]),
+  window: SavedWindow = json.AsText(none),
   status: Status = :waiting,
 }
+
+pub Plan is Row { window as "dates" }
 
 // `consents` has each bridge on the route by its key, and any that was refused before it left.
 pub data Movement { plan: Plan = Plan {}, consents: Map<Text, Consent> = Map() }
@@ -34,7 +38,7 @@ pub data Reply { request: Request, choices: Map<Text, Choice>, at: Moment }
 pub data Misdirected { owner_id: Int, versions: List<Int> }
 
 pub type Event =
-  | route_changed(Route)
+  | route_changed(Route, Window?)  // With no window, the present one stays.
   | mailed(Request, reply_by: Moment)
   | replied(Reply)
   | time_reached(Moment)
@@ -90,7 +94,8 @@ pub fn Movement.apply(edit self, event: Event) {
 
   // No refusal blocks a load that its owner hasn't been asked about. A route change even mends one
   // that an earlier release left so.
-  claim if is_sound(old self) and (are_refusals_current(old self) or event is :route_changed(_)) {
+  claim if is_sound(old self)
+      and (are_refusals_current(old self) or event is :route_changed(_, _)) {
     are_refusals_current(self)
   } by {
     cases event
@@ -106,36 +111,36 @@ pub fn Movement.apply(edit self, event: Event) {
   // Only a route change alters the route, and it makes the next version. Any other event makes one
   // just if it has something to ask again.
   claim (@plan.route.value, @plan.version) == match event {
-    :route_changed(route) => (route, old @plan.version + 1)
+    :route_changed(route, _) => (route, old @plan.version + 1)
     else =>
       (old @plan.route.value, old @plan.version + if asks_again(event, old self) { 1 } else { 0 })
   }
 
   // A route change leaves each bridge that it doesn't touch as it was, and asks about the others.
-  claim if event is :route_changed(route) { keeps_untouched(old self, @consents, route) }
-  claim if event is :route_changed(_) { asks_about_touched(old self, self) }
+  claim if event is :route_changed(route, _) { keeps_untouched(old self, @consents, route) }
+  claim if event is :route_changed(_, _) { asks_about_touched(old self, self) }
 
   // A sound movement is whole, so the store's check never has to refuse a change.
   claim if is_sound(old self) { is_sound(self) }
 
   // Only a refusal outlasts its bridge's place on the route.
   claim every key, consent in @consents {
-    if event is :route_changed(route) and not is_on(route, key) {
+    if event is :route_changed(route, _) and not is_on(route, key) {
       consent.answer == :no and (old @consents).get(key) == consent
     }
   }
 
   // A route change remembers each refusal, and who lifted it, while its bridge stays.
-  claim if event is :route_changed(_) { remembers_refusals(old @consents, @consents) }
+  claim if event is :route_changed(_, _) { remembers_refusals(old @consents, @consents) }
 
   // Every other event has its whole effect on each bridge that it's about, and none on the rest.
   claim every key: Text {
-    if event is not :route_changed(_) { @consents.has(key) == (old @consents).has(key) }
+    if event is not :route_changed(_, _) { @consents.has(key) == (old @consents).has(key) }
   }
 
   claim every key, earlier in old @consents {
     match event {
-      :route_changed(_) => true
+      :route_changed(_, _) => true
       :mailed(request, reply_by) => @consents.get(key) == once_mailed(earlier, request, reply_by)
       :replied(reply) => has_become(
         self,
@@ -154,7 +159,7 @@ pub fn Movement.apply(edit self, event: Event) {
   }
 
   match event {
-    :route_changed(route) => @change_route(route)
+    :route_changed(route, window) => @change_route(route, window else @plan.window.value)
     :mailed(request, reply_by) => @start_deadline(request, reply_by)
     :replied(reply) => {
       outdated = @outdated_refusals(reply)
@@ -170,11 +175,11 @@ pub fn Movement.apply(edit self, event: Event) {
   }
 
   @plan.status = status_of(@plan.route.value, @consents)
-  prove if is_sound(old self) and event is :route_changed(_) { is_sound(self) } by {
+  prove if is_sound(old self) and event is :route_changed(_, _) { is_sound(self) } by {
     route_change_is_sound(old self, self)
   }
 
-  prove if is_sound(old self) and event is not :route_changed(_) { is_sound(self) } by {
+  prove if is_sound(old self) and event is not :route_changed(_, _) { is_sound(self) } by {
     answers_are_sound(old self, self)
   }
 }
@@ -188,8 +193,14 @@ fn status_of(route: [Crossing], consents: Map<Text, Consent>) -> Status {
   if is_cleared { :cleared } else { :waiting }
 }
 
-fn Movement.change_route(edit self, route: Route) {
-  claim @plan == Plan { ..old @plan, route: json.AsText(route), version: old @plan.version + 1 }
+fn Movement.change_route(edit self, route: Route, window: Window?) {
+  claim @plan == Plan {
+    ..old @plan,
+    route: json.AsText(route),
+    window: json.AsText(window),
+    version: old @plan.version + 1,
+  }
+
   claim keeps_untouched(old self, @consents, route)
   claim asks_about_touched(old self, self)
   claim every key, consent in @consents {
@@ -248,6 +259,7 @@ fn Movement.change_route(edit self, route: Route) {
 
   @plan.version = version
   @plan.route = json.AsText(route)
+  @plan.window = json.AsText(window)
 }
 
 fn Movement.start_deadline(edit self, request: Request, reply_by: Moment) {

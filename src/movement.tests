@@ -1,24 +1,22 @@
-import ./sample { critical, ordinary }
+import ./sample { critical, day, ordinary }
 
 const kent = 1
 const rail = 2
 
 fn planned(route: Route) -> Movement {
   var movement = Movement {}
-  movement.apply(:route_changed(route))
+  movement.apply(:route_changed(route, none))
   movement
 }
 
 // Changes the route, and returns each request that this calls for, as its owner and bridges.
 fn Movement.reroute(edit self, route: Route) -> ignorable List<Text> {
-  @apply(:route_changed(route))
+  @apply(:route_changed(route, none))
   @owners_to_ask().map(owner_id => {
     consents = @covered_by(Request { owner_id, version: @plan.version })
     "{owner_id}: {consents.map(consent => copy consent.asked.bridge).join(" ")}"
   })
 }
-
-fn day(number: Int) -> Moment { Moment.epoch() + 24h * number }
 
 fn Movement.answer(edit self, owner_id: Int, version: Int, bridge: Text, choice: Choice) {
   choices = Map.of_pairs([(bridge, choice)])

@@ -17,7 +17,7 @@ pub fn new_load_is_asked_about(edit movement: Movement, route: Route, crossing: 
     not is_untouched(earlier, before.plan.route.value, route, key)
   }
 
-  movement.apply(:route_changed(route))
+  movement.apply(:route_changed(route, none))
   consent = movement.consents.get(key) else return false
   prove is_asked_afresh(consent, movement.plan, key)
   proof keys_differ(consent.asked, crossing)
@@ -35,7 +35,7 @@ pub fn bystander_is_not_asked(edit movement: Movement, route: Route, owner_id: I
   claim result
 
   spec before = movement
-  movement.apply(:route_changed(route))
+  movement.apply(:route_changed(route, none))
   prove every key, consent in movement.consents {
     if consent.asked.owner_id == owner_id { before.consents.get(key) == consent }
   } by {

@@ -13,6 +13,7 @@ import ./fields { Description }
 import ./movement { Movement, Status }
 import ./route { Crossing, Route }
 import ./store
+import ./window { SavedWindow, Window }
 
 pub fn add_routes(edit router: http.Router<Text>) {
   router.read("GET /movements", list_movements)
@@ -21,13 +22,40 @@ pub fn add_routes(edit router: http.Router<Text>) {
   router.change("PUT /movements/:id/route", change_route)
 }
 
-data Listed is Json, Row { id: Int, description: Text, version: Int, status: Status }
-
-fn list_movements(planner: SignedIn<Text>, paging: owned.Wanted<100>) -> Page<Listed> {
-  db.page<Listed>(access.movements(planner.owner()), "id", paging.page())
+data ListedRow is Row {
+  id: Int,
+  description: Text,
+  version: Int,
+  status: Status,
+  dates: SavedWindow,
 }
 
-data Shown is Json { id: Int, description: Text, version: Int, status: Status, route: List<Step> }
+data Listed { id: Int, description: Text, version: Int, status: Status, window: Window? }
+Listed is Json { writes_null = true }
+
+fn list_movements(planner: SignedIn<Text>, paging: owned.Wanted<100>) -> Page<Listed> {
+  page = db.page<ListedRow>(access.movements(planner.owner()), "id", paging.page())
+  items = page.items.map(row => Listed {
+    id: row.id,
+    description: row.description,
+    version: row.version,
+    status: row.status,
+    window: row.dates.value,
+  })
+
+  Page { items, next: page.next }
+}
+
+data Shown {
+  id: Int,
+  description: Text,
+  version: Int,
+  status: Status,
+  window: Window?,
+  route: List<Step>,
+}
+
+Shown is Json { writes_null = true }
 
 data Step {
   crossing: format.Flat<Crossing>,
@@ -57,30 +85,34 @@ fn show_movement(planner: SignedIn<Text>, edit tx: Tx, id: Int) -> Shown {
     description: plan.description,
     version: plan.version,
     status: plan.status,
+    window: plan.window.value,
     route: steps,
   }
 }
 
-data NewMovement is Json { description: Description, route: Route }
+data NewMovement is Json { description: Description, route: Route, window: Window }
 data NewRoute is Json { route: Route }
 data Saved is Json { id: Int, version: Int, status: Status }
 
 fn add_movement(planner: SignedIn<Text>, edit tx: Tx, new: NewMovement) -> Created<Saved> {
+  if new.window.has_ended(Clock.now()) { fail error.bad_request("window must end in the future") }
   id = store.add(edit tx, planner.owner(), new.description)
-  Created(change_route(planner, edit tx, id, NewRoute { route: new.route }))
+  check_owners(edit tx, new.route)
+  added = store.update(edit tx, planner.owner(), id, :route_changed(new.route, new.window))
+  Created(Saved { id, version: added.plan.version, status: added.plan.status })
 }
 
 fn change_route(planner: SignedIn<Text>, edit tx: Tx, id: Int, new: NewRoute) -> Saved {
   claim if succeeds {
     any store.update(_, _, changed_id, event) returned _ {
-      changed_id == id and event == :route_changed(new.route)
+      changed_id == id and event == :route_changed(new.route, none)
     }
   }
 
   claim store.update.calls.size <= 1
 
   check_owners(edit tx, new.route)
-  changed = store.update(edit tx, planner.owner(), id, :route_changed(new.route))
+  changed = store.update(edit tx, planner.owner(), id, :route_changed(new.route, none))
   Saved { id, version: changed.plan.version, status: changed.plan.status }
 }
 

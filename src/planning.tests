@@ -1,7 +1,8 @@
+import json
 import keys
 import tasks
 import server/scenarios { kill, start }
-import ./sample { critical, ordinary }
+import ./sample { critical, days, ordinary }
 import ./scene { add_planner, admin, plan, register_owner, reroute, test_keys, with_server }
 
 with scenarios
@@ -31,16 +32,16 @@ test "a bad route is refused whole" {
     unknown = plan(ann, [ordinary(kent, "Mill", 10), ordinary(99, "Arch", 10)])
     expect unknown.status() == 400 and unknown.contains("route[1].owner_id")
 
+    rest = "\"description\":\"Boiler\",\"window\":{json.encode(days(10, 20))}"
     for crossing in [
       `{"owner_id":1,"bridge":"Mill","axle_load_kg":0,"is_critical":false}`,
       `{"owner_id":1,"bridge":"Mill\nArch","axle_load_kg":1,"is_critical":false}`,
       `{"owner_id":1,"bridge":"Mill","axle_load_kg":1}`,
     ] {
-      expect ann.post("/movements", "\{\"description\":\"Boiler\",\"route\":[{crossing}]}").status()
-        == 400
+      expect ann.post("/movements", "\{{rest},\"route\":[{crossing}]}").status() == 400
     }
 
-    expect ann.post("/movements", `{"description":"Boiler"}`).status() == 400
+    expect ann.post("/movements", "\{{rest}}").status() == 400
     expect ann.get("/movements").int_at("items.size") == 0
   })
 }
@@ -63,5 +64,54 @@ test "changes at the same time each get a version of their own" {
     versions =
       tasks.map_index(4, i => reroute(ann, id, [ordinary(kent, "B{i}", 10)]).int_at("version"))
     expect versions.sorted() == [2, 3, 4, 5]
+  })
+}
+
+fn with_window(window: Str) -> Text {
+  "\{\"description\":\"Boiler\",\"route\":[],\"window\":{window}}"
+}
+
+const bad_windows: List<Text> = [
+  `{"starts_at":"2027-03-11T09:00:00Z","ends_at":"2027-03-11T09:00:00Z"}`,
+  `{"starts_at":"2027-03-12T09:00:00Z","ends_at":"2027-03-11T09:00:00Z"}`,
+  `{"starts_at":"2027-03-11T09:00:00Z","ends_at":"2027-04-11T09:00:01Z"}`,
+  `{"starts_at":"2027-02-28T09:00:00Z","ends_at":"2027-03-01T08:59:00Z"}`,
+  `{"starts_at":"2027-03-11T09:00:00","ends_at":"2027-03-21T09:00:00Z"}`,
+  `{"starts_at":"2027-03-11T09:00:00Z","ends_at":"2027-03-21"}`,
+  `{"starts_at":"0000-01-01T00:00:00Z","ends_at":"9999-12-31T23:59:59Z"}`,
+  `{"starts_at":"2027-03-11T09:00:00Z"}`,
+]
+
+test "a new movement needs a window of up to 31 days that hasn't ended" {
+  with_server(() => {
+    ann = add_planner("ann")
+    expect ann.post("/movements", `{"description":"Boiler","route":[]}`).status() == 400
+    for window in bad_windows + ["null"] {
+      expect ann.post("/movements", with_window(window)).status() == 400
+    }
+
+    expect ann.get("/movements").int_at("items.size") == 0
+    expect plan(ann, [], window: days(-1, 30)).status() == 201
+  })
+}
+
+test "a window is shown in UTC, and stays when a route is sent without one" {
+  (sent, shown) = each(
+    (
+      `{"starts_at":"2027-03-11T09:00:00+01:00","ends_at":"2027-03-21T09:00:00-05:30"}`,
+      `{"starts_at":"2027-03-11T08:00:00.000Z","ends_at":"2027-03-21T14:30:00.000Z"}`,
+    ),
+    (
+      `{"starts_at":"9999-12-31T00:00:00Z","ends_at":"9999-12-31T23:59:59.999999999Z"}`,
+      `{"starts_at":"9999-12-31T00:00:00.000Z","ends_at":"9999-12-31T23:59:59.999999Z"}`,
+    ),
+  )
+
+  with_server(() => {
+    ann = add_planner("ann")
+    expect ann.post("/movements", with_window(sent)).status() == 201
+    expect reroute(ann, 1, []).status() == 200
+    expect ann.get("/movements/1").json_at("window") == shown
+    expect ann.get("/movements").json_at("items.0.window") == shown
   })
 }

@@ -85,7 +85,7 @@ pub fn others_leave_share_alone(
     :mailed(request, _) => request.owner_id
     :replied(reply) => reply.request.owner_id
     :address_corrected(wrong) => wrong.owner_id
-    :route_changed(_) | :time_reached(_) => return proof_only(true)
+    :route_changed(_, _) | :time_reached(_) => return proof_only(true)
   }
 
   if other_id == owner_id { return proof_only(true) }

@@ -1,6 +1,7 @@
-// Short ways to write a route in a test.
+// Short ways to write a route and its dates in a test.
 import ./fields { Name }
 import ./route { Crossing, Kilograms }
+import ./window { Window }
 
 pub fn ordinary(owner_id: Int, bridge: Name, axle_load_kg: Kilograms) -> Crossing {
   Crossing { owner_id, bridge, axle_load_kg, is_critical: false }
@@ -8,4 +9,11 @@ pub fn ordinary(owner_id: Int, bridge: Name, axle_load_kg: Kilograms) -> Crossin
 
 pub fn critical(owner_id: Int, bridge: Name, axle_load_kg: Kilograms) -> Crossing {
   Crossing { owner_id, bridge, axle_load_kg, is_critical: true }
+}
+
+// A scene begins just after day 0 does, on 1 March 2027 at 09:00 UTC.
+pub fn day(number: Int) -> Moment { Moment.from_seconds(1_803_891_600) + 24h * number }
+
+pub fn days(first: Int, last: Int) -> Window {
+  Window { starts_at: day(first), ends_at: day(last) }
 }

@@ -12,6 +12,8 @@ import server/test_db
 import ./database
 import ./main
 import ./route { Crossing }
+import ./sample { days }
+import ./window { Window }
 
 const admin_token: Str = "the admin's token for tests"
 
@@ -70,11 +72,15 @@ pub fn readdress(owner_id: Int, to: Str, was_wrong: Bool) -> Reply {
   admin().put("/owners/{owner_id}", body)
 }
 
-pub fn plan(planner: TestClient, route: List<Crossing>, description: Str = "A boiler") -> Reply {
-  planner.post(
-    "/movements",
-    json.object().put("description", description).put("route", route).finish(),
-  )
+// The default window is too far off for a test to reach by chance.
+pub fn plan(
+  planner: TestClient,
+  route: List<Crossing>,
+  description: Str = "A boiler",
+  window: Window = days(500, 510),
+) -> Reply {
+  body = json.object().put("description", description).put("route", route).put("window", window)
+  planner.post("/movements", body.finish())
 }
 
 pub fn reroute(planner: TestClient, id: Int, route: List<Crossing>) -> Reply {

@@ -9,6 +9,7 @@ import urllib.error
 import urllib.parse
 import urllib.request
 from concurrent.futures import ThreadPoolExecutor
+from datetime import datetime, timedelta, timezone
 from pathlib import Path
 
 BRIDGES = 500
@@ -72,11 +73,17 @@ def route(owner_of, load, is_critical):
     ]
 
 
+def window(length):
+    now = datetime.now(timezone.utc)
+    return {"starts_at": now.isoformat(), "ends_at": (now + length).isoformat()}
+
+
 NAMES = [f"{i:03}" + "🌉" * 97 for i in range(BRIDGES)]
 
 
 def one_owner_answers_for_every_bridge(owner):
-    api("POST", "/movements", {"description": "🚚" * 500, "route": route(lambda _: owner, 2**63 - 1, True)})
+    heaviest = route(lambda _: owner, 2**63 - 1, True)
+    api("POST", "/movements", {"description": "🚚" * 500, "route": heaviest, "window": window(timedelta(days=31))})
     wait_until("one request", links)
     [link] = links()
     assert send(1, "GET", link).count("<fieldset>") == BRIDGES
