@@ -116,5 +116,9 @@ pub Migrations is db.Schema {
       "add_movement_window",
       "alter table movement add column dates jsonb not null default 'null'",
     ).block_rollback(),
+    db.step(
+      "add_request_window",
+      "alter table request add column dates jsonb not null default 'null'",
+    ),
   ]
 }

@@ -52,5 +52,6 @@ test "an earlier release's movement has a null window" {
   with_old_rows(() => {
     expect admin().get("/movements/1").json_at("window") == "null"
     expect admin().get("/movements").json_at("items.0.window") == "null"
+    expect not anonymous().get("/replies/old").contains("Dates")
   })
 }

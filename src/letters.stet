@@ -1,13 +1,16 @@
 // The words of each mail.
+import time
 import ./consent { Consent }
 import ./movement { Status }
 import ./outbox { Letter }
+import ./window { Window }
 
 // What an owner is shown of a request, in its mail and on its page.
 pub data Asking {
   movement_id: Int,
   version: Int,
   description: Text,
+  window: Window?,
   planner_name: Text,
   owner_name: Text,
   consents: List<Consent>,
@@ -26,7 +29,7 @@ pub fn request(asking: Asking, link: Str, reply_period: Duration) -> Letter {
 
       {asking.planner_name} asks for your consent to move an abnormal load over your bridges.
 
-      Movement: {asking.description}
+      {heading(asking.description, asking.window)}
 
       {bridges.join("\n")}
 
@@ -48,7 +51,13 @@ pub fn meaning_of_silence(consent: Consent) -> Str {
   "If you don't reply in time, that counts as consent."
 }
 
-pub fn report(movement_id: Int, description: Str, version: Int, status: Status) -> Letter {
+pub fn report(
+  movement_id: Int,
+  description: Str,
+  window: Window?,
+  version: Int,
+  status: Status,
+) -> Letter {
   (headline, news) = match status {
     :cleared => ("Cleared", "Every bridge on the route has its owner's consent.")
     :blocked => ("Blocked", "An owner has refused a bridge on the route.")
@@ -58,7 +67,7 @@ pub fn report(movement_id: Int, description: Str, version: Int, status: Status) 
   Letter {
     subject: "{headline}: movement {movement_id}, route version {version}",
     text: """
-      Movement: {description}
+      {heading(description, window)}
 
       {news}
 
@@ -67,6 +76,15 @@ pub fn report(movement_id: Int, description: Str, version: Int, status: Status) 
       """,
   }
 }
+
+fn heading(description: Str, window: Window?) -> Text {
+  known = window else return "Movement: {description}"
+  "Movement: {description}\nDates: {dates(known)}"
+}
+
+pub fn dates(window: Window) -> Text { "{in_utc(window.starts_at)} to {in_utc(window.ends_at)}" }
+
+fn in_utc(moment: Moment) -> Text { time.format_http(moment).replace("GMT", "UTC") }
 
 fn in_words(period: Duration) -> Text {
   seconds = period.seconds()

@@ -3,6 +3,7 @@ import markup
 import time
 import ./consent { Answer, Choice, Consent }
 import ./letters { Asking }
+import ./window { Window }
 
 pub fn request(asking: Asking) -> Html {
   layout(
@@ -11,9 +12,15 @@ pub fn request(asking: Asking) -> Html {
       <p>To {asking.owner_name}</p>
       <p>{asking.planner_name} asks for your consent to move an abnormal load over your bridges.</p>
       <p>Movement: {asking.description}</p>
+      {dates(asking.window)}
       {form(asking.consents)}
       """,
   )
+}
+
+fn dates(window: Window?) -> Html {
+  known = window else return ""
+  "<p>Dates: {letters.dates(known)}</p>"
 }
 
 fn form(consents: [Consent]) -> Html {

@@ -52,6 +52,8 @@ fn send(via: Outbox, planner: auth.Owner, job: jobs.Job<Report>) {
   if not report.is_true_of(plan) { return }
   address = db.one<Text>("select email from {access.own_account(planner)} where email is not null")
     else return
-  letter = letters.report(report.movement_id, plan.description, report.version, report.status)
+  letter = letters.report(
+    report.movement_id, plan.description, plan.window.value, report.version, report.status,
+  )
   via.send(job.idempotency_key, address, letter)
 }

@@ -1,7 +1,7 @@
 import keys
 import server/scenarios { becomes_true, set_peer, wait }
 import server/test_db
-import ./sample { ordinary }
+import ./sample { days, ordinary }
 import ./scene {
   add_planner, admin, answer, link_in, mail_to, mails_to, plan, register_owner, reroute, skip,
   test_keys, with_server,
@@ -61,5 +61,13 @@ test "staff set where an account's reports go, and one with no address gets none
     _ = plan(admin(), [])
     _ = plan(ann, [])
     expect subjects_to("desk") == ["Cleared: movement 2, route version 1"]
+  })
+}
+
+test "a report shows the window" {
+  with_server(() => {
+    _ = plan(add_planner("ann"), [], window: days(10, 20))
+    expect mail_to("ann", 1)
+      .contains("Dates: Thu, 11 Mar 2027 09:00:00 UTC to Sun, 21 Mar 2027 09:00:00 UTC")
   })
 }

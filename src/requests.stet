@@ -16,6 +16,7 @@ import ./letters { Asking }
 import ./movement { Movement, Request }
 import ./outbox { Outbox }
 import ./store
+import ./window { SavedWindow }
 
 pub data Terms { public_url: Url, reply_period: Duration }
 
@@ -30,7 +31,9 @@ pub fn Terms.from_settings() -> Terms {
   Terms { public_url, reply_period }
 }
 
-pub data SavedRequest is Row { id: Int, movement_id: Int, request: Request }
+// `window` is that of the request's own version.
+pub data SavedRequest { id: Int, movement_id: Int, request: Request, window: SavedWindow }
+pub SavedRequest is Row { window as "dates" }
 
 // Every try has to give the same link and period, since a mailbox may keep any one copy. Once the
 // mail has gone, only the token's hash is left.
@@ -54,8 +57,8 @@ Mails is jobs_sql.Queue<auth.Owner> {
 // Call this in the transaction that gave the movement a new version.
 pub fn ask_owners(edit tx: Tx, planner: auth.Owner, movement_id: Int, changed: Movement) {
   // Each of those owners is asked once, and nobody else is.
-  claim before ask(_, _, id, owner_id, version) {
-    (id, version) == (movement_id, changed.plan.version)
+  claim before ask(_, _, id, owner_id, version, window) {
+    (id, version, window) == (movement_id, changed.plan.version, changed.plan.window)
       and changed.owners_to_ask().has(owner_id)
       and ask(owner_id: owner_id) never called
   }
@@ -65,19 +68,26 @@ pub fn ask_owners(edit tx: Tx, planner: auth.Owner, movement_id: Int, changed: M
   }
 
   for owner_id in changed.owners_to_ask() {
-    ask(edit tx, planner, movement_id, owner_id, changed.plan.version)
+    ask(edit tx, planner, movement_id, owner_id, changed.plan.version, changed.plan.window)
   }
 }
 
-fn ask(edit tx: Tx, planner: auth.Owner, movement_id: Int, owner_id: Int, version: Int) {
+fn ask(
+  edit tx: Tx,
+  planner: auth.Owner,
+  movement_id: Int,
+  owner_id: Int,
+  version: Int,
+  window: SavedWindow,
+) {
   claim if succeeds {
     jobs_sql.Queue.add.calls.size == 1 and jobs_sql.Queue.add returned _
   }
 
   token = codec.hex(Random.bytes(32))
   request_id = row.required(tx.execute_one<Int>("""
-    insert into {access.requests(planner)} (movement_id, version, owner_id, link_hash)
-    values ({movement_id}, {version}, {owner_id}, {sha256.sha256(token)})
+    insert into {access.requests(planner)} (movement_id, version, owner_id, dates, link_hash)
+    values ({movement_id}, {version}, {owner_id}, {window}, {sha256.sha256(token)})
     returning id
     """))
 
@@ -197,12 +207,13 @@ pub fn describe(edit tx: Tx, planner: auth.Owner, saved: SavedRequest) -> Asking
 
 // Returns all that the request's owner may see of the movement.
 pub fn SavedRequest.asking(self, current: Movement, planner_name: Str, owner_name: Str) -> Asking {
-  claim result.consents == current.covered_by(@request)
+  claim result.consents == current.covered_by(@request) and result.window == @window.value
 
   Asking {
     movement_id: @movement_id,
     version: @request.version,
     description: current.plan.description,
+    window: @window.value,
     planner_name,
     owner_name,
     consents: current.covered_by(@request),

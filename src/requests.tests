@@ -1,8 +1,10 @@
 import json
 import keys
-import server/scenarios { becomes_true, checkpoint, kill, move_clock, set_peer, start, wait }
+import server/scenarios {
+  anonymous, becomes_true, checkpoint, kill, move_clock, set_peer, start, wait,
+}
 import server/test_db
-import ./sample { critical, ordinary }
+import ./sample { critical, days, ordinary }
 import ./scene {
   add_planner, link_in, mail_to, mails_to, plan, readdress, register_owner, reroute, test_keys,
   with_server,
@@ -113,5 +115,17 @@ test "each address that a request is tried at is saved, even if the relay never 
     _ = mail_to("kent", 1)
     expect test_db.rows("select unnest(sent_to) from request")
       == [["typo@example.com"], ["kent@example.com"]]
+  })
+}
+
+test "a request's mail and page show its window, and short notice leaves the whole reply period" {
+  with_server(() => {
+    (ann, kent) = (add_planner("ann"), register_owner("kent"))
+    _ = plan(ann, [ordinary(kent, "Mill", 10)], window: days(1, 3))
+    request = mail_to("kent", 1)
+    dates = "Dates: Tue, 02 Mar 2027 09:00:00 UTC to Thu, 04 Mar 2027 09:00:00 UTC"
+    expect request.contains(dates) and anonymous().get(link_in(request)).contains(dates)
+    expect request.contains("within 5 days")
+    expect ann.get("/movements/1").is_time_near("route.0.reply_by", 120h)
   })
 }
