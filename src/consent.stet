@@ -2,6 +2,7 @@
 import json { Json }
 import sql { Row }
 import ./route { Crossing }
+import ./window { SavedWindow, Window, covers }
 
 // `silence` is consent by a deadline that has passed.
 pub type Answer = waiting | yes | silence | no
@@ -13,9 +14,10 @@ pub table Choice | answer: Answer {
   no             | :no
 }
 
-pub data Consent is Row {
+pub data Consent {
   asked: Crossing,  // What the owner was told, which may be heavier than the route now needs.
-  asked_in: Int,    // The version of the route whose request told them.
+  asked_in: Int,  // The version of the route whose request told them.
+  window: SavedWindow = json.AsText(none),  // The dates that it named.
   answer: Answer = :waiting,
   answered_at: Moment? = none,
   reply_by: Moment? = none,  // None until the relay has accepted that request.
@@ -26,31 +28,46 @@ pub data Consent is Row {
   lifted_in: Int? = none,   // The version whose link lifted it.
 }
 
-// Returns the bridge's consent once `version` of the route makes the demand `now` of it. `before`
-// is the last version's demand, or none if the bridge wasn't on it.
-pub fn Consent.after_change(self, before: Crossing?, now: Crossing, version: Int) -> Consent {
-  if before is some(earlier) and not @needs_asking_again(earlier, now) { return self }
-  @asked_again(now, version)
+pub Consent is Row { window as "dates" }
+
+// Returns the bridge's consent once `version` of the route makes the demand `now` of it, for
+// `window`. `before` is the last version's demand, or none if the bridge wasn't on it.
+pub fn Consent.after_change(
+  self,
+  before: Crossing?,
+  now: Crossing,
+  window: Window?,
+  version: Int,
+) -> Consent {
+  if before is some(earlier) and not @needs_asking_again(earlier, now, window) { return self }
+  @asked_again(now, window, version)
 }
 
 // Returns the consent once the request for `version` has put the demand `now` to its owner.
-pub fn Consent.asked_again(self, now: Crossing, version: Int) -> Consent {
-  again = Consent { ..self, asked: now, asked_in: version, reply_by: none }
+pub fn Consent.asked_again(self, now: Crossing, window: Window?, version: Int) -> Consent {
+  again = Consent {
+    ..self,
+    asked: now,
+    asked_in: version,
+    window: json.AsText(window),
+    reply_by: none,
+  }
 
   // A refusal carries over, or a planner could turn it into silence by asking again.
   if @answer == :no { again } else { Consent { ..again, answer: :waiting, answered_at: none } }
 }
 
-pub fn Consent.needs_asking_again(self, before: Crossing, now: Crossing) -> Bool {
-  is_heavier = now.axle_load_kg > @asked.axle_load_kg
+pub fn Consent.needs_asking_again(self, before: Crossing, now: Crossing, window: Window?) -> Bool {
+  asks_more = now.axle_load_kg > @asked.axle_load_kg or not covers(@window.value, window)
   match @answer {
-    :yes => is_heavier
+    :yes => asks_more
 
     // The last two loads only differ for a refusal that an earlier release recorded.
-    :no => not (now.axle_load_kg == before.axle_load_kg == @asked.axle_load_kg)
+    :no => window != @window.value
+      or not (now.axle_load_kg == before.axle_load_kg == @asked.axle_load_kg)
 
     // The request said what silence would mean, and that depends on the flag.
-    :waiting | :silence => is_heavier or now.is_critical != @asked.is_critical
+    :waiting | :silence => asks_more or now.is_critical != @asked.is_critical
   }
 }
 
@@ -60,14 +77,16 @@ pub fn Consent.is_about(self, crossing: Crossing) -> Bool {
     and @asked.axle_load_kg >= crossing.axle_load_kg
 }
 
-// Returns whether this lets the movement make the crossing.
-pub fn Consent.allows(self, crossing: Crossing) -> Bool {
-  @is_about(crossing) and (@answer == :yes or (@answer == :silence and not crossing.is_critical))
+// Returns whether this lets the movement make the crossing at any time in the window.
+pub fn Consent.allows(self, crossing: Crossing, window: Window?) -> Bool {
+  @is_about(crossing)
+    and covers(@window.value, window)
+    and (@answer == :yes or (@answer == :silence and not crossing.is_critical))
 }
 
 // Records a choice that its owner sent by the link for `version`. A yes only counts for the load
-// that its own request named. A no counts from any link, so that a route change can't cross with a
-// refusal and lose it.
+// and the dates that its own request named. A no counts from any link, so that a route change can't
+// cross with a refusal and lose it.
 pub fn Consent.record(edit self, choice: Choice, version: Int, now: Moment) {
   if choice == :yes and version != @asked_in { return }
   if choice == :no {

@@ -120,5 +120,9 @@ pub Migrations is db.Schema {
       "add_request_window",
       "alter table request add column dates jsonb not null default 'null'",
     ),
+    db.step(
+      "add_consent_window",
+      "alter table consent add column dates jsonb not null default 'null'",
+    ),
   ]
 }

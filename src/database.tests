@@ -2,8 +2,10 @@ import keys
 import sql
 import server/db { Schema }
 import server/scenarios { anonymous }
+import ./sample { critical, days, ordinary }
 import ./scene {
-  admin, answer, bridges_in, mail_to, readdress, summary_of, test_keys, with_upgraded_server,
+  admin, answer, bridges_in, mail_to, names, owners_mail, readdress, reschedule, summary_of,
+  test_keys, with_upgraded_server,
 }
 
 with scenarios
@@ -53,5 +55,19 @@ test "an earlier release's movement has a null window" {
     expect admin().get("/movements/1").json_at("window") == "null"
     expect admin().get("/movements").json_at("items.0.window") == "null"
     expect not anonymous().get("/replies/old").contains("Dates")
+  })
+}
+
+test "an earlier release's yes covers every date, and its refusal is asked about for the first window" {
+  with_old_rows(() => {
+    _ = readdress(1, "kent", was_wrong: false)
+    _ = reschedule(admin(), 1, [critical(1, "Mill", 10), ordinary(1, "Ford", 10)], days(10, 20))
+    expect summary_of(admin()) == "blocked at 2: Mill yes, Ford no"
+    request = mail_to("kent", 1)
+    expect bridges_in(request) == ["Ford: axle load 10 kg"] and names(request.body, days(10, 20))
+
+    _ = answer("/replies/old", "Mill=no")
+    expect bridges_in(mail_to("kent", 2)) == ["Mill: axle load 10 kg"]
+    expect owners_mail() == (2, 0)
   })
 }

@@ -174,7 +174,7 @@ pub fn Movement.apply(edit self, event: Event) {
     }
   }
 
-  @plan.status = status_of(@plan.route.value, @consents)
+  @plan.status = status_of(@plan.route.value, @plan.window.value, @consents)
   prove if is_sound(old self) and event is :route_changed(_, _) { is_sound(self) } by {
     route_change_is_sound(old self, self)
   }
@@ -184,10 +184,10 @@ pub fn Movement.apply(edit self, event: Event) {
   }
 }
 
-fn status_of(route: [Crossing], consents: Map<Text, Consent>) -> Status {
+fn status_of(route: [Crossing], window: Window?, consents: Map<Text, Consent>) -> Status {
   if route.any(crossing => consents.get(crossing.key())?.answer == :no) { return :blocked }
   is_cleared = route.all(crossing => {
-    consents.get(crossing.key()) is some(consent) and consent.allows(crossing)
+    consents.get(crossing.key()) is some(consent) and consent.allows(crossing, window)
   })
 
   if is_cleared { :cleared } else { :waiting }
@@ -228,16 +228,17 @@ fn Movement.change_route(edit self, route: Route, window: Window?) {
   @consents.retain((key, consent) => now.has(key) or consent.answer == :no)
   for key, demand in now {
     @consents[key] = match @consents.get(key) {
-      some(consent) => consent.after_change(before.get(key), demand, version)
-      none => Consent { asked: demand, asked_in: version }
+      some(consent) => consent.after_change(before.get(key), demand, window, version)
+      none => Consent { asked: demand, asked_in: version, window: json.AsText(window) }
     }
   }
 
   prove every key, demand in now {
     if (old @consents).get(key) is some(earlier) {
-      @consents.get(key) == earlier.after_change(before.get(key), demand, version)
+      @consents.get(key) == earlier.after_change(before.get(key), demand, window, version)
     } else {
-      @consents.get(key) == Consent { asked: demand, asked_in: version }
+      @consents.get(key)
+        == Consent { asked: demand, asked_in: version, window: json.AsText(window) }
     }
   }
 
@@ -253,7 +254,7 @@ fn Movement.change_route(edit self, route: Route, window: Window?) {
   prove every key, demand in now {
     if (old @consents).get(key) is some(earlier) {
       is_untouched(earlier, @plan.route.value, route, key)
-        == (before.get(key) is some(was) and not earlier.needs_asking_again(was, demand))
+        == (before.get(key) is some(was) and not earlier.needs_asking_again(was, demand, window))
     }
   }
 
@@ -294,7 +295,7 @@ fn Reply.record_in(self, edit consent: Consent) {
 }
 
 // Returns the keys of the bridges that the reply refuses, and whose latest request named a heavier
-// load than the route now has.
+// load than the route now has, or other dates.
 fn Movement.outdated_refusals(self, reply: Reply) -> Set<Text> {
   claim are_to_ask_again(result, :replied(reply), self)
 
@@ -311,7 +312,8 @@ fn Movement.outdated_refusals(self, reply: Reply) -> Set<Text> {
     demand = on_route.get(key) else continue
     is_refused = consent.asked.owner_id == reply.request.owner_id
       and reply.choices.get(consent.asked.bridge) == :no
-    if is_refused and demand.axle_load_kg < consent.asked.axle_load_kg { keys.add(key) }
+    is_outdated = demand.axle_load_kg < consent.asked.axle_load_kg or consent.window != @plan.window
+    if is_refused and is_outdated { keys.add(key) }
   }
 
   keys
@@ -355,7 +357,7 @@ fn Movement.ask_again(edit self, keys: Set<Text>) {
   on_route = demands(@plan.route.value)
   for key, edit consent in @consents {
     if keys.has(key) and on_route.get(key) is some(demand) {
-      consent = consent.asked_again(demand, @plan.version)
+      consent = consent.asked_again(demand, @plan.window.value, @plan.version)
     }
   }
 }

@@ -91,28 +91,29 @@ fn show_movement(planner: SignedIn<Text>, edit tx: Tx, id: Int) -> Shown {
 }
 
 data NewMovement is Json { description: Description, route: Route, window: Window }
-data NewRoute is Json { route: Route }
+data NewRoute is Json { route: Route, window: Window? = none }
 data Saved is Json { id: Int, version: Int, status: Status }
 
 fn add_movement(planner: SignedIn<Text>, edit tx: Tx, new: NewMovement) -> Created<Saved> {
-  if new.window.has_ended(Clock.now()) { fail error.bad_request("window must end in the future") }
   id = store.add(edit tx, planner.owner(), new.description)
-  check_owners(edit tx, new.route)
-  added = store.update(edit tx, planner.owner(), id, :route_changed(new.route, new.window))
-  Created(Saved { id, version: added.plan.version, status: added.plan.status })
+  Created(change_route(planner, edit tx, id, NewRoute { route: new.route, window: new.window }))
 }
 
 fn change_route(planner: SignedIn<Text>, edit tx: Tx, id: Int, new: NewRoute) -> Saved {
   claim if succeeds {
     any store.update(_, _, changed_id, event) returned _ {
-      changed_id == id and event == :route_changed(new.route, none)
+      changed_id == id and event == :route_changed(new.route, new.window)
     }
   }
 
   claim store.update.calls.size <= 1
 
+  if new.window is some(window) and window.has_ended(Clock.now()) {
+    fail error.bad_request("window must end in the future")
+  }
+
   check_owners(edit tx, new.route)
-  changed = store.update(edit tx, planner.owner(), id, :route_changed(new.route, none))
+  changed = store.update(edit tx, planner.owner(), id, :route_changed(new.route, new.window))
   Saved { id, version: changed.plan.version, status: changed.plan.status }
 }
 

@@ -82,7 +82,7 @@ const bad_windows: List<Text> = [
   `{"starts_at":"2027-03-11T09:00:00Z"}`,
 ]
 
-test "a new movement needs a window of up to 31 days that hasn't ended" {
+test "a new movement needs a window, and any that's sent has to be up to 31 days and not have ended" {
   with_server(() => {
     ann = add_planner("ann")
     expect ann.post("/movements", `{"description":"Boiler","route":[]}`).status() == 400
@@ -92,6 +92,13 @@ test "a new movement needs a window of up to 31 days that hasn't ended" {
 
     expect ann.get("/movements").int_at("items.size") == 0
     expect plan(ann, [], window: days(-1, 30)).status() == 201
+
+    id = plan(ann, []).int_at("id")
+    for window in bad_windows {
+      expect ann.put("/movements/{id}/route", "\{\"route\":[],\"window\":{window}}").status() == 400
+    }
+
+    expect ann.get("/movements/{id}").int_at("version") == 1
   })
 }
 

@@ -10,6 +10,7 @@ import server/scenarios {
 }
 import server/test_db
 import ./database
+import ./letters
 import ./main
 import ./route { Crossing }
 import ./sample { days }
@@ -61,6 +62,13 @@ pub fn register_owner(name: Str, kind: Str = "county") -> Int {
   admin().post("/owners", owner_json(name, "{name}@example.com", kind)).int_at("id")
 }
 
+// Registers Kent and the railway, and returns their planner.
+pub fn ann_with_owners() -> TestClient {
+  _ = register_owner("kent")
+  _ = register_owner("rail", "railway")
+  add_planner("ann")
+}
+
 // Gives the owner the address that `mails_to(to)` reads.
 pub fn readdress(owner_id: Int, to: Str, was_wrong: Bool) -> Reply {
   body = json.object()
@@ -87,12 +95,25 @@ pub fn reroute(planner: TestClient, id: Int, route: List<Crossing>) -> Reply {
   planner.put("/movements/{id}/route", json.object().put("route", route).finish())
 }
 
+pub fn reschedule(planner: TestClient, id: Int, route: List<Crossing>, window: Window) -> Reply {
+  planner.put(
+    "/movements/{id}/route",
+    json.object().put("route", route).put("window", window).finish(),
+  )
+}
+
 pub fn finish_jobs() {
   expect becomes_true(20m, () => test_db.rows("select id from st_jobs").is_empty())
 }
 
 pub fn mails_to(name: Str) -> List<OutgoingCall> {
   Checkpoint {}.outgoing_calls("MAIL {name}@example.com")
+}
+
+// Waits for all mail to go, and returns how many Kent and the railway have had.
+pub fn owners_mail() -> (Int, Int) {
+  finish_jobs()
+  (mails_to("kent").size, mails_to("rail").size)
 }
 
 // Returns someone's mails, without the copies that are sent when a relay's confirmation is lost.
@@ -122,6 +143,9 @@ pub fn link_in(mail: OutgoingCall) -> Text {
 pub fn bridges_in(mail: OutgoingCall) -> List<Text> {
   mail.body.lines().filter_map(line => line.strip_prefix("- ")).map(line => Text(line.cut('.').0))
 }
+
+// Returns whether a mail or a page names the window.
+pub fn names(body: Str, window: Window) -> Bool { body.contains("Dates: {letters.dates(window)}") }
 
 pub fn answer(link: Str, form: Str) -> Reply { anonymous().post(link, form, :form) }
 

@@ -10,3 +10,10 @@ pub fn Window.has_ended(self, now: Moment) -> Bool { @ends_at <= now }
 // How a row keeps a window, in a column named `dates`, since SQL reserves the word "window". Only
 // what an earlier release made has none.
 pub type SavedWindow = json.AsText<Window?>
+
+// Returns whether all of `planned` lies within `named`, ends included. No window means every date.
+pub fn covers(named: Window?, planned: Window?) -> Bool {
+  outer = named else return true
+  inner = planned else return false
+  outer.starts_at <= inner.starts_at and inner.ends_at <= outer.ends_at
+}

@@ -1,0 +1,118 @@
+// What a change of dates voids, and whom it asks.
+import keys
+import server/scenarios { anonymous }
+import ./sample { arch, day, days, ford, mill, weir }
+import ./scene {
+  ann_with_owners, answer, bridges_in, link_in, mail_to, names, owners_mail, plan, reschedule, skip,
+  summary_of, test_keys, with_server,
+}
+
+with scenarios
+with Keys, keys.KeyChecks = test_keys()
+
+test "a window covers itself, and nothing that overhangs either end" {
+  expect covers(days(10, 20), days(10, 20))
+  expect not covers(days(10, 20), Window { starts_at: day(10) - 1us, ends_at: day(20) })
+  expect not covers(days(10, 20), Window { starts_at: day(10), ends_at: day(20) + 1us })
+  expect covers(none, days(10, 20)) and not covers(days(10, 20), none)
+}
+
+test "dates within those asked about void nothing, and a day more voids every consent" {
+  with_server(() => {
+    ann = ann_with_owners()
+    _ = plan(ann, [mill, ford, arch], window: days(10, 20))
+    expect owners_mail() == (1, 1)
+    first = link_in(mail_to("kent", 1))
+    _ = answer(first, "Mill=yes")
+    skip(120h)
+    expect summary_of(ann) == "cleared at 1: Mill yes, Ford silence, Arch silence"
+
+    _ = reschedule(ann, 1, [mill, ford, arch], days(12, 14))
+    expect summary_of(ann) == "cleared at 2: Mill yes, Ford silence, Arch silence"
+    _ = reschedule(ann, 1, [mill, ford, arch], days(10, 20))
+    expect summary_of(ann) == "cleared at 3: Mill yes, Ford silence, Arch silence"
+    expect owners_mail() == (1, 1)
+
+    _ = reschedule(ann, 1, [mill, ford, arch, weir], days(10, 21))
+    expect owners_mail() == (2, 2)
+    (kents, rails) = (mail_to("kent", 2), mail_to("rail", 2))
+    expect bridges_in(kents) == ["Mill", "Ford", "Weir"].map(name => "{name}: axle load 12,000 kg")
+    expect bridges_in(rails) == ["Arch: axle load 12,000 kg"]
+    expect names(kents.body, days(10, 21)) and names(rails.body, days(10, 21))
+    expect answer(first, "Mill=yes").contains("not recorded")
+    expect summary_of(ann) == "waiting at 4: Mill waiting, Ford waiting, Arch waiting, Weir waiting"
+  })
+}
+
+test "each consent covers the window that its own request named" {
+  with_server(() => {
+    ann = ann_with_owners()
+    _ = plan(ann, [ford], window: days(10, 20))
+    _ = answer(link_in(mail_to("kent", 1)), "Ford=yes")
+    _ = reschedule(ann, 1, [ford, arch], days(12, 14))
+    request = mail_to("rail", 1)
+    expect names(request.body, days(12, 14))
+    _ = answer(link_in(request), "Arch=yes")
+
+    _ = reschedule(ann, 1, [ford, arch], days(15, 17))
+    expect summary_of(ann) == "waiting at 3: Ford yes, Arch waiting"
+    expect owners_mail() == (1, 2)
+  })
+}
+
+test "new dates void a running deadline" {
+  with_server(() => {
+    ann = ann_with_owners()
+    _ = plan(ann, [ford], window: days(10, 20))
+    _ = mail_to("kent", 1)
+    skip(96h)
+    _ = reschedule(ann, 1, [ford], days(9, 19))
+    _ = mail_to("kent", 2)
+    skip(119h)
+    expect summary_of(ann) == "waiting at 2: Ford waiting"
+    skip(1h)
+    expect summary_of(ann) == "cleared at 2: Ford silence"
+  })
+}
+
+test "a refusal blocks whatever the dates, and its owner is asked about each new window" {
+  moved = each(days(30, 35), days(12, 14))
+  with_server(() => {
+    ann = ann_with_owners()
+    _ = plan(ann, [arch], window: days(10, 20))
+    _ = answer(link_in(mail_to("rail", 1)), "Arch=no")
+    _ = reschedule(ann, 1, [arch], moved)
+    request = mail_to("rail", 2)
+    expect names(request.body, moved)
+    skip(121h)
+    expect summary_of(ann) == "blocked at 2: Arch no"
+
+    expect reschedule(ann, 1, [arch], moved).int_at("version") == 3
+    expect owners_mail() == (0, 2)
+    _ = answer(link_in(request), "Arch=yes")
+    expect summary_of(ann) == "cleared at 3: Arch yes"
+  })
+}
+
+test "an owner who refuses dates that have since changed is asked about the present ones" {
+  with_server(() => {
+    ann = ann_with_owners()
+    _ = plan(ann, [arch, ford], window: days(10, 20))
+    expect owners_mail() == (1, 1)
+    fords_deadline = ann.get("/movements/1").text_at("route.1.reply_by")
+    _ = reschedule(ann, 1, [arch, ford], days(12, 14))
+    expect owners_mail() == (1, 1)
+    first = link_in(mail_to("rail", 1))
+    expect names(anonymous().get(first).body, days(10, 20))
+
+    _ = answer(first, "Arch=no")
+    expect summary_of(ann) == "blocked at 3: Arch no, Ford waiting"
+    expect names(mail_to("rail", 2).body, days(12, 14))
+    expect names(anonymous().get(first).body, days(10, 20))
+    expect ann.get("/movements/1").text_at("route.1.reply_by") == fords_deadline
+
+    _ = answer(first, "Arch=no")
+    expect summary_of(ann) == "blocked at 3: Arch no, Ford waiting"
+    expect owners_mail() == (1, 2)
+  })
+}
