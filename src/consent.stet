@@ -126,8 +126,10 @@ pub fn Consent.restore_refusal(edit self, versions: [Int]) {
 
 fn is_among(version: Int?, versions: [Int]) -> Bool { version is some(it) and versions.has(it) }
 
-pub fn Consent.apply_deadline(edit self, now: Moment) {
+// A deadline counts only if it came before the movement's window ended, however late this is told.
+pub fn Consent.apply_deadline(edit self, now: Moment, window: Window?) {
   deadline = @reply_by else return
+  if window is some(dates) and dates.has_ended(deadline) { return }
   if @answer == :waiting and not @asked.is_critical and deadline <= now {
     @answer = :silence
     @answered_at = deadline

@@ -2,10 +2,10 @@ import keys
 import sql
 import server/db { Schema }
 import server/scenarios { anonymous }
-import ./sample { critical, days, ordinary }
+import ./sample { critical, day, days, ordinary }
 import ./scene {
-  admin, answer, bridges_in, mail_to, names, owners_mail, readdress, reschedule, summary_of,
-  test_keys, with_upgraded_server,
+  admin, answer, bridges_in, mail_to, move_to, names, owners_mail, readdress, reschedule,
+  summary_of, test_keys, with_upgraded_server,
 }
 
 with scenarios
@@ -69,5 +69,25 @@ test "an earlier release's yes covers every date, and its refusal is asked about
     _ = answer("/replies/old", "Mill=no")
     expect bridges_in(mail_to("kent", 2)) == ["Mill: axle load 10 kg"]
     expect owners_mail() == (2, 0)
+  })
+}
+
+test "a movement that the last release cleared stays so, until it's given a window and that ends" {
+  cleared: Sql = `
+    update consent set answer = 'yes', refused_at = answered_at, refused_in = 1, lifted_in = 1
+    where bridge = 'Ford';
+    update movement set status = 'cleared'
+    `
+  with_upgraded_server(Migrations.steps[..13], [old_rows, cleared], () => {
+    _ = readdress(1, "kent", was_wrong: false)
+    move_to(day(400))
+    expect summary_of(admin()) == "cleared at 1: Mill yes, Ford yes"
+    expect admin().get("/movements/1").json_at("window") == "null"
+
+    _ = reschedule(admin(), 1, [critical(1, "Mill", 10), ordinary(1, "Ford", 10)], days(410, 420))
+    expect summary_of(admin()) == "cleared at 2: Mill yes, Ford yes"
+    expect owners_mail() == (0, 0)
+    move_to(day(420))
+    expect summary_of(admin()) == "expired at 2: Mill yes, Ford yes"
   })
 }

@@ -1,7 +1,7 @@
 // The words of each mail.
 import time
 import ./consent { Consent }
-import ./movement { Status }
+import ./movement { Ending, Status }
 import ./outbox { Letter }
 import ./window { Window }
 
@@ -14,6 +14,7 @@ pub data Asking {
   planner_name: Text,
   owner_name: Text,
   consents: List<Consent>,
+  ending: Ending?,
 }
 
 pub fn request(asking: Asking, link: Str, reply_period: Duration) -> Letter {
@@ -62,6 +63,7 @@ pub fn report(
     :cleared => ("Cleared", "Every bridge on the route has its owner's consent.")
     :blocked => ("Blocked", "An owner has refused a bridge on the route.")
     :waiting => ("Waiting for consent", "No refusal blocks the route, but it isn't cleared.")
+    :expired => panic("a movement that's over isn't reported")
   }
 
   Letter {

@@ -37,11 +37,12 @@ claim before store.update(_, _, movement_id, event) {
 claim before store.update(_, _, movement_id, event) inside planning.change_route,
     replies.record_reply,
     requests.start_deadline,
+    requests.confirm_over,
     deadlines.pass_deadline,
     owners.replace_owner {
   match event {
     :route_changed(route, _) => planning.check_owners(_, route) returned _
-    :mailed(_, _) => true
+    :mailed(_, _) | :expiry_checked => true
     :replied(reply) => any replies.hold_link(_, _) returned found {
       found is some(link)
         and link.saved.request == reply.request

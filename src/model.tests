@@ -109,18 +109,14 @@ fn Model.status(self) -> Str {
 fn date(day: Int) -> Moment { Moment.epoch() + 24h * day }
 
 fn enter(edit real: Movement, edit model: Model, route: List<Entry>) {
-  real.apply(
-    :route_changed(
-      route.map(entry => Crossing {
-        owner_id: entry.bridge.owner_id,
-        bridge: entry.bridge.name.name,
-        axle_load_kg: entry.load,
-        is_critical: entry.is_critical,
-      }),
-      none,
-    )
-  )
+  crossings = route.map(entry => Crossing {
+    owner_id: entry.bridge.owner_id,
+    bridge: entry.bridge.name.name,
+    axle_load_kg: entry.load,
+    is_critical: entry.is_critical,
+  })
 
+  real.apply(:route_changed(crossings, none), date(model.today))
   asked = model.enter(route)
   expect_requests(real, model, asked)
 }
@@ -150,13 +146,13 @@ fn take_step(edit real: Movement, edit model: Model, step: Step) {
         question.mailed_on = model.today
       }
 
-      real.apply(:mailed(request, date(model.today + reply_days)))
+      real.apply(:mailed(request, date(model.today + reply_days)), date(model.today))
     }
     :answer(bridge, ago, choice) => {
       request = Request { owner_id: bridge.owner_id, version: model.version - ago }
       if model.dead_links.has(request) { return }
       choices = Map.of_pairs([(Text(bridge.name.name), choice)])
-      real.apply(:replied(Reply { request, choices, at: date(model.today) }))
+      real.apply(:replied(Reply { request, choices, at: date(model.today) }), date(model.today))
       planned = worst(model.route, bridge) else return
       edit question = model.questions[bridge]
       if choice == :yes and question.version != request.version { return }
@@ -179,14 +175,14 @@ fn take_step(edit real: Movement, edit model: Model, step: Step) {
     }
     :next_day => {
       model.today += 1
-      real.apply(:time_reached(date(model.today)))
+      real.apply(:time_reached(date(model.today)), date(model.today))
     }
     :correct(owner_id, agos) => {
       versions = agos
         .map(ago => model.version - ago)
         .filter(version => not model.dead_links.has(Request { owner_id, version }))
       model.dead_links.extend(versions.map(version => Request { owner_id, version }))
-      real.apply(:address_corrected(Misdirected { owner_id, versions }))
+      real.apply(:address_corrected(Misdirected { owner_id, versions }), date(model.today))
       asked = model.correct(owner_id, versions)
       if not asked.is_empty() { expect_requests(real, model, asked) }
     }

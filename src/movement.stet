@@ -10,9 +10,27 @@ import ./route {
 }
 import ./window { SavedWindow, Window }
 
-pub type Status = waiting | cleared | blocked
+pub type Status = waiting | cleared | blocked | expired
 pub Status is Json
 pub Status is Row
+
+// Why a movement is over.
+pub type Ending = expired
+
+pub fn Status.ending(self) -> Ending? {
+  match self {
+    :waiting | :cleared | :blocked => none
+    :expired => :expired
+  }
+}
+
+pub fn Status.is_over(self) -> Bool { @ending() is not none }
+
+// A saved status is only as of the movement's last event, and nothing runs when a window ends. So
+// whatever reads one has to ask this.
+pub fn Status.at(self, window: Window?, now: Moment) -> Status {
+  if window is some(dates) and dates.has_ended(now) { :expired } else { self }
+}
 
 // The first route is version 1.
 pub data Plan {
@@ -24,6 +42,8 @@ pub data Plan {
 }
 
 pub Plan is Row { window as "dates" }
+
+pub fn Plan.status_at(self, now: Moment) -> Status { @status.at(@window.value, now) }
 
 // `consents` has each bridge on the route by its key, and any that was refused before it left.
 pub data Movement { plan: Plan = Plan {}, consents: Map<Text, Consent> = Map() }
@@ -43,8 +63,11 @@ pub type Event =
   | replied(Reply)
   | time_reached(Moment)
   | address_corrected(Misdirected)
+  | expiry_checked
 
-pub fn Movement.apply(edit self, event: Event) {
+// Once an event has found the movement expired, so does every later one, even if its `now` was read
+// earlier or by a slower clock.
+pub fn Movement.apply(edit self, event: Event, now: Moment) {
   claim (@plan.status == :cleared) == every crossing in @plan.route.value {
     @consents.get(crossing.key()) is some(consent)
       and consent.asked.owner_id == crossing.owner_id
@@ -140,7 +163,7 @@ pub fn Movement.apply(edit self, event: Event) {
 
   claim every key, earlier in old @consents {
     match event {
-      :route_changed(_, _) => true
+      :route_changed(_, _) | :expiry_checked => true
       :mailed(request, reply_by) => @consents.get(key) == once_mailed(earlier, request, reply_by)
       :replied(reply) => has_become(
         self,
@@ -148,7 +171,7 @@ pub fn Movement.apply(edit self, event: Event) {
         once_answered(earlier, reply, is_on(@plan.route.value, key)),
         is_to_ask_again(event, earlier, @plan.route.value, key),
       )
-      :time_reached(now) => @consents.get(key) == once_time_is(earlier, now)
+      :time_reached(due) => @consents.get(key) == once_time_is(earlier, due)
       :address_corrected(wrong) => has_become(
         self,
         key,
@@ -158,23 +181,31 @@ pub fn Movement.apply(edit self, event: Event) {
     }
   }
 
+  @plan.status = @plan.status_at(now)
+  is_over = @plan.status.is_over()
   match event {
-    :route_changed(route, window) => @change_route(route, window else @plan.window.value)
-    :mailed(request, reply_by) => @start_deadline(request, reply_by)
-    :replied(reply) => {
+    :route_changed(route, window) => if not is_over {
+      @change_route(route, window else @plan.window.value)
+    }
+    :mailed(request, reply_by) => if not is_over { @start_deadline(request, reply_by) }
+    :replied(reply) => if not is_over {
       outdated = @outdated_refusals(reply)
       @record(reply)
       @ask_again(outdated)
     }
-    :time_reached(now) => @apply_deadlines(now)
+    :time_reached(due) => @apply_deadlines(due)
     :address_corrected(wrong) => {
       void = @resting_on(wrong)
       @restore_refusals(wrong)
       @ask_again(void)
     }
+    :expiry_checked => {}
   }
 
-  @plan.status = status_of(@plan.route.value, @plan.window.value, @consents)
+  if not @plan.status.is_over() {
+    @plan.status = status_of(@plan.route.value, @plan.window.value, @consents)
+  }
+
   prove if is_sound(old self) and event is :route_changed(_, _) { is_sound(self) } by {
     route_change_is_sound(old self, self)
   }
@@ -366,7 +397,7 @@ fn Movement.apply_deadlines(edit self, now: Moment) {
   claim every key: Text { @consents.has(key) == (old @consents).has(key) }
   claim every key, earlier in old @consents { @consents.get(key) == once_time_is(earlier, now) }
 
-  for _, edit consent in @consents { consent.apply_deadline(now) }
+  for _, edit consent in @consents { consent.apply_deadline(now, @plan.window.value) }
 }
 
 // Returns whether every bridge on the route has been put to its owner, at its load or more.
@@ -386,13 +417,14 @@ pub fn Movement.is_whole(self) -> Bool {
 }
 
 // Returns whether a choice that was sent by the request's link is the bridge's answer. A yes to a
-// later request was about another load, or on other terms.
+// later request was about another load, or on other terms, and a movement that's over takes none.
 pub fn Movement.has_choice(self, request: Request, bridge: Str, choice: Choice) -> Bool {
   claim result
     == (@consents.get(key_for(request.owner_id, bridge)) is some(consent)
       and consent.answer == choice.answer
       and (choice == :no or consent.asked_in == request.version))
 
+  if @plan.status.is_over() { return false }
   consent = @consents.get(bridge_key(request.owner_id, bridge)) else return false
   consent.answer == choice.answer and (choice == :no or request.version == consent.asked_in)
 }

@@ -1,17 +1,17 @@
-import ./sample { critical, day, ordinary }
+import ./sample { critical, day, days, ordinary }
 
 const kent = 1
 const rail = 2
 
 fn planned(route: Route) -> Movement {
   var movement = Movement {}
-  movement.apply(:route_changed(route, none))
+  movement.apply(:route_changed(route, none), day(1))
   movement
 }
 
 // Changes the route, and returns each request that this calls for, as its owner and bridges.
 fn Movement.reroute(edit self, route: Route) -> ignorable List<Text> {
-  @apply(:route_changed(route, none))
+  @apply(:route_changed(route, none), day(1))
   @owners_to_ask().map(owner_id => {
     consents = @covered_by(Request { owner_id, version: @plan.version })
     "{owner_id}: {consents.map(consent => copy consent.asked.bridge).join(" ")}"
@@ -20,16 +20,16 @@ fn Movement.reroute(edit self, route: Route) -> ignorable List<Text> {
 
 fn Movement.answer(edit self, owner_id: Int, version: Int, bridge: Text, choice: Choice) {
   choices = Map.of_pairs([(bridge, choice)])
-  @apply(:replied(Reply { request: Request { owner_id, version }, choices, at: day(1) }))
+  @apply(:replied(Reply { request: Request { owner_id, version }, choices, at: day(1) }), day(1))
 }
 
 // Mails the current version's requests, and lets their deadline pass.
 fn Movement.wait_out(edit self) {
   for owner_id in @owners_to_ask() {
-    @apply(:mailed(Request { owner_id, version: @plan.version }, day(5)))
+    @apply(:mailed(Request { owner_id, version: @plan.version }, day(5)), day(1))
   }
 
-  @apply(:time_reached(day(5)))
+  @apply(:time_reached(day(5)), day(5))
 }
 
 test "each owner gets one request, with its bridges in the route's order" {
@@ -62,13 +62,13 @@ test "an owner who hasn't answered is told when a bridge's flag changes" {
 
 test "silence is consent from the deadline on, and only once the request has gone" {
   var movement = planned([ordinary(kent, "A", 10)])
-  movement.apply(:time_reached(day(100_000)))
+  movement.apply(:time_reached(day(100_000)), day(100_000))
   expect movement.plan.status == :waiting
 
-  movement.apply(:mailed(Request { owner_id: kent, version: 1 }, day(5)))
-  movement.apply(:time_reached(day(5) - 1ms))
+  movement.apply(:mailed(Request { owner_id: kent, version: 1 }, day(5)), day(1))
+  movement.apply(:time_reached(day(5) - 1ms), day(5) - 1ms)
   expect movement.plan.status == :waiting
-  movement.apply(:time_reached(day(5)))
+  movement.apply(:time_reached(day(5)), day(5))
   expect movement.plan.status == :cleared
 }
 
@@ -150,7 +150,7 @@ test "sending the route again mends a refusal that an earlier release left at a 
 }
 
 fn Movement.correct(edit self, versions: List<Int>) {
-  @apply(:address_corrected(Misdirected { owner_id: kent, versions }))
+  @apply(:address_corrected(Misdirected { owner_id: kent, versions }), day(1))
 }
 
 // Kent refuses A by version 1's link, and lifts that by version 2's.
@@ -214,4 +214,25 @@ test "a refusal that came back is asked about again if its own address is then c
   movement.correct([2])
   movement.correct([1])
   expect movement.plan.status == :blocked and movement.plan.version == 4
+}
+
+fn planned_for(window: Window) -> Movement {
+  var movement = Movement {}
+  movement.apply(:route_changed([ordinary(kent, "A", 10)], window), day(0))
+  movement
+}
+
+test "a deadline counts just if it's before the end of the window" {
+  (deadline, answer) = each((day(3) - 1us, "silence"), (day(3), "waiting"))
+  var movement = planned_for(days(1, 3))
+  movement.apply(:mailed(Request { owner_id: kent, version: 1 }, deadline), day(0))
+  movement.apply(:time_reached(deadline), day(4))
+  expect movement.consents["1/A"].answer.name == answer and movement.plan.status == :expired
+}
+
+test "a slower clock doesn't undo an expiry that has been seen" {
+  var movement = planned_for(days(1, 3))
+  movement.apply(:expiry_checked, day(3))
+  movement.answer(kent, 1, "A", :yes)
+  expect movement.plan.status_at(day(1)) == :expired and movement.consents["1/A"].answer == :waiting
 }

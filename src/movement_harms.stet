@@ -3,7 +3,12 @@ part of movement
 
 // No bridge joins the route, or carries more than its owner was told, without being in that owner's
 // request for the new version.
-pub fn new_load_is_asked_about(edit movement: Movement, route: Route, crossing: Crossing) -> Bool {
+pub fn new_load_is_asked_about(
+  edit movement: Movement,
+  route: Route,
+  crossing: Crossing,
+  now: Moment,
+) -> Bool {
   proved require is_sound(movement) and route.has(crossing)
   claim result
 
@@ -17,7 +22,7 @@ pub fn new_load_is_asked_about(edit movement: Movement, route: Route, crossing: 
     not is_untouched(earlier, before.plan.route.value, route, key)
   }
 
-  movement.apply(:route_changed(route, none))
+  movement.apply(:route_changed(route, none), now)
   consent = movement.consents.get(key) else return false
   prove is_asked_afresh(consent, movement.plan, key)
   proof keys_differ(consent.asked, crossing)
@@ -29,13 +34,18 @@ pub fn new_load_is_asked_about(edit movement: Movement, route: Route, crossing: 
 }
 
 // An owner isn't asked again if their own entries are the same, whatever happens to the rest.
-pub fn bystander_is_not_asked(edit movement: Movement, route: Route, owner_id: Int) -> Bool {
+pub fn bystander_is_not_asked(
+  edit movement: Movement,
+  route: Route,
+  owner_id: Int,
+  now: Moment,
+) -> Bool {
   proved require is_sound(movement) and are_refusals_current(movement)
   proved require has_same_entries(movement.plan.route.value, route, owner_id)
   claim result
 
   spec before = movement
-  movement.apply(:route_changed(route, none))
+  movement.apply(:route_changed(route, none), now)
   prove every key, consent in movement.consents {
     if consent.asked.owner_id == owner_id { before.consents.get(key) == consent }
   } by {
@@ -52,6 +62,7 @@ pub fn receipt_is_true(
   reply: Reply,
   bridge: Text,
   choice: Choice,
+  now: Moment,
 ) -> Bool {
   proved require is_sound(movement) and reply.choices.get(bridge) == choice
   claim result
@@ -62,21 +73,24 @@ pub fn receipt_is_true(
     proof key_names_bridge(consent.asked, reply.request.owner_id, bridge)
   }
 
-  movement.apply(:replied(reply))
+  movement.apply(:replied(reply), now)
   is_told = movement.has_choice(reply.request, bridge, choice)
   if not is_told { return movement.consents.get(key) == earlier }
-  now = movement.consents.get(key) else return false
-  now.answer == choice.answer and (choice == :no or now.answered_at == reply.at)
+  filed = movement.consents.get(key) else return false
+  filed.answer == choice.answer and (choice == :no or filed.answered_at == reply.at)
 }
 
 // Once an address is called wrong, no bridge on the route stands on a request that went there, and
 // no refusal stays lifted by one. A yes, a deadline and silence only come of that request.
-pub fn wrong_address_loses_its_say(edit movement: Movement, wrong: Misdirected) -> ProofOnly<Bool>
-    fails nothing {
+pub fn wrong_address_loses_its_say(
+  edit movement: Movement,
+  wrong: Misdirected,
+  now: Moment,
+) -> ProofOnly<Bool> fails nothing {
   proved require is_sound(movement) and are_sent(wrong, movement)
   claim result
 
-  movement.apply(:address_corrected(wrong))
+  movement.apply(:address_corrected(wrong), now)
   proof_only(owes_nothing_to(movement, wrong))
 }
 
@@ -85,13 +99,14 @@ pub fn wrong_address_never_regains_it(
   edit movement: Movement,
   wrong: Misdirected,
   event: Event,
+  now: Moment,
 ) -> ProofOnly<Bool> fails nothing {
   proved require is_sound(movement) and are_sent(wrong, movement)
   proved require owes_nothing_to(movement, wrong)
   claim result
 
   spec before = movement
-  movement.apply(event)
+  movement.apply(event, now)
   prove every key, consent in movement.consents {
     if is_on(movement.plan.route.value, key) {
       consent.asked_in > before.plan.version

@@ -3,17 +3,19 @@ import markup
 import time
 import ./consent { Answer, Choice, Consent }
 import ./letters { Asking }
+import ./movement { Ending }
 import ./window { Window }
 
 pub fn request(asking: Asking) -> Html {
+  verb = if asking.ending is none { "asks" } else { "asked" }
   layout(
     "Consent for movement {asking.movement_id}",
     """
       <p>To {asking.owner_name}</p>
-      <p>{asking.planner_name} asks for your consent to move an abnormal load over your bridges.</p>
+      <p>{asking.planner_name} {verb} for your consent to move an abnormal load over your bridges.</p>
       <p>Movement: {asking.description}</p>
       {dates(asking.window)}
-      {form(asking.consents)}
+      {if asking.ending is some(ending) { ended(ending) } else { form(asking.consents) }}
       """,
   )
 }
@@ -21,6 +23,12 @@ pub fn request(asking: Asking) -> Html {
 fn dates(window: Window?) -> Html {
   known = window else return ""
   "<p>Dates: {letters.dates(known)}</p>"
+}
+
+fn ended(ending: Ending) -> Html {
+  match ending {
+    :expired => "<p>This movement is over, as its dates have passed. It needs no answer.</p>"
+  }
 }
 
 fn form(consents: [Consent]) -> Html {
@@ -95,6 +103,10 @@ fn receipt_item(line: ReceiptLine) -> Html {
     :yes => "<li>{line.bridge}: consent recorded.</li>"
     :no => "<li>{line.bridge}: refusal recorded.</li>"
   }
+}
+
+pub fn too_late(ending: Ending) -> Html {
+  layout("Your answers", "{ended(ending)}<p>Your answers were <strong>not recorded</strong>.</p>")
 }
 
 pub fn unknown_link() -> Html {

@@ -35,11 +35,12 @@ Listed is Json { writes_null = true }
 
 fn list_movements(planner: SignedIn<Text>, paging: owned.Wanted<100>) -> Page<Listed> {
   page = db.page<ListedRow>(access.movements(planner.owner()), "id", paging.page())
+  now = Clock.now()
   items = page.items.map(row => Listed {
     id: row.id,
     description: row.description,
     version: row.version,
-    status: row.status,
+    status: row.status.at(row.dates.value, now),
     window: row.dates.value,
   })
 
@@ -84,7 +85,7 @@ fn show_movement(planner: SignedIn<Text>, edit tx: Tx, id: Int) -> Shown {
     id,
     description: plan.description,
     version: plan.version,
-    status: plan.status,
+    status: plan.status_at(Clock.now()),
     window: plan.window.value,
     route: steps,
   }
@@ -114,6 +115,10 @@ fn change_route(planner: SignedIn<Text>, edit tx: Tx, id: Int, new: NewRoute) ->
 
   check_owners(edit tx, new.route)
   changed = store.update(edit tx, planner.owner(), id, :route_changed(new.route, new.window))
+  if changed.plan.status == :expired {
+    fail error.conflict("the movement has expired", code: "expired")
+  }
+
   Saved { id, version: changed.plan.version, status: changed.plan.status }
 }
 

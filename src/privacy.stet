@@ -23,6 +23,7 @@ pub fn page_is_private(
   one: Movement,
   other: Movement,
   saved: SavedRequest,
+  now: Moment,
   planner_name: Text,
   owner_name: Text,
 ) -> ProofOnly<Bool> fails nothing {
@@ -35,8 +36,8 @@ pub fn page_is_private(
   listed = one.covered_by(saved.request)
   other_listed = other.covered_by(saved.request)
   prove listed == other_listed
-  first = pages.request(saved.asking(one, planner_name, owner_name))
-  second = pages.request(saved.asking(other, planner_name, owner_name))
+  first = pages.request(saved.asking(one, now, planner_name, owner_name))
+  second = pages.request(saved.asking(other, now, planner_name, owner_name))
   proof_only(identical(first, second))
 }
 
@@ -45,6 +46,7 @@ pub fn receipt_is_private(
   edit other: Movement,
   reply: Reply,
   token: Str,
+  now: Moment,
 ) -> ProofOnly<Bool> fails nothing {
   proved require have_same_share(one, other, reply.request.owner_id)
   claim result
@@ -60,8 +62,8 @@ pub fn receipt_is_private(
     own_entries_decide(other.plan.route.value, owner_id, bridge)
   }
 
-  one.apply(:replied(reply))
-  other.apply(:replied(reply))
+  one.apply(:replied(reply), now)
+  other.apply(:replied(reply), now)
   prove every bridge, choice in reply.choices {
     one.has_choice(reply.request, bridge, choice) == other.has_choice(reply.request, bridge, choice)
   }
@@ -77,6 +79,7 @@ pub fn others_leave_share_alone(
   edit movement: Movement,
   event: Event,
   owner_id: Int,
+  now: Moment,
 ) -> ProofOnly<Bool> fails nothing {
   proved require is_sound(movement)
   claim result
@@ -85,7 +88,7 @@ pub fn others_leave_share_alone(
     :mailed(request, _) => request.owner_id
     :replied(reply) => reply.request.owner_id
     :address_corrected(wrong) => wrong.owner_id
-    :route_changed(_, _) | :time_reached(_) => return proof_only(true)
+    :route_changed(_, _) | :time_reached(_) | :expiry_checked => return proof_only(true)
   }
 
   if other_id == owner_id { return proof_only(true) }
@@ -100,7 +103,7 @@ pub fn others_leave_share_alone(
     }
   }
 
-  movement.apply(event)
+  movement.apply(event, now)
   proof_only(have_same_share(before, movement, owner_id))
 }
 

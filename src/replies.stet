@@ -71,6 +71,7 @@ fn record_reply(_: Anyone<Replies>, edit tx: Tx, token: Str, form: http.Body) ->
 
 // privacy.stet's proof covers this and not the handler, so put any new logic here.
 pub fn receipt(changed: Movement, reply: Reply, token: Str) -> Html {
+  if changed.plan.status.ending() is some(ending) { return pages.too_late(ending) }
   lines = reply.choices.map((bridge, choice) => pages.ReceiptLine {
     bridge,
     choice,

@@ -1,4 +1,5 @@
-// Mails a planner when their movement is cleared or blocked, and when it stops being so.
+// Mails a planner when their movement is cleared or blocked, and when it stops being so, unless
+// that's because it's over.
 import json { Json }
 import server/auth
 import server/db { Tx }
@@ -21,15 +22,23 @@ Reports is jobs_sql.Queue<auth.Owner> {
 }
 
 // Each version of the route is cleared or blocked in its own right, but more waiting isn't news.
-fn Report.is_true_of(self, plan: Plan) -> Bool {
-  @status == plan.status and (@status == :waiting or @version == plan.version)
+fn Report.is_true_of(self, plan: Plan, now: Moment) -> Bool {
+  @status == plan.status_at(now) and (@status == :waiting or @version == plan.version)
 }
 
 // Call this in the transaction that changed the movement. Its reports go in one line, so that the
 // last to be sent is the latest.
-pub fn add_if_news(edit tx: Tx, planner: auth.Owner, movement_id: Int, before: Plan, after: Plan) {
+pub fn add_if_news(
+  edit tx: Tx,
+  planner: auth.Owner,
+  movement_id: Int,
+  before: Plan,
+  after: Plan,
+  now: Moment,
+) {
+  if after.status.is_over() { return }
   known = Report { movement_id, version: before.version, status: before.status }
-  if known.is_true_of(after) { return }
+  if known.is_true_of(after, now) { return }
   report = Report { movement_id, version: after.version, status: after.status }
   Reports {}.add(edit tx, planner, report, line: "{movement_id}")
 }
@@ -42,14 +51,15 @@ pub fn run_mails(via: Outbox) {
   )
 }
 
-// A report that's no longer true is dropped, since there's a newer one behind it.
+// A report that's no longer true is dropped, since there's a newer one behind it or the movement is
+// over.
 fn send(via: Outbox, planner: auth.Owner, job: jobs.Job<Report>) {
   report = job.value
   plan = row.required(
     db.one<Plan>("select * from {access.movements(planner)} where id = {report.movement_id}")
   )
 
-  if not report.is_true_of(plan) { return }
+  if not report.is_true_of(plan, Clock.now()) { return }
   address = db.one<Text>("select email from {access.own_account(planner)} where email is not null")
     else return
   letter = letters.report(

@@ -105,8 +105,9 @@ pub fn run_mails(via: Outbox) {
   )
 }
 
-// Returns the deadline, or none if later versions have left nothing to ask. A request only ever
-// loses bridges, so a mailbox that keeps just the first copy of its mail misses none.
+// Returns the deadline, or none if the movement is over or later versions have left nothing to ask.
+// A request only ever loses bridges, so a mailbox that keeps just the first copy of its mail misses
+// none.
 fn send(via: Outbox, terms: Terms, planner: auth.Owner, job: jobs.Job<Unsent>) -> Moment? {
   // The mail is this request's, goes to the address that was saved for it, and names the period
   // that its owner will be given.
@@ -116,14 +117,18 @@ fn send(via: Outbox, terms: Terms, planner: auth.Owner, job: jobs.Job<Unsent>) -
         and (any save_address(_, _, whose) returned address { whose == id and to == address })
         and any describe(_, _, described) returned asking {
           described == saved and any letters.request(listed, _, period) returned written {
-            listed == asking and period == job.value.period(terms) and written == letter
+            listed == asking
+              and asking.ending is none
+              and period == job.value.period(terms)
+              and written == letter
           }
         }
     }
   }
 
   claim if succeeds and result is none {
-    any describe(_, _, _) returned asking { asking.consents.is_empty() }
+    (any describe(_, _, _) returned asking { asking.consents.is_empty() })
+      or confirm_over returned true
   }
 
   // The whole period is counted from a time that's read after the relay has accepted the mail.
@@ -143,10 +148,22 @@ fn send(via: Outbox, terms: Terms, planner: auth.Owner, job: jobs.Job<Unsent>) -
   })
 
   if asking.consents.is_empty() { return none }
+  if asking.ending is not none {
+    if db.transaction(tx => confirm_over(edit tx, planner, asking.movement_id)) { return none }
+    fail jobs.again_in(1s)
+  }
+
   link = "{Str(terms.public_url).trim_suffix("/")}/replies/{job.value.token}"
   reply_period = job.value.period(terms)
   via.send(job.idempotency_key, address, letters.request(asking, link, reply_period))
   Clock.now() + reply_period
+}
+
+// A change of dates that began just before the window ended may not have been saved yet, and would
+// count on a request that's about to be dropped. After this it's either seen, or finds the movement
+// expired and so asks afresh.
+fn confirm_over(edit tx: Tx, planner: auth.Owner, movement_id: Int) -> Bool {
+  store.update(edit tx, planner, movement_id, :expiry_checked).plan.status.is_over()
 }
 
 // Returns the address of the request's owner, and adds it to those that the link may have reached.
@@ -196,18 +213,27 @@ pub fn describe(edit tx: Tx, planner: auth.Owner, saved: SavedRequest) -> Asking
   claim if succeeds {
     any store.load(_, _, id) returned current {
       id == saved.movement_id
-        and result == saved.asking(current, result.planner_name, result.owner_name)
+        and any Clock.now() returned now {
+          result == saved.asking(current, now, result.planner_name, result.owner_name)
+        }
     }
   }
 
   current = store.load(edit tx, planner, saved.movement_id)
   planner_name = row.required(tx.one<Text>("select name from {access.own_account(planner)}"))
-  saved.asking(current, planner_name, owner_of(edit tx, saved).name)
+  saved.asking(current, Clock.now(), planner_name, owner_of(edit tx, saved).name)
 }
 
 // Returns all that the request's owner may see of the movement.
-pub fn SavedRequest.asking(self, current: Movement, planner_name: Str, owner_name: Str) -> Asking {
+pub fn SavedRequest.asking(
+  self,
+  current: Movement,
+  now: Moment,
+  planner_name: Str,
+  owner_name: Str,
+) -> Asking {
   claim result.consents == current.covered_by(@request) and result.window == @window.value
+  claim result.ending == current.plan.status_at(now).ending()
 
   Asking {
     movement_id: @movement_id,
@@ -217,5 +243,6 @@ pub fn SavedRequest.asking(self, current: Movement, planner_name: Str, owner_nam
     planner_name,
     owner_name,
     consents: current.covered_by(@request),
+    ending: current.plan.status_at(now).ending(),
   }
 }

@@ -163,6 +163,9 @@ pub fn summary_of(planner: TestClient, id: Int = 1) -> Text {
   "{shown.text_at("status")} at {shown.int_at("version")}: {steps.join(", ")}"
 }
 
+// Moves the date on to just that time.
+pub fn move_to(time: Moment) { move_clock(time - Clock.now()) }
+
 // Moves the date on, and gives the server's jobs time to notice.
 pub fn skip(time: Duration) {
   move_clock(time)

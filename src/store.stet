@@ -25,9 +25,10 @@ pub fn update(edit tx: Tx, planner: auth.Owner, id: Int, event: Event) -> ignora
   // A new version is never saved without its requests, since a failure rolls both back. Nothing
   // else makes a request.
   claim if succeeds {
-    any apply_locked(_, _, locked_id, applied) returned (before, saved) {
+    any apply_locked(_, _, locked_id, applied, at) returned (before, saved) {
       locked_id == id
         and identical(applied, event)
+        and (any Clock.now() returned time { time == at })
         and identical(result, saved)
         and if saved.plan.version == before.version {
           requests.ask_owners never called
@@ -41,31 +42,38 @@ pub fn update(edit tx: Tx, planner: auth.Owner, id: Int, event: Event) -> ignora
 
   claim apply_locked.calls.size <= 1 and requests.ask_owners.calls.size <= 1
 
-  (before, saved) = apply_locked(edit tx, planner, id, event)
+  now = Clock.now()
+  (before, saved) = apply_locked(edit tx, planner, id, event, now)
   if saved.plan.version != before.version { requests.ask_owners(edit tx, planner, id, saved) }
-  reports.add_if_news(edit tx, planner, id, before, saved.plan)
+  reports.add_if_news(edit tx, planner, id, before, saved.plan, now)
   saved
 }
 
 // Returns the plan as it was, and the movement as it's now stored.
-fn apply_locked(edit tx: Tx, planner: auth.Owner, id: Int, event: Event) -> (Plan, Movement) {
+fn apply_locked(
+  edit tx: Tx,
+  planner: auth.Owner,
+  id: Int,
+  event: Event,
+  now: Moment,
+) -> (Plan, Movement) {
   key = db_group.owned_tables(access.movements_to_change(planner))
     .with_table(access.consents(planner))
     .key(["{id}"])
 
   db_group.update(edit tx, key, Movement {}, tables, Movement.is_whole, movement => {
-    claim identical(movement, after_event(old movement, event)) and result == old movement.plan
+    claim identical(movement, after_event(old movement, event, now)) and result == old movement.plan
 
     plan = copy movement.plan
-    movement.apply(event)
+    movement.apply(event, now)
     plan
   })
 }
 
 // Only the claim above calls this. It makes what's proved of `apply` true of what's saved.
-fn after_event(movement: Movement, event: Event) -> Movement {
+fn after_event(movement: Movement, event: Event, now: Moment) -> Movement {
   var changed = copy movement
-  changed.apply(event)
+  changed.apply(event, now)
   changed
 }
 
