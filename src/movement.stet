@@ -57,8 +57,9 @@ pub data Reply { request: Request, choices: Map<Text, Choice>, at: Moment }
 // The requests to one owner that went to an address which staff have called wrong.
 pub data Misdirected { owner_id: Int, versions: List<Int> }
 
+// A route change with no window keeps the present one, and can't revive an expired movement.
 pub type Event =
-  | route_changed(Route, Window?)  // With no window, the present one stays.
+  | route_changed(Route, Window?)
   | mailed(Request, reply_by: Moment)
   | replied(Reply)
   | time_reached(Moment)
@@ -184,7 +185,7 @@ pub fn Movement.apply(edit self, event: Event, now: Moment) {
   @plan.status = @plan.status_at(now)
   is_over = @plan.status.is_over()
   match event {
-    :route_changed(route, window) => if not is_over {
+    :route_changed(route, window) => if not is_over or window is not none {
       @change_route(route, window else @plan.window.value)
     }
     :mailed(request, reply_by) => if not is_over { @start_deadline(request, reply_by) }
@@ -203,7 +204,8 @@ pub fn Movement.apply(edit self, event: Event, now: Moment) {
   }
 
   if not @plan.status.is_over() {
-    @plan.status = status_of(@plan.route.value, @plan.window.value, @consents)
+    window = @plan.window.value
+    @plan.status = status_of(@plan.route.value, window, @consents).at(window, now)
   }
 
   prove if is_sound(old self) and event is :route_changed(_, _) { is_sound(self) } by {
@@ -230,6 +232,7 @@ fn Movement.change_route(edit self, route: Route, window: Window?) {
     route: json.AsText(route),
     window: json.AsText(window),
     version: old @plan.version + 1,
+    status: :waiting,
   }
 
   claim keeps_untouched(old self, @consents, route)
@@ -255,7 +258,11 @@ fn Movement.change_route(edit self, route: Route, window: Window?) {
   }
 
   version = @plan.version + 1
-  (before, now) = (demands(@plan.route.value), demands(route))
+
+  // Owners couldn't object while it was expired, so a revival takes every bridge as new to the
+  // route.
+  before = if @plan.status == :expired { Map<Text, Crossing>() } else { demands(@plan.route.value) }
+  now = demands(route)
   @consents.retain((key, consent) => now.has(key) or consent.answer == :no)
   for key, demand in now {
     @consents[key] = match @consents.get(key) {
@@ -292,6 +299,7 @@ fn Movement.change_route(edit self, route: Route, window: Window?) {
   @plan.version = version
   @plan.route = json.AsText(route)
   @plan.window = json.AsText(window)
+  @plan.status = :waiting
 }
 
 fn Movement.start_deadline(edit self, request: Request, reply_by: Moment) {

@@ -109,14 +109,17 @@ fn change_route(planner: SignedIn<Text>, edit tx: Tx, id: Int, new: NewRoute) ->
 
   claim store.update.calls.size <= 1
 
-  if new.window is some(window) and window.has_ended(Clock.now()) {
-    fail error.bad_request("window must end in the future")
-  }
-
   check_owners(edit tx, new.route)
   changed = store.update(edit tx, planner.owner(), id, :route_changed(new.route, new.window))
+
+  // The store goes by one reading of the clock, so it's what finds that a window has ended. Failing
+  // rolls its work back.
   if changed.plan.status == :expired {
-    fail error.conflict("the movement has expired", code: "expired")
+    if new.window is not none {
+      fail error.bad_request("window.ends_at must be in the future")
+    }
+
+    fail error.conflict("the movement has expired, so its route needs a window", code: "expired")
   }
 
   Saved { id, version: changed.plan.version, status: changed.plan.status }

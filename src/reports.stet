@@ -37,7 +37,10 @@ pub fn add_if_news(
   now: Moment,
 ) {
   if after.status.is_over() { return }
-  known = Report { movement_id, version: before.version, status: before.status }
+
+  // A revived movement starts out waiting, as a new one does.
+  was: Status = if before.status_at(now).is_over() { :waiting } else { before.status }
+  known = Report { movement_id, version: before.version, status: was }
   if known.is_true_of(after, now) { return }
   report = Report { movement_id, version: after.version, status: after.status }
   Reports {}.add(edit tx, planner, report, line: "{movement_id}")
