@@ -45,16 +45,14 @@ pub fn Consent.after_change(
 
 // Returns the consent once the request for `version` has put the demand `now` to its owner.
 pub fn Consent.asked_again(self, now: Crossing, window: Window?, version: Int) -> Consent {
-  again = Consent {
-    ..self,
-    asked: now,
-    asked_in: version,
-    window: json.AsText(window),
-    reply_by: none,
-  }
+  Consent { ..@voided(), asked: now, asked_in: version, window: json.AsText(window) }
+}
 
-  // A refusal carries over, or a planner could turn it into silence by asking again.
-  if @answer == :no { again } else { Consent { ..again, answer: :waiting, answered_at: none } }
+// Returns the consent without its yes, silence or deadline. A refusal carries over, or a planner
+// could turn it into silence by asking again.
+pub fn Consent.voided(self) -> Consent {
+  if @answer == :no { return Consent { ..self, reply_by: none } }
+  Consent { ..self, answer: :waiting, answered_at: none, reply_by: none }
 }
 
 pub fn Consent.needs_asking_again(self, before: Crossing, now: Crossing, window: Window?) -> Bool {

@@ -1,10 +1,11 @@
 import keys
 import tasks
 import server/scenarios { anonymous, set_peer, wait }
-import ./sample { critical, ordinary }
+import ./sample { critical, day, days, ordinary }
 import ./scene {
   add_planner, admin, answer, requests_to, bridges_in, finish_jobs, link_in, mail_to, mails_to,
-  plan, readdress, register_owner, reroute, skip, summary_of, test_keys, with_server,
+  move_to, reschedule, plan, readdress, register_owner, reroute, skip, summary_of, test_keys,
+  with_server,
 }
 
 with scenarios
@@ -279,5 +280,52 @@ test "staff get the same reply, whether or not a correction changes any movement
     expect readdress(kent, "kent", was_wrong: true).body
       == `{"id":1,"name":"Owner 1","kind":"county","email":"kent@example.com"}`
     expect admin().get("/movements").int_at("items.size") == 0
+  })
+}
+
+test "a correction brings back an expired movement's refusal, and nobody is asked until it's revived" {
+  with_server(() => {
+    (ann, kent) = (add_planner("ann"), register_owner("kent"))
+    route = [ordinary(kent, "Ford", 12_000)]
+    _ = plan(ann, route, window: days(10, 20))
+    _ = answer(link_in(mail_to("kent", 1)), "Ford=no")
+    finish_jobs()
+    _ = readdress(kent, "typo", was_wrong: false)
+    _ = reschedule(ann, 1, route, days(10, 12))
+    wrong = link_in(mail_to("typo", 1))
+    _ = answer(wrong, "Ford=yes")
+    expect summary_of(ann) == "cleared at 2: Ford yes"
+    finish_jobs()
+    reports = mails_to("ann").size
+    move_to(day(12))
+    expect summary_of(ann) == "expired at 2: Ford yes"
+
+    correct(kent)
+    expect summary_of(ann) == "expired at 2: Ford no" and is_dead(wrong)
+    finish_jobs()
+    expect mails_to("kent").size == 1 and mails_to("ann").size == reports
+
+    move_to(day(13))
+    _ = reschedule(ann, 1, route, days(14, 16))
+    expect summary_of(ann) == "blocked at 3: Ford no"
+    finish_jobs()
+    expect mails_to("kent").size == 2 and mails_to("typo").size == 1
+  })
+}
+
+test "a correction voids an expired movement's yes, silence and deadline, and makes no version" {
+  with_server(() => {
+    (ann, kent) = (add_planner("ann"), register_owner("typo"))
+    _ = plan(ann, [critical(kent, "Mill", 10), ordinary(kent, "Ford", 10)], window: days(1, 8))
+    _ = answer(link_in(mail_to("typo", 1)), "Mill=yes")
+    skip(120h)
+    move_to(day(8))
+    expect summary_of(ann) == "expired at 1: Mill yes, Ford silence"
+
+    correct(kent)
+    finish_jobs()
+    expect summary_of(ann) == "expired at 1: Mill waiting, Ford waiting"
+    expect ann.get("/movements/1").json_at("route.1.reply_by") == "null"
+    expect mails_to("kent").is_empty()
   })
 }

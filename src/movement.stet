@@ -198,7 +198,7 @@ pub fn Movement.apply(edit self, event: Event, now: Moment) {
     :address_corrected(wrong) => {
       void = @resting_on(wrong)
       @restore_refusals(wrong)
-      @ask_again(void)
+      if is_over { @void_consents(void) } else { @ask_again(void) }
     }
     :expiry_checked => {}
   }
@@ -398,6 +398,13 @@ fn Movement.ask_again(edit self, keys: Set<Text>) {
     if keys.has(key) and on_route.get(key) is some(demand) {
       consent = consent.asked_again(demand, @plan.window.value, @plan.version)
     }
+  }
+}
+
+// Nobody is asked about a movement that's over. A revival asks about every bridge.
+fn Movement.void_consents(edit self, keys: Set<Text>) {
+  for key, edit consent in @consents {
+    if keys.has(key) { consent = consent.voided() }
   }
 }
 
