@@ -63,7 +63,7 @@ pub fn report(
     :cleared => ("Cleared", "Every bridge on the route has its owner's consent.")
     :blocked => ("Blocked", "An owner has refused a bridge on the route.")
     :waiting => ("Waiting for consent", "No refusal blocks the route, but it isn't cleared.")
-    :expired => panic("a movement that's over isn't reported")
+    :expired | :cancelled => panic("a movement that's over isn't reported")
   }
 
   Letter {

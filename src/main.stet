@@ -35,6 +35,7 @@ claim before store.update(_, _, movement_id, event) {
 
 // Every other event is tied to its cause, in the handler or the job that it belongs to.
 claim before store.update(_, _, movement_id, event) inside planning.change_route,
+    planning.cancel_movement,
     replies.record_reply,
     requests.start_deadline,
     requests.confirm_over,
@@ -42,7 +43,7 @@ claim before store.update(_, _, movement_id, event) inside planning.change_route
     owners.replace_owner {
   match event {
     :route_changed(route, _) => planning.check_owners(_, route) returned _
-    :mailed(_, _) | :expiry_checked => true
+    :mailed(_, _) | :expiry_checked | :cancelled => true
     :replied(reply) => any replies.hold_link(_, _) returned found {
       found is some(link)
         and link.saved.request == reply.request

@@ -10,17 +10,18 @@ import ./route {
 }
 import ./window { SavedWindow, Window }
 
-pub type Status = waiting | cleared | blocked | expired
+pub type Status = waiting | cleared | blocked | expired | cancelled
 pub Status is Json
 pub Status is Row
 
 // Why a movement is over.
-pub type Ending = expired
+pub type Ending = expired | cancelled
 
 pub fn Status.ending(self) -> Ending? {
   match self {
     :waiting | :cleared | :blocked => none
     :expired => :expired
+    :cancelled => :cancelled
   }
 }
 
@@ -29,6 +30,7 @@ pub fn Status.is_over(self) -> Bool { @ending() is not none }
 // A saved status is only as of the movement's last event, and nothing runs when a window ends. So
 // whatever reads one has to ask this.
 pub fn Status.at(self, window: Window?, now: Moment) -> Status {
+  if self == :cancelled { return self }
   if window is some(dates) and dates.has_ended(now) { :expired } else { self }
 }
 
@@ -65,6 +67,7 @@ pub type Event =
   | time_reached(Moment)
   | address_corrected(Misdirected)
   | expiry_checked
+  | cancelled
 
 // Once an event has found the movement expired, so does every later one, even if its `now` was read
 // earlier or by a slower clock.
@@ -164,7 +167,7 @@ pub fn Movement.apply(edit self, event: Event, now: Moment) {
 
   claim every key, earlier in old @consents {
     match event {
-      :route_changed(_, _) | :expiry_checked => true
+      :route_changed(_, _) | :expiry_checked | :cancelled => true
       :mailed(request, reply_by) => @consents.get(key) == once_mailed(earlier, request, reply_by)
       :replied(reply) => has_become(
         self,
@@ -185,7 +188,8 @@ pub fn Movement.apply(edit self, event: Event, now: Moment) {
   @plan.status = @plan.status_at(now)
   is_over = @plan.status.is_over()
   match event {
-    :route_changed(route, window) => if not is_over or window is not none {
+    :route_changed(route, window) => if not is_over
+        or (@plan.status == :expired and window is not none) {
       @change_route(route, window else @plan.window.value)
     }
     :mailed(request, reply_by) => if not is_over { @start_deadline(request, reply_by) }
@@ -194,13 +198,14 @@ pub fn Movement.apply(edit self, event: Event, now: Moment) {
       @record(reply)
       @ask_again(outdated)
     }
-    :time_reached(due) => @apply_deadlines(due)
+    :time_reached(due) => if @plan.status != :cancelled { @apply_deadlines(due) }
     :address_corrected(wrong) => {
       void = @resting_on(wrong)
       @restore_refusals(wrong)
       if is_over { @void_consents(void) } else { @ask_again(void) }
     }
     :expiry_checked => {}
+    :cancelled => @plan.status = :cancelled
   }
 
   if not @plan.status.is_over() {

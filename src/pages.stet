@@ -28,6 +28,7 @@ fn dates(window: Window?) -> Html {
 fn ended(ending: Ending) -> Html {
   match ending {
     :expired => "<p>This movement is over, as its dates have passed. It needs no answer.</p>"
+    :cancelled => "<p>This movement has been cancelled. It needs no answer.</p>"
   }
 }
 

@@ -1,4 +1,4 @@
-// The routes by which a planner enters a movement, changes its route and follows its consents.
+// The routes by which a planner enters a movement, changes or cancels it, and follows its consents.
 import error
 import format
 import json { Json }
@@ -20,6 +20,7 @@ pub fn add_routes(edit router: http.Router<Text>) {
   router.query("GET /movements/:id", show_movement)
   router.change("POST /movements", add_movement)
   router.change("PUT /movements/:id/route", change_route)
+  router.change("POST /movements/:id/cancel", cancel_movement)
 }
 
 data ListedRow is Row {
@@ -111,6 +112,9 @@ fn change_route(planner: SignedIn<Text>, edit tx: Tx, id: Int, new: NewRoute) ->
 
   check_owners(edit tx, new.route)
   changed = store.update(edit tx, planner.owner(), id, :route_changed(new.route, new.window))
+  if changed.plan.status == :cancelled {
+    fail error.conflict("the movement has been cancelled", code: "cancelled")
+  }
 
   // The store goes by one reading of the clock, so it's what finds that a window has ended. Failing
   // rolls its work back.
@@ -122,6 +126,17 @@ fn change_route(planner: SignedIn<Text>, edit tx: Tx, id: Int, new: NewRoute) ->
     fail error.conflict("the movement has expired, so its route needs a window", code: "expired")
   }
 
+  Saved { id, version: changed.plan.version, status: changed.plan.status }
+}
+
+fn cancel_movement(planner: SignedIn<Text>, edit tx: Tx, id: Int) -> Saved {
+  claim if succeeds {
+    any store.update(_, _, changed_id, event) returned _ {
+      changed_id == id and event is :cancelled
+    }
+  }
+
+  changed = store.update(edit tx, planner.owner(), id, :cancelled)
   Saved { id, version: changed.plan.version, status: changed.plan.status }
 }
 

@@ -3,7 +3,7 @@ import keys
 import tasks
 import server/scenarios { kill, start }
 import ./sample { critical, days, ordinary }
-import ./scene { add_planner, admin, plan, register_owner, reroute, test_keys, with_server }
+import ./scene { add_planner, admin, cancel, plan, register_owner, reroute, test_keys, with_server }
 
 with scenarios
 with Keys, keys.KeyChecks = test_keys()
@@ -53,6 +53,7 @@ test "only its planner sees or changes a movement" {
       expect other.get("/movements").int_at("items.size") == 0
       expect other.get("/movements/{id}").status() == 404
       expect reroute(other, id, []).status() == 404
+      expect cancel(other, id).status() == 404
     }
   })
 }

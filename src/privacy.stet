@@ -88,7 +88,8 @@ pub fn others_leave_share_alone(
     :mailed(request, _) => request.owner_id
     :replied(reply) => reply.request.owner_id
     :address_corrected(wrong) => wrong.owner_id
-    :route_changed(_, _) | :time_reached(_) | :expiry_checked => return proof_only(true)
+    :route_changed(_, _) | :time_reached(_) | :expiry_checked | :cancelled =>
+      return proof_only(true)
   }
 
   if other_id == owner_id { return proof_only(true) }

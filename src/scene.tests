@@ -102,6 +102,10 @@ pub fn reschedule(planner: TestClient, id: Int, route: List<Crossing>, window: W
   )
 }
 
+pub fn cancel(planner: TestClient, id: Int = 1) -> Reply {
+  planner.post("/movements/{id}/cancel", "")
+}
+
 pub fn finish_jobs() {
   expect becomes_true(20m, () => test_db.rows("select id from st_jobs").is_empty())
 }
