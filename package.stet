@@ -9,7 +9,7 @@ limits src/main.stet
   // One file says which rows a statement can reach. Plain SQL can reach any.
   only src/access may use server/tables
   only src/store may use src/access.consents, src/access.movements_to_change
-  only src/store may use src/requests.ask_owners
+  only src/store may use src/requests.ask_owners, src/notices.tell_owners
   only src/replies may use src/access.planner_of_link
   only src/corrections may use src/access.planner_of_movement, src/access.requests_for_staff
   only src/deadlines may use src/access.request_deadlines

@@ -1,6 +1,7 @@
 // The words of each mail.
 import time
 import ./consent { Consent }
+import ./fields { Name }
 import ./movement { Ending, Status }
 import ./outbox { Letter }
 import ./window { Window }
@@ -50,6 +51,34 @@ pub fn meaning_of_silence(consent: Consent) -> Str {
 
   if consent.asked.is_critical { return "This bridge is critical, so it needs your yes." }
   "If you don't reply in time, that counts as consent."
+}
+
+// What an owner is told of a movement that's been cancelled.
+pub data Cancelling {
+  movement_id: Int,
+  description: Text,
+  window: Window?,
+  planner_name: Text,
+  owner_name: Text,
+  bridges: List<Name>,
+}
+
+pub fn notice(cancelling: Cancelling) -> Letter {
+  Letter {
+    subject: "Cancelled: movement {cancelling.movement_id}",
+    text: """
+      To {cancelling.owner_name}
+
+      {cancelling.planner_name} has cancelled the movement of an abnormal load over your bridges.
+
+      {heading(cancelling.description, cancelling.window)}
+
+      {cancelling.bridges.map(bridge => "- {bridge}").join("\n")}
+
+      You needn't reply.
+
+      """,
+  }
 }
 
 pub fn report(

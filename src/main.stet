@@ -13,6 +13,7 @@ import ./accounts
 import ./corrections
 import ./database
 import ./deadlines
+import ./notices
 import ./outbox { Outbox }
 import ./owners
 import ./planning
@@ -67,6 +68,7 @@ fn add_routes(edit router: http.Router<Text>, outbox: Outbox) {
   replies.add_routes(edit router)
   router.background(() => requests.run_mails(outbox))
   router.background(() => reports.run_mails(outbox))
+  router.background(() => notices.run_mails(outbox))
   router.background(deadlines.run)
   router.health("/healthz", () => true)
 }

@@ -8,6 +8,7 @@ import server/row
 import ./access
 import ./consent { Consent }
 import ./movement { Event, Movement, Plan }
+import ./notices
 import ./reports
 import ./requests
 
@@ -45,6 +46,10 @@ pub fn update(edit tx: Tx, planner: auth.Owner, id: Int, event: Event) -> ignora
   now = Clock.now()
   (before, saved) = apply_locked(edit tx, planner, id, event, now)
   if saved.plan.version != before.version { requests.ask_owners(edit tx, planner, id, saved) }
+  if saved.plan.status == :cancelled and not before.status_at(now).is_over() {
+    notices.tell_owners(edit tx, planner, id, saved.plan.route.value)
+  }
+
   reports.add_if_news(edit tx, planner, id, before, saved.plan, now)
   saved
 }

@@ -1,0 +1,60 @@
+// Mails each owner on a movement's route when it's cancelled.
+import json { Json }
+import server/auth
+import server/db { Tx }
+import server/jobs
+import server/jobs_sql
+import server/row
+import ./access
+import ./letters
+import ./movement { Plan }
+import ./outbox { Outbox }
+import ./route { Crossing, demands }
+
+data Notice { movement_id: Int, owner_id: Int }
+Notice is Json { is_saved = true }
+
+data Notices {}
+
+Notices is jobs_sql.Queue<auth.Owner> {
+  name = "notices"
+  Value = Notice
+}
+
+// Call this in the transaction that cancelled the movement.
+pub fn tell_owners(edit tx: Tx, planner: auth.Owner, movement_id: Int, route: [Crossing]) {
+  for owner_id in Set.of(route.map(crossing => crossing.owner_id)) {
+    Notices {}.add(edit tx, planner, Notice { movement_id, owner_id })
+  }
+}
+
+pub fn run_mails(via: Outbox) {
+  Notices {}.run_calls(
+    :one_peer,
+    (planner: auth.Owner, job: jobs.Job<Notice>) => send(via, planner, job),
+    outbox.until_accepted,
+  )
+}
+
+// A cancelled movement's plan never changes, so every try lists the same bridges.
+fn send(via: Outbox, planner: auth.Owner, job: jobs.Job<Notice>) {
+  Notice { movement_id, owner_id } = job.value
+  plan =
+    row.required(db.one<Plan>("select * from {access.movements(planner)} where id = {movement_id}"))
+
+  own = demands(plan.route.value.filter(crossing => crossing.owner_id == owner_id))
+  letter = letters.notice(letters.Cancelling {
+    movement_id,
+    description: plan.description,
+    window: plan.window.value,
+    planner_name: row.required(db.one<Text>("select name from {access.own_account(planner)}")),
+    owner_name: row.required(
+      db.one<Text>("select name from {access.owners()} where id = {owner_id}")
+    ),
+    bridges: own.map((_, crossing) => crossing.bridge),
+  })
+
+  // This waits for any correction that's under way, since none sends a notice again.
+  address = db.transaction(tx => access.hold_address(edit tx, owner_id))
+  via.send(job.idempotency_key, address, letter)
+}
