@@ -3,6 +3,7 @@
 import ./consent { Choice }
 import ./movement { Misdirected, Movement, Reply, Request }
 import ./route { Crossing }
+import ./window { Window }
 
 // There are few of everything, so that steps often meet at one bridge.
 type OwnerId = Int where 1 <= it <= 2
@@ -14,8 +15,15 @@ data Bridge { owner_id: OwnerId, name: BridgeName }
 data Entry { bridge: Bridge, load: Load, is_critical: Bool }
 type Entries = List<Entry> where it.size <= 4
 
+// Dates as a planner gives them, from today.
+type Days = Int where 1 <= it <= 4
+data Ahead { ends_in: Days, lasts: Days }
+
+data Span { first: Int, last: Int }
+
 type Step =
-  | enter(Entries)
+  | enter(Entries, Ahead?)
+  | move(Ahead)
   | add(Entry)
   | alter(Entry)
   | mail(OwnerId, VersionsAgo)
@@ -26,12 +34,14 @@ type Step =
 const reply_days = 2
 
 // One question to an owner. `said` is true for a yes, and false for a no.
-data Question { told: Entry, version: Int, mailed_on: Int? = none, said: Bool? = none }
+data Question { told: Entry, span: Span?, version: Int, mailed_on: Int? = none, said: Bool? = none }
 
 data Model {
   route: List<Entry> = [],
   version: Int = 0,
+  span: Span? = none,
   today: Int = 0,
+  cancelled_on: Int? = none,
   questions: Map<Bridge, Question> = Map(),
   last_answered_by: Map<Bridge, Int> = Map(),
   last_refused_by: Map<Bridge, Int> = Map(),
@@ -45,18 +55,33 @@ fn worst(route: [Entry], bridge: Bridge) -> Entry? {
   Entry { bridge, load, is_critical: entries.any(entry => entry.is_critical) }
 }
 
-fn Model.must_ask(self, wanted: Entry) -> Bool {
+fn Model.has_expired(self) -> Bool { @span is some(span) and @today >= span.last }
+
+fn Model.is_over(self) -> Bool { @has_expired() or @cancelled_on is not none }
+
+fn includes(span: Span?, day: Int) -> Bool {
+  span is none or (span is some(it) and it.first <= day <= it.last)
+}
+
+fn Model.must_ask(self, wanted: Entry, span: Span?) -> Bool {
+  if @has_expired() { return true }
   was = worst(@route, wanted.bridge) else return true
   question = @questions[wanted.bridge]
-  if question.said == false { return wanted.load != was.load }
+  if question.said == false { return wanted.load != was.load or span != @span }
+  if span is some(new)
+      and not (includes(question.span, new.first) and includes(question.span, new.last)) {
+    return true
+  }
+
   if wanted.load > question.told.load { return true }
   question.said is none and wanted.is_critical != was.is_critical
 }
 
 // Returns the bridges that have to be asked about.
-fn Model.enter(edit self, route: List<Entry>) -> Set<Bridge> {
+fn Model.enter(edit self, route: List<Entry>, span: Span?) -> Set<Bridge> {
   @version += 1
-  asks = route.filter_map(entry => worst(route, entry.bridge)).filter(each => @must_ask(each))
+  asks = route.filter_map(entry => worst(route, entry.bridge)).filter(each => @must_ask(each, span))
+  @span = span
   for told in asks { @ask(told) }
   @route = route
   @refusal_lifted_by.retain((bridge, _) => worst(route, bridge) is not none)
@@ -66,7 +91,7 @@ fn Model.enter(edit self, route: List<Entry>) -> Set<Bridge> {
 fn Model.ask(edit self, told: Entry) {
   was_refused = @questions.get(told.bridge)?.said == false
   said: Bool? = if was_refused { false } else { none }
-  @questions[told.bridge] = Question { told, version: @version, said }
+  @questions[told.bridge] = Question { told, span: @span, version: @version, said }
 }
 
 // Returns the bridges that have to be asked about.
@@ -90,12 +115,40 @@ fn Model.correct(edit self, owner_id: Int, wrong: [Int]) -> Set<Bridge> {
     }
   }
 
+  if @is_over() {
+    for bridge in asks {
+      edit question = @questions[bridge]
+      question.mailed_on = none
+      if question.said == true { question.said = none }
+    }
+
+    return Set()
+  }
+
   if not asks.is_empty() { @version += 1 }
   for bridge in asks { @ask(worst(@route, bridge) else panic("it's on the route")) }
   asks
 }
 
+fn Model.answer_for(self, bridge: Bridge) -> Str {
+  question = @questions[bridge]
+  if question.said is some(is_yes) {
+    return if is_yes { "yes" } else { "no" }
+  }
+
+  deadline = (question.mailed_on else return "waiting") + reply_days
+  has_passed = deadline <= (@cancelled_on else @today)
+  is_too_late = @span is some(span) and deadline >= span.last
+  if has_passed and not is_too_late and not question.told.is_critical {
+    "silence"
+  } else {
+    "waiting"
+  }
+}
+
 fn Model.status(self) -> Str {
+  if @cancelled_on is not none { return "cancelled" }
+  if @has_expired() { return "expired" }
   if @route.any(entry => @questions[entry.bridge].said == false) { return "blocked" }
   for entry in @route {
     question = @questions[entry.bridge]
@@ -108,7 +161,7 @@ fn Model.status(self) -> Str {
 
 fn date(day: Int) -> Moment { Moment.epoch() + 24h * day }
 
-fn enter(edit real: Movement, edit model: Model, route: List<Entry>) {
+fn enter(edit real: Movement, edit model: Model, route: List<Entry>, ahead: Ahead? = none) {
   crossings = route.map(entry => Crossing {
     owner_id: entry.bridge.owner_id,
     bridge: entry.bridge.name.name,
@@ -116,8 +169,15 @@ fn enter(edit real: Movement, edit model: Model, route: List<Entry>) {
     is_critical: entry.is_critical,
   })
 
-  real.apply(:route_changed(crossings, none), date(model.today))
-  asked = model.enter(route)
+  span = ahead.map(it => Span {
+    first: model.today + it.ends_in - it.lasts,
+    last: model.today + it.ends_in,
+  })
+
+  window = span.map(it => Window { starts_at: date(it.first), ends_at: date(it.last) })
+  real.apply(:route_changed(crossings, window), date(model.today))
+  if model.cancelled_on is not none or (model.has_expired() and span is none) { return }
+  asked = model.enter(route, span else model.span)
   expect_requests(real, model, asked)
 }
 
@@ -131,8 +191,10 @@ fn expect_requests(real: Movement, model: Model, asked: Set<Bridge>) {
 }
 
 fn take_step(edit real: Movement, edit model: Model, step: Step) {
+  is_over = model.is_over()
   match step {
-    :enter(route) => enter(edit real, edit model, route)
+    :enter(route, ahead) => enter(edit real, edit model, route, ahead)
+    :move(ahead) => enter(edit real, edit model, copy model.route, ahead)
     :add(entry) => enter(edit real, edit model, model.route.last_items(3) + [entry])
     :alter(entry) => {
       route = model.route.map(each => if each.bridge == entry.bridge { entry } else { each })
@@ -143,7 +205,7 @@ fn take_step(edit real: Movement, edit model: Model, step: Step) {
       for bridge, edit question in model.questions {
         if bridge.owner_id != owner_id or question.version != request.version { continue }
         if question.mailed_on is not none { return }  // A request is only accepted once.
-        question.mailed_on = model.today
+        if not is_over { question.mailed_on = model.today }
       }
 
       real.apply(:mailed(request, date(model.today + reply_days)), date(model.today))
@@ -153,6 +215,7 @@ fn take_step(edit real: Movement, edit model: Model, step: Step) {
       if model.dead_links.has(request) { return }
       choices = Map.of_pairs([(Text(bridge.name.name), choice)])
       real.apply(:replied(Reply { request, choices, at: date(model.today) }), date(model.today))
+      if is_over { return }
       planned = worst(model.route, bridge) else return
       edit question = model.questions[bridge]
       if choice == :yes and question.version != request.version { return }
@@ -167,7 +230,7 @@ fn take_step(edit real: Movement, edit model: Model, step: Step) {
 
       question.said = choice == :yes
       model.last_answered_by[bridge] = request.version
-      if choice == :no and question.told.load > planned.load {
+      if choice == :no and (question.told.load > planned.load or question.span != model.span) {
         model.version += 1
         model.ask(planned)
         expect_requests(real, model, Set.of([bridge]))
@@ -189,13 +252,32 @@ fn take_step(edit real: Movement, edit model: Model, step: Step) {
   }
 }
 
-test "a movement agrees with the model" (first: Entries, steps: List<Step>) {
-  var real = Movement {}, model = Model {}
-  enter(edit real, edit model, first)
+fn take_steps(edit real: Movement, edit model: Model, steps: [Step]) {
   for step in steps {
     take_step(edit real, edit model, step)
     expect real.plan.status.name == model.status()
     expect real.plan.version == model.version
     expect real.is_whole()
+    for entry in model.route {
+      consent = real.consents["{entry.bridge.owner_id}/{entry.bridge.name.name}"]
+      expect consent.answer.name == model.answer_for(entry.bridge)
+    }
   }
+}
+
+// Cancelling isn't a Step, or few runs would get far before it. A first route with no dates stands
+// for an earlier release's.
+test "a movement agrees with the model" (
+  first: Entries,
+  ahead: Ahead?,
+  steps: List<Step>,
+  once_cancelled: List<Step>,
+) {
+  var real = Movement {}, model = Model {}
+  enter(edit real, edit model, first, ahead)
+  take_steps(edit real, edit model, steps)
+
+  real.apply(:cancelled, date(model.today))
+  model.cancelled_on = model.today
+  take_steps(edit real, edit model, once_cancelled)
 }
