@@ -39,7 +39,6 @@ claim before store.update(_, _, movement_id, event) inside planning.change_route
     planning.cancel_movement,
     replies.record_reply,
     requests.start_deadline,
-    requests.confirm_over,
     deadlines.pass_deadline,
     owners.replace_owner {
   match event {

@@ -8,7 +8,7 @@ import ./route {
   Crossing, Route, bridge_key, demands, is_critical_on, is_heaviest, is_on, key_for,
   key_names_bridge, key_of, keys_differ, keys_owned_by,
 }
-import ./window { SavedWindow, Window }
+import ./window { SavedWindow, Window, covers }
 
 pub type Status = waiting | cleared | blocked | expired | cancelled
 pub Status is Json
@@ -30,6 +30,8 @@ pub fn Status.is_over(self) -> Bool { @ending() is not none }
 // A saved status is only as of the movement's last event, and nothing runs when a window ends. So
 // whatever reads one has to ask this.
 pub fn Status.at(self, window: Window?, now: Moment) -> Status {
+  claim result == if self != :cancelled and is_past(window, now) { :expired } else { self }
+
   if self == :cancelled { return self }
   if window is some(dates) and dates.has_ended(now) { :expired } else { self }
 }
@@ -72,34 +74,48 @@ pub type Event =
 // Once an event has found the movement expired, so does every later one, even if its `now` was read
 // earlier or by a slower clock.
 pub fn Movement.apply(edit self, event: Event, now: Moment) {
-  claim (@plan.status == :cleared) == every crossing in @plan.route.value {
-    @consents.get(crossing.key()) is some(consent)
-      and consent.asked.owner_id == crossing.owner_id
-      and consent.asked.bridge == crossing.bridge
-      and consent.asked.axle_load_kg >= crossing.axle_load_kg
-      and (consent.answer == :yes or (consent.answer == :silence and not crossing.is_critical))
-  }
+  spec was_live = is_live(old @plan, now)
+  spec is_change = is_taken_change(event, old @plan, now)
 
-  claim (@plan.status == :blocked) == any crossing in @plan.route.value {
-    @consents.get(crossing.key()) is some(consent) and consent.answer == :no
-  }
+  // Cancelling is for good, and only a new window ends an expiry.
+  claim (@plan.status == :cancelled) == (old @plan.status == :cancelled or event is :cancelled)
+  claim (@plan.status == :expired)
+    == (@plan.status != :cancelled
+      and (is_past(@plan.window.value, now) or (not was_live and not is_change)))
+
+  claim (@plan.status == :cleared)
+    == (is_live(@plan, now) and every crossing in @plan.route.value {
+      @consents.get(crossing.key()) is some(consent)
+        and consent.asked.owner_id == crossing.owner_id
+        and consent.asked.bridge == crossing.bridge
+        and consent.asked.axle_load_kg >= crossing.axle_load_kg
+        and lies_within(@plan.window.value, consent.window.value)
+        and (consent.answer == :yes or (consent.answer == :silence and not crossing.is_critical))
+    })
+
+  claim (@plan.status == :blocked)
+    == (is_live(@plan, now) and any crossing in @plan.route.value {
+      @consents.get(crossing.key()) is some(consent) and consent.answer == :no
+    })
 
   // Nobody is taken to have said yes to anything but what their own request told them.
   claim every key, consent in @consents {
     if consent.answer == :yes {
       (old @consents).get(key) is some(earlier)
-        and earlier.asked == consent.asked
-        and (earlier.answer == :yes or is_owners_yes(event, earlier))
+        and (earlier.asked, earlier.window) == (consent.asked, consent.window)
+        and (earlier.answer == :yes or (was_live and is_owners_yes(event, earlier)))
     }
   }
 
-  // Silence only counts once a deadline has passed, and never for a bridge that was called
-  // critical.
+  // Silence only counts once a deadline has passed while its owner could still object, and never
+  // for a bridge that was called critical.
   claim every key, consent in @consents {
     if consent.answer == :silence {
       (old @consents).get(key) is some(earlier)
-        and earlier.asked == consent.asked
-        and (earlier.answer == :silence or is_silent_deadline(event, earlier))
+        and (earlier.asked, earlier.window) == (consent.asked, consent.window)
+        and (earlier.answer == :silence
+          or (old @plan.status != :cancelled
+            and is_silent_deadline(event, earlier, old @plan.window.value)))
     }
   }
 
@@ -108,85 +124,99 @@ pub fn Movement.apply(edit self, event: Event, now: Moment) {
     if consent.reply_by is some(deadline) {
       (old @consents).get(key) is some(earlier)
         and (earlier.asked, earlier.asked_in) == (consent.asked, consent.asked_in)
+        and earlier.window == consent.window
         and (earlier.reply_by == deadline or is_mailing(event, earlier, deadline))
     }
   }
 
-  // A refusal of a bridge that's on the route always blocks the movement.
+  // A refusal of a bridge that's on the route always blocks a movement that isn't over.
   claim every key, earlier in old @consents {
-    if event is :replied(reply) and is_owners_no(reply, earlier) and is_on(@plan.route.value, key) {
+    if was_live
+        and event is :replied(reply)
+        and is_owners_no(reply, earlier)
+        and is_on(@plan.route.value, key) {
       @plan.status == :blocked
     }
   }
 
-  // No refusal blocks a load that its owner hasn't been asked about. A route change even mends one
-  // that an earlier release left so.
-  claim if is_sound(old self)
-      and (are_refusals_current(old self) or event is :route_changed(_, _)) {
+  // No refusal blocks a load or dates that its owner hasn't been asked about. A route change even
+  // mends one that an earlier release left so.
+  claim if is_sound(old self) and (are_refusals_current(old self) or is_change) {
     are_refusals_current(self)
-  } by {
-    cases event
   }
 
-  // Only its owner's yes lifts a refusal.
+  // Only its owner's yes lifts a refusal, so no change of dates, expiry or revival does.
   claim every key, earlier in old @consents {
-    if earlier.answer == :no and not is_owners_yes(event, earlier) {
+    if earlier.answer == :no and not (was_live and is_owners_yes(event, earlier)) {
       @consents.get(key) is some(consent) and consent.answer == :no
     }
   }
 
-  // Only a route change alters the route, and it makes the next version. Any other event makes one
-  // just if it has something to ask again.
-  claim (@plan.route.value, @plan.version) == match event {
-    :route_changed(route, _) => (route, old @plan.version + 1)
-    else =>
-      (old @plan.route.value, old @plan.version + if asks_again(event, old self) { 1 } else { 0 })
+  // Only a route change alters the route or the window, and it makes the next version. Any other
+  // event makes one just if it has something to ask again, and the movement isn't over.
+  claim (@plan.route.value, @plan.window.value, @plan.version) == match event {
+    :route_changed(route, window) if is_change =>
+      (route, window else old @plan.window.value, old @plan.version + 1)
+    else => (
+      old @plan.route.value,
+      old @plan.window.value,
+      old @plan.version + if was_live and asks_again(event, old self) { 1 } else { 0 },
+    )
   }
 
-  // A route change leaves each bridge that it doesn't touch as it was, and asks about the others.
-  claim if event is :route_changed(route, _) { keeps_untouched(old self, @consents, route) }
-  claim if event is :route_changed(_, _) { asks_about_touched(old self, self) }
+  // A route change leaves each bridge that it doesn't touch as it was, and asks about the others. A
+  // revival asks about them all.
+  claim if is_change and was_live { keeps_untouched(old self, self) }
+  claim if is_change { asks_about_touched(old self, self, is_revival: not was_live) }
 
   // A sound movement is whole, so the store's check never has to refuse a change.
   claim if is_sound(old self) { is_sound(self) }
 
   // Only a refusal outlasts its bridge's place on the route.
   claim every key, consent in @consents {
-    if event is :route_changed(route, _) and not is_on(route, key) {
+    if is_change and not is_on(@plan.route.value, key) {
       consent.answer == :no and (old @consents).get(key) == consent
     }
   }
 
   // A route change remembers each refusal, and who lifted it, while its bridge stays.
-  claim if event is :route_changed(_, _) { remembers_refusals(old @consents, @consents) }
+  claim if is_change { remembers_refusals(old @consents, @consents) }
 
   // Every other event has its whole effect on each bridge that it's about, and none on the rest.
   claim every key: Text {
-    if event is not :route_changed(_, _) { @consents.has(key) == (old @consents).has(key) }
+    if not is_change { @consents.has(key) == (old @consents).has(key) }
   }
 
   claim every key, earlier in old @consents {
     match event {
-      :route_changed(_, _) | :expiry_checked | :cancelled => true
-      :mailed(request, reply_by) => @consents.get(key) == once_mailed(earlier, request, reply_by)
-      :replied(reply) => has_become(
+      :route_changed(_, _) if is_change => true
+      :mailed(request, reply_by) if was_live =>
+        @consents.get(key) == once_mailed(earlier, request, reply_by)
+      :replied(reply) if was_live => has_become(
         self,
         key,
         once_answered(earlier, reply, is_on(@plan.route.value, key)),
-        is_to_ask_again(event, earlier, @plan.route.value, key),
+        is_to_ask_again(event, earlier, old @plan, key),
       )
-      :time_reached(due) => @consents.get(key) == once_time_is(earlier, due)
-      :address_corrected(wrong) => has_become(
+      :time_reached(due) if old @plan.status != :cancelled =>
+        @consents.get(key) == once_time_is(earlier, due, @plan.window.value)
+      :address_corrected(wrong) if was_live => has_become(
         self,
         key,
         once_corrected(earlier, wrong),
-        is_to_ask_again(event, earlier, @plan.route.value, key),
+        is_to_ask_again(event, earlier, old @plan, key),
       )
+      :address_corrected(wrong) => @consents.get(key) == once_void(
+        once_corrected(earlier, wrong),
+        is_to_ask_again(event, earlier, old @plan, key),
+      )
+      else => @consents.get(key) == earlier
     }
   }
 
   @plan.status = @plan.status_at(now)
   is_over = @plan.status.is_over()
+  prove is_over == not was_live
   match event {
     :route_changed(route, window) => if not is_over
         or (@plan.status == :expired and window is not none) {
@@ -195,14 +225,33 @@ pub fn Movement.apply(edit self, event: Event, now: Moment) {
     :mailed(request, reply_by) => if not is_over { @start_deadline(request, reply_by) }
     :replied(reply) => if not is_over {
       outdated = @outdated_refusals(reply)
+      prove are_to_ask_again(outdated, event, old self)
+      prove outdated.is_empty() == not asks_again(event, old self)
       @record(reply)
       @ask_again(outdated)
+      prove every key, earlier in old @consents {
+        has_become(
+          self,
+          key,
+          once_answered(earlier, reply, is_on(@plan.route.value, key)),
+          outdated.has(key),
+        )
+      }
     }
     :time_reached(due) => if @plan.status != :cancelled { @apply_deadlines(due) }
     :address_corrected(wrong) => {
       void = @resting_on(wrong)
+      prove are_to_ask_again(void, event, old self)
+      prove void.is_empty() == not asks_again(event, old self)
       @restore_refusals(wrong)
       if is_over { @void_consents(void) } else { @ask_again(void) }
+      prove every key, earlier in old @consents {
+        if is_over {
+          @consents.get(key) == once_void(once_corrected(earlier, wrong), void.has(key))
+        } else {
+          has_become(self, key, once_corrected(earlier, wrong), void.has(key))
+        }
+      }
     }
     :expiry_checked => {}
     :cancelled => @plan.status = :cancelled
@@ -213,12 +262,35 @@ pub fn Movement.apply(edit self, event: Event, now: Moment) {
     @plan.status = status_of(@plan.route.value, window, @consents).at(window, now)
   }
 
-  prove if is_sound(old self) and event is :route_changed(_, _) { is_sound(self) } by {
-    route_change_is_sound(old self, self)
+  prove if is_sound(old self) and is_change { is_sound(self) } by {
+    route_change_is_sound(old self, self, not was_live)
   }
 
-  prove if is_sound(old self) and event is not :route_changed(_, _) { is_sound(self) } by {
+  prove if is_sound(old self) and not is_change { is_sound(self) } by {
     answers_are_sound(old self, self)
+  }
+
+  prove if is_change { are_refusals_current(self) }
+  prove if not was_live and not is_change { is_saved_as_over(@plan) }
+  prove if was_live
+      and is_sound(old self)
+      and are_refusals_current(old self)
+      and event is :replied(_) {
+    are_refusals_current(self)
+  }
+
+  prove if was_live
+      and is_sound(old self)
+      and are_refusals_current(old self)
+      and event is :address_corrected(_) {
+    are_refusals_current(self)
+  }
+
+  prove if was_live
+      and is_sound(old self)
+      and are_refusals_current(old self)
+      and event is :mailed(_, _) | :time_reached(_) | :expiry_checked | :cancelled {
+    are_refusals_current(self)
   }
 }
 
@@ -240,8 +312,8 @@ fn Movement.change_route(edit self, route: Route, window: Window?) {
     status: :waiting,
   }
 
-  claim keeps_untouched(old self, @consents, route)
-  claim asks_about_touched(old self, self)
+  claim if old @plan.status != :expired { keeps_untouched(old self, self) }
+  claim asks_about_touched(old self, self, is_revival: old @plan.status == :expired)
   claim every key, consent in @consents {
     is_on(route, key) or (consent.answer == :no and (old @consents).get(key) == consent)
   }
@@ -286,7 +358,7 @@ fn Movement.change_route(edit self, route: Route, window: Window?) {
   }
 
   prove every key, demand in now {
-    if (old @consents).get(key) is some(earlier) {
+    if @plan.status != :expired and (old @consents).get(key) is some(earlier) {
       stays_within(@plan.route.value, route, key, earlier.asked.axle_load_kg)
         == (before.has(key) and demand.axle_load_kg <= earlier.asked.axle_load_kg)
     }
@@ -295,8 +367,8 @@ fn Movement.change_route(edit self, route: Route, window: Window?) {
   prove every key, demand in now { is_heaviest(route, key, demand.axle_load_kg) }
   prove every key, demand in before { is_heaviest(@plan.route.value, key, demand.axle_load_kg) }
   prove every key, demand in now {
-    if (old @consents).get(key) is some(earlier) {
-      is_untouched(earlier, @plan.route.value, route, key)
+    if @plan.status != :expired and (old @consents).get(key) is some(earlier) {
+      is_untouched(earlier, @plan.route.value, route, window, key)
         == (before.get(key) is some(was) and not earlier.needs_asking_again(was, demand, window))
     }
   }
@@ -350,7 +422,7 @@ fn Movement.outdated_refusals(self, reply: Reply) -> Set<Text> {
       keys.has(done)
         == (not _rest.has(done)
           and @consents.get(done) is some(seen)
-          and is_to_ask_again(:replied(reply), seen, @plan.route.value, done))
+          and is_to_ask_again(:replied(reply), seen, @plan, done))
     }
 
     demand = on_route.get(key) else continue
@@ -389,8 +461,8 @@ fn Movement.restore_refusals(edit self, wrong: Misdirected) {
 // Makes the next version, with the same route, to ask about those of its bridges that have these
 // keys. With none to ask about, it does nothing.
 fn Movement.ask_again(edit self, keys: Set<Text>) {
-  claim @plan.route.value == old @plan.route.value
-  claim @plan.version == old @plan.version + if keys.is_empty() { 0 } else { 1 }
+  claim @plan
+    == Plan { ..old @plan, version: old @plan.version + if keys.is_empty() { 0 } else { 1 } }
   claim every key: Text { @consents.has(key) == (old @consents).has(key) }
   claim every key, earlier in old @consents {
     has_become(self, key, earlier, keys.has(key) and is_on(@plan.route.value, key))
@@ -399,15 +471,30 @@ fn Movement.ask_again(edit self, keys: Set<Text>) {
   if keys.is_empty() { return }
   @plan.version += 1
   on_route = demands(@plan.route.value)
+  prove every key, demand in on_route { is_heaviest(@plan.route.value, key, demand.axle_load_kg) }
   for key, edit consent in @consents {
     if keys.has(key) and on_route.get(key) is some(demand) {
       consent = consent.asked_again(demand, @plan.window.value, @plan.version)
     }
   }
+
+  prove every key, earlier in old @consents {
+    @consents.get(key)
+      == if keys.has(key) and on_route.get(key) is some(demand) {
+        earlier.asked_again(demand, @plan.window.value, @plan.version)
+      } else {
+        earlier
+      }
+  }
 }
 
 // Nobody is asked about a movement that's over. A revival asks about every bridge.
 fn Movement.void_consents(edit self, keys: Set<Text>) {
+  claim every key: Text { @consents.has(key) == (old @consents).has(key) }
+  claim every key, earlier in old @consents {
+    @consents.get(key) == once_void(earlier, keys.has(key))
+  }
+
   for key, edit consent in @consents {
     if keys.has(key) { consent = consent.voided() }
   }
@@ -415,7 +502,9 @@ fn Movement.void_consents(edit self, keys: Set<Text>) {
 
 fn Movement.apply_deadlines(edit self, now: Moment) {
   claim every key: Text { @consents.has(key) == (old @consents).has(key) }
-  claim every key, earlier in old @consents { @consents.get(key) == once_time_is(earlier, now) }
+  claim every key, earlier in old @consents {
+    @consents.get(key) == once_time_is(earlier, now, @plan.window.value)
+  }
 
   for _, edit consent in @consents { consent.apply_deadline(now, @plan.window.value) }
 }
@@ -440,7 +529,8 @@ pub fn Movement.is_whole(self) -> Bool {
 // later request was about another load, or on other terms, and a movement that's over takes none.
 pub fn Movement.has_choice(self, request: Request, bridge: Str, choice: Choice) -> Bool {
   claim result
-    == (@consents.get(key_for(request.owner_id, bridge)) is some(consent)
+    == (not is_saved_as_over(@plan)
+      and @consents.get(key_for(request.owner_id, bridge)) is some(consent)
       and consent.answer == choice.answer
       and (choice == :no or consent.asked_in == request.version))
 

@@ -1,28 +1,60 @@
 // What owners count on, put in their terms. Nothing calls this code.
 part of movement
 
-// No bridge joins the route, or carries more than its owner was told, without being in that owner's
-// request for the new version.
+// A movement never reads as cleared once its window has ended, or with any moment in that window
+// that a bridge's owner wasn't asked about.
+pub fn cleared_means_asked_for_every_moment(
+  edit movement: Movement,
+  event: Event,
+  now: Moment,
+  read_at: Moment,
+  crosses_at: Moment,
+) -> ProofOnly<Bool> fails nothing {
+  claim result
+
+  movement.apply(event, now)
+  if movement.plan.status_at(read_at) != :cleared { return proof_only(true) }
+  window = movement.plan.window.value else return proof_only(true)
+  proof_only(
+    read_at < window.ends_at and every crossing in movement.plan.route.value {
+      movement.consents.get(key_of(crossing)) is some(consent)
+        and consent.answer is :yes | :silence
+        and if consent.window.value is some(named)
+            and window.starts_at <= crosses_at <= window.ends_at {
+              named.starts_at <= crosses_at <= named.ends_at
+            }
+    }
+  )
+}
+
+// No bridge joins the route, carries more than its owner was told, gets other dates or is revived,
+// without being in that owner's request for the new version.
 pub fn new_load_is_asked_about(
   edit movement: Movement,
   route: Route,
+  window: Window?,
   crossing: Crossing,
   now: Moment,
 ) -> Bool {
   proved require is_sound(movement) and route.has(crossing)
+  proved require is_taken_change(:route_changed(route, window), movement.plan, now)
   claim result
 
   key = crossing.key()
-  is_new = not movement.plan.route.value.any(each => each.key() == key)
-  told_kg = movement.consents.get(key)?.asked.axle_load_kg else 0
-  if not is_new and crossing.axle_load_kg <= told_kg { return true }
+  dates = window else movement.plan.window.value
+  is_new = movement.plan.status_at(now) == :expired
+    or not movement.plan.route.value.any(each => each.key() == key)
+  is_told = movement.consents.get(key) is some(told)
+    and crossing.axle_load_kg <= told.asked.axle_load_kg
+    and covers(told.window.value, dates)
+  if not is_new and is_told { return true }
 
   spec before = movement
-  prove if before.consents.get(key) is some(earlier) {
-    not is_untouched(earlier, before.plan.route.value, route, key)
+  prove if is_live(before.plan, now) and before.consents.get(key) is some(earlier) {
+    not is_untouched(earlier, before.plan.route.value, route, dates, key)
   }
 
-  movement.apply(:route_changed(route, none), now)
+  movement.apply(:route_changed(route, window), now)
   consent = movement.consents.get(key) else return false
   prove is_asked_afresh(consent, movement.plan, key)
   proof keys_differ(consent.asked, crossing)
@@ -31,21 +63,26 @@ pub fn new_load_is_asked_about(
     and movement.covered_by(request).has(consent)
     and consent.asked.bridge == crossing.bridge
     and consent.asked.axle_load_kg >= crossing.axle_load_kg
+    and consent.window.value == dates
 }
 
-// An owner isn't asked again if their own entries are the same, whatever happens to the rest.
+// An owner isn't asked again if their own entries are the same, whatever happens to the rest. Nor
+// are they for dates within those that they were asked about, unless they refused.
 pub fn bystander_is_not_asked(
   edit movement: Movement,
   route: Route,
+  window: Window?,
   owner_id: Int,
   now: Moment,
 ) -> Bool {
   proved require is_sound(movement) and are_refusals_current(movement)
+  proved require is_live(movement.plan, now)
+  proved require window is none or are_dates_known(movement, window, owner_id)
   proved require has_same_entries(movement.plan.route.value, route, owner_id)
   claim result
 
   spec before = movement
-  movement.apply(:route_changed(route, none), now)
+  movement.apply(:route_changed(route, window), now)
   prove every key, consent in movement.consents {
     if consent.asked.owner_id == owner_id { before.consents.get(key) == consent }
   } by {
@@ -81,7 +118,8 @@ pub fn receipt_is_true(
 }
 
 // Once an address is called wrong, no bridge on the route stands on a request that went there, and
-// no refusal stays lifted by one. A yes, a deadline and silence only come of that request.
+// no refusal stays lifted by one. A yes, a deadline and silence only come of that request. A
+// movement that's over makes no new request, so its bridges are left with none of those.
 pub fn wrong_address_loses_its_say(
   edit movement: Movement,
   wrong: Misdirected,
@@ -142,7 +180,19 @@ pub spec fn are_sent(wrong: Misdirected, movement: Movement) -> Bool {
 pub spec fn owes_nothing_to(movement: Movement, wrong: Misdirected) -> Bool {
   every key, consent in movement.consents {
     not is_wrong(wrong, consent, consent.lifted_in)
-      and not (is_on(movement.plan.route.value, key) and is_wrong(wrong, consent, consent.asked_in))
+      and if is_on(movement.plan.route.value, key) and is_wrong(wrong, consent, consent.asked_in) {
+        is_saved_as_over(movement.plan)
+          and consent.answer is :waiting | :no
+          and consent.reply_by is none
+      }
+  }
+}
+
+pub spec fn are_dates_known(movement: Movement, window: Window?, owner_id: Int) -> Bool {
+  every key, consent in movement.consents {
+    if consent.asked.owner_id == owner_id and is_on(movement.plan.route.value, key) {
+      consent.answer != :no and lies_within(window, consent.window.value)
+    }
   }
 }
 

@@ -1,10 +1,10 @@
 // The lemmas that a Movement's claims rest on.
 part of movement
 
-proof fn route_change_is_sound(before: Movement, after: Movement) {
+proof fn route_change_is_sound(before: Movement, after: Movement, is_revival: Bool) {
   require is_sound(before), after.plan.version == before.plan.version + 1
-  require keeps_untouched(before, after.consents, after.plan.route.value)
-  require asks_about_touched(before, after)
+  require is_revival or (not is_saved_as_over(before.plan) and keeps_untouched(before, after))
+  require asks_about_touched(before, after, is_revival)
   require every key, consent in after.consents {
     is_on(after.plan.route.value, key)
       or (consent.answer == :no and before.consents.get(key) == consent)
@@ -16,14 +16,18 @@ proof fn route_change_is_sound(before: Movement, after: Movement) {
 proof fn answers_are_sound(before: Movement, after: Movement) {
   require is_sound(before)
   require after.plan.version >= before.plan.version
-  require after.plan.route.value == before.plan.route.value
+  require after.plan.route.value == before.plan.route.value, after.plan.window == before.plan.window
+  require is_saved_as_over(after.plan) or not is_saved_as_over(before.plan)
   require every key: Text { after.consents.has(key) == before.consents.has(key) }
   require every key, earlier in before.consents {
     is_on_route = is_on(before.plan.route.value, key)
     after.consents.get(key) is some(consent)
       and ((is_on_route and is_asked_afresh(consent, after.plan, key))
         or ((consent.asked, consent.asked_in) == (earlier.asked, earlier.asked_in)
-          and (consent.answer is :yes | :no or earlier.answer is :waiting | :silence)
+          and consent.window == earlier.window
+          and (consent.answer is :yes | :no
+            or earlier.answer is :waiting | :silence
+            or is_saved_as_over(after.plan))
           and (consent.answer == earlier.answer or earlier.answer != :no or is_on_route)))
   }
 
@@ -32,8 +36,10 @@ proof fn answers_are_sound(before: Movement, after: Movement) {
 
 proof fn own_consent_stands(before: Movement, after: Movement, key: Text, consent: Consent) {
   require is_sound(before), is_sound(after), after.consents.get(key) == consent
-  require are_refusals_current(before)
-  require keeps_untouched(before, after.consents, after.plan.route.value)
+  require are_refusals_current(before), not is_saved_as_over(before.plan)
+  require keeps_untouched(before, after)
+  require after.plan.window == before.plan.window
+    or are_dates_known(before, after.plan.window.value, consent.asked.owner_id)
   require is_on(after.plan.route.value, key) or before.consents.get(key) == consent
   claim if has_same_entries(
     before.plan.route.value, after.plan.route.value, consent.asked.owner_id,

@@ -1,6 +1,31 @@
 // The terms that a Movement's claims use. The code calls none of them.
 part of movement
 
+spec fn is_past(window: Window?, time: Moment) -> Bool {
+  window is some(dates) and time >= dates.ends_at
+}
+
+spec fn is_saved_as_over(plan: Plan) -> Bool { plan.status is :expired | :cancelled }
+
+// The movement has neither expired nor been cancelled.
+pub spec fn is_live(plan: Plan, now: Moment) -> Bool {
+  not is_saved_as_over(plan) and not is_past(plan.window.value, now)
+}
+
+// A request with no window named every date.
+pub spec fn lies_within(planned: Window?, named: Window?) -> Bool {
+  if named is some(outer) {
+    planned is some(inner) and inner.starts_at >= outer.starts_at and inner.ends_at <= outer.ends_at
+  }
+}
+
+// The event is a route change that the movement takes.
+pub spec fn is_taken_change(event: Event, plan: Plan, now: Moment) -> Bool {
+  event is :route_changed(_, window)
+    and plan.status != :cancelled
+    and (is_live(plan, now) or window is not none)
+}
+
 // This is true of a new movement, and every event keeps it so.
 pub spec fn is_sound(movement: Movement) -> Bool {
   route = movement.plan.route.value
@@ -13,16 +38,20 @@ pub spec fn is_sound(movement: Movement) -> Bool {
     key_of(consent.asked) == key
       and consent.asked_in <= movement.plan.version
       and (consent.answer == :no or is_on(route, key))
-      and (consent.answer is :yes | :no or consent.asked.is_critical == is_critical_on(route, key))
+      and (lies_within(movement.plan.window.value, consent.window.value) or not is_on(route, key))
+      and (consent.answer is :yes | :no
+        or is_saved_as_over(movement.plan)
+        or consent.asked.is_critical == is_critical_on(route, key))
   }
 }
 
-// The latest request for each refused bridge on the route names the load that's really planned.
+// The latest request for each refused bridge on the route names the load and the window that are
+// really planned, unless the movement is over.
 pub spec fn are_refusals_current(movement: Movement) -> Bool {
   route = movement.plan.route.value
-  every key, consent in movement.consents {
+  is_saved_as_over(movement.plan) or every key, consent in movement.consents {
     if consent.answer == :no and is_on(route, key) {
-      is_heaviest(route, key, consent.asked.axle_load_kg)
+      is_heaviest(route, key, consent.asked.axle_load_kg) and consent.window == movement.plan.window
     }
   }
 }
@@ -43,12 +72,13 @@ spec fn is_owners_no(reply: Reply, consent: Consent) -> Bool {
     and reply.choices.get(consent.asked.bridge) == :no
 }
 
-spec fn is_silent_deadline(event: Event, consent: Consent) -> Bool {
+spec fn is_silent_deadline(event: Event, consent: Consent, window: Window?) -> Bool {
   event is :time_reached(now)
     and consent.answer == :waiting
     and not consent.asked.is_critical
     and consent.reply_by is some(deadline)
     and deadline <= now
+    and not is_past(window, deadline)
 }
 
 spec fn is_mailing(event: Event, consent: Consent, deadline: Moment) -> Bool {
@@ -65,19 +95,23 @@ spec fn stays_within(before: [Crossing], now: [Crossing], key: Text, load_kg: In
 }
 
 // A route change leaves these consents just as they were, so nobody is asked about them again.
-spec fn keeps_untouched(before: Movement, after: Map<Text, Consent>, route: [Crossing]) -> Bool {
+spec fn keeps_untouched(before: Movement, after: Movement) -> Bool {
+  (route, window) = (after.plan.route.value, after.plan.window.value)
   every key, earlier in before.consents {
-    if is_untouched(earlier, before.plan.route.value, route, key) { after.get(key) == earlier }
+    if is_untouched(earlier, before.plan.route.value, route, window, key) {
+      after.consents.get(key) == earlier
+    }
   }
 }
 
 // It asks about every other bridge on the route, in the new version and as that version has it.
-spec fn asks_about_touched(before: Movement, after: Movement) -> Bool {
+spec fn asks_about_touched(before: Movement, after: Movement, is_revival: Bool) -> Bool {
   route = after.plan.route.value
   every crossing in route {
     key = key_of(crossing)
-    is_kept = before.consents.get(key) is some(earlier)
-      and is_untouched(earlier, before.plan.route.value, route, key)
+    is_kept = not is_revival
+      and before.consents.get(key) is some(earlier)
+      and is_untouched(earlier, before.plan.route.value, route, after.plan.window.value, key)
     is_kept
       or (after.consents.get(key) is some(consent) and is_asked_afresh(consent, after.plan, key))
   }
@@ -88,25 +122,38 @@ spec fn is_asked_afresh(consent: Consent, plan: Plan, key: Text) -> Bool {
     and is_heaviest(plan.route.value, key, consent.asked.axle_load_kg)
     and consent.asked.is_critical == is_critical_on(plan.route.value, key)
     and consent.asked_in == plan.version
+    and consent.window == plan.window
     and consent.answer is :waiting | :no
     and consent.reply_by is none
 }
 
-spec fn is_untouched(consent: Consent, before: [Crossing], now: [Crossing], key: Text) -> Bool {
+spec fn is_untouched(
+  consent: Consent,
+  before: [Crossing],
+  now: [Crossing],
+  window: Window?,
+  key: Text,
+) -> Bool {
   is_within = stays_within(before, now, key, consent.asked.axle_load_kg)
+    and lies_within(window, consent.window.value)
   match consent.answer {
     :yes => is_within
     :silence | :waiting => is_within and is_critical_on(now, key) == consent.asked.is_critical
     :no => is_heaviest(before, key, consent.asked.axle_load_kg)
       and is_heaviest(now, key, consent.asked.axle_load_kg)
+      and window == consent.window.value
   }
 }
 
 // These are the only reasons for the service itself to ask about a bridge again.
-pub spec fn is_to_ask_again(event: Event, consent: Consent, route: [Crossing], key: Text) -> Bool {
-  is_on(route, key) and match event {
-    :replied(reply) => is_owners_no(reply, consent) and every crossing in route {
-      if key_of(crossing) == key { crossing.axle_load_kg < consent.asked.axle_load_kg }
+pub spec fn is_to_ask_again(event: Event, consent: Consent, plan: Plan, key: Text) -> Bool {
+  is_on(plan.route.value, key) and match event {
+    :replied(reply) => {
+      is_lighter = every crossing in plan.route.value {
+        if key_of(crossing) == key { crossing.axle_load_kg < consent.asked.axle_load_kg }
+      }
+
+      is_owners_no(reply, consent) and (is_lighter or consent.window != plan.window)
     }
     :address_corrected(wrong) => {
       is_asked_wrongly = is_wrong(wrong, consent, consent.asked_in)
@@ -142,14 +189,12 @@ spec fn are_to_ask_again(keys: Set<Text>, event: Event, movement: Movement) -> B
   every key: Text {
     keys.has(key)
       == (movement.consents.get(key) is some(consent)
-        and is_to_ask_again(event, consent, movement.plan.route.value, key))
+        and is_to_ask_again(event, consent, movement.plan, key))
   }
 }
 
 spec fn asks_again(event: Event, movement: Movement) -> Bool {
-  any key, consent in movement.consents {
-    is_to_ask_again(event, consent, movement.plan.route.value, key)
-  }
+  any key, consent in movement.consents { is_to_ask_again(event, consent, movement.plan, key) }
 }
 
 // The bridge's consent is `expected`, unless it's been asked about again. Then only a refusal
@@ -195,8 +240,8 @@ spec fn once_answered(consent: Consent, reply: Reply, is_on_route: Bool) -> Cons
 }
 
 // A deadline that passes in silence becomes consent.
-spec fn once_time_is(consent: Consent, now: Moment) -> Consent {
-  if is_silent_deadline(:time_reached(now), consent) {
+spec fn once_time_is(consent: Consent, now: Moment, window: Window?) -> Consent {
+  if is_silent_deadline(:time_reached(now), consent, window) {
     Consent { ..consent, answer: :silence, answered_at: consent.reply_by }
   } else {
     consent
@@ -211,5 +256,16 @@ spec fn once_corrected(consent: Consent, wrong: Misdirected) -> Consent {
     Consent { ..consent, lifted_in: consent.asked_in }
   } else {
     Consent { ..consent, answer: :no, answered_at: consent.refused_at, lifted_in: none }
+  }
+}
+
+// Only a refusal outlasts being voided.
+spec fn once_void(consent: Consent, is_void: Bool) -> Consent {
+  if not is_void {
+    consent
+  } else if consent.answer == :no {
+    Consent { ..consent, reply_by: none }
+  } else {
+    Consent { ..consent, answer: :waiting, answered_at: none, reply_by: none }
   }
 }

@@ -23,9 +23,28 @@ Notices is jobs_sql.Queue<auth.Owner> {
 
 // Call this in the transaction that cancelled the movement.
 pub fn tell_owners(edit tx: Tx, planner: auth.Owner, movement_id: Int, route: [Crossing]) {
-  for owner_id in Set.of(route.map(crossing => crossing.owner_id)) {
-    Notices {}.add(edit tx, planner, Notice { movement_id, owner_id })
+  // Each of those owners is told once, and nobody else is.
+  claim before tell(_, _, id, owner_id) {
+    id == movement_id
+      and (any crossing in route { crossing.owner_id == owner_id })
+      and tell(owner_id: owner_id) never called
   }
+
+  claim if succeeds {
+    every crossing in route { tell(owner_id: crossing.owner_id) returned _ }
+  }
+
+  for owner_id in Set.of(route.map(crossing => crossing.owner_id)) {
+    tell(edit tx, planner, movement_id, owner_id)
+  }
+}
+
+fn tell(edit tx: Tx, planner: auth.Owner, movement_id: Int, owner_id: Int) {
+  claim if succeeds {
+    jobs_sql.Queue.add.calls.size == 1 and jobs_sql.Queue.add returned _
+  }
+
+  Notices {}.add(edit tx, planner, Notice { movement_id, owner_id })
 }
 
 pub fn run_mails(via: Outbox) {

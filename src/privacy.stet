@@ -6,9 +6,10 @@ import ./replies
 import ./requests { SavedRequest }
 import ./route { Crossing, is_on, key_for, key_names_bridge, key_of, keys_owned_by }
 
-// The two may differ in anything else, including their status.
-spec fn have_same_share(one: Movement, other: Movement, owner_id: Int) -> Bool {
+// The two may differ in anything else, including whether they're waiting, cleared or blocked.
+spec fn have_same_share(one: Movement, other: Movement, owner_id: Int, now: Moment) -> Bool {
   one.plan.description == other.plan.description
+    and one.plan.status_at(now).ending() == other.plan.status_at(now).ending()
     and entries_of(one.plan.route.value, owner_id) == entries_of(other.plan.route.value, owner_id)
     and every bridge: Text {
       one.consents.get(key_for(owner_id, bridge)) == other.consents.get(key_for(owner_id, bridge))
@@ -27,7 +28,7 @@ pub fn page_is_private(
   planner_name: Text,
   owner_name: Text,
 ) -> ProofOnly<Bool> fails nothing {
-  proved require have_same_share(one, other, saved.request.owner_id)
+  proved require have_same_share(one, other, saved.request.owner_id, now)
   claim result
 
   keys = keys_owned_by(one.plan.route.value, saved.request.owner_id)
@@ -48,7 +49,7 @@ pub fn receipt_is_private(
   token: Str,
   now: Moment,
 ) -> ProofOnly<Bool> fails nothing {
-  proved require have_same_share(one, other, reply.request.owner_id)
+  proved require have_same_share(one, other, reply.request.owner_id, now)
   claim result
 
   owner_id = reply.request.owner_id
@@ -105,7 +106,7 @@ pub fn others_leave_share_alone(
   }
 
   movement.apply(event, now)
-  proof_only(have_same_share(before, movement, owner_id))
+  proof_only(have_same_share(before, movement, owner_id, now))
 }
 
 proof fn own_entries_decide(route: [Crossing], owner_id: Int, bridge: Text) {

@@ -127,8 +127,9 @@ fn send(via: Outbox, terms: Terms, planner: auth.Owner, job: jobs.Job<Unsent>) -
   }
 
   claim if succeeds and result is none {
-    (any describe(_, _, _) returned asking { asking.consents.is_empty() })
-      or confirm_over returned true
+    any describe(_, _, _) returned asking {
+      asking.consents.is_empty() or asking.ending is not none
+    }
   }
 
   // The whole period is counted from a time that's read after the relay has accepted the mail.
@@ -147,23 +148,11 @@ fn send(via: Outbox, terms: Terms, planner: auth.Owner, job: jobs.Job<Unsent>) -
     describe(edit tx, planner, saved)
   })
 
-  if asking.consents.is_empty() { return none }
-  if asking.ending is not none {
-    if db.transaction(tx => confirm_over(edit tx, planner, asking.movement_id)) { return none }
-    fail jobs.again_in(1s)
-  }
-
+  if asking.consents.is_empty() or asking.ending is not none { return none }
   link = "{Str(terms.public_url).trim_suffix("/")}/replies/{job.value.token}"
   reply_period = job.value.period(terms)
   via.send(job.idempotency_key, address, letters.request(asking, link, reply_period))
   Clock.now() + reply_period
-}
-
-// A change of dates that began just before the window ended may not have been saved yet, and would
-// count on a request that's about to be dropped. After this it's either seen, or finds the movement
-// expired and so asks afresh.
-fn confirm_over(edit tx: Tx, planner: auth.Owner, movement_id: Int) -> Bool {
-  store.update(edit tx, planner, movement_id, :expiry_checked).plan.status.is_over()
 }
 
 // Returns the address of the request's owner, and adds it to those that the link may have reached.
@@ -194,10 +183,29 @@ fn start_deadline(planner: auth.Owner, edit tx: Tx, sent: Unsent, deadline: Mome
     any store.update(_, _, _, event) returned _ { event is :mailed(_, _) }
   }
 
-  reply_by = deadline else return
+  claim if succeeds and deadline is none { confirm_dropped returned _ }
+
   saved = find(edit tx, planner, sent.request_id)
+  reply_by = deadline else return confirm_dropped(edit tx, planner, saved)
   tx.must_change("update {access.requests(planner)} set due_at = {reply_by} where id = {saved.id}")
   store.update(edit tx, planner, saved.movement_id, :mailed(saved.request, reply_by))
+}
+
+// Fails, so that the request is tried again, if it's still needed. A change of dates that began
+// just before the window ended may not have been saved when `send` looked. After this it's either
+// been seen, or will find the movement expired and so ask afresh.
+fn confirm_dropped(edit tx: Tx, planner: auth.Owner, saved: SavedRequest) {
+  claim if succeeds {
+    any store.update(_, _, id, _) returned current {
+      id == saved.movement_id
+        and (current.plan.status is :expired | :cancelled
+          or current.covered_by(saved.request).is_empty())
+    }
+  }
+
+  current = store.update(edit tx, planner, saved.movement_id, :expiry_checked)
+  if current.plan.status.is_over() or current.covered_by(saved.request).is_empty() { return }
+  fail jobs.again_in(1s)
 }
 
 fn find(edit tx: Tx, planner: auth.Owner, id: Int) -> SavedRequest {

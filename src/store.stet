@@ -7,7 +7,7 @@ import server/db_group
 import server/row
 import ./access
 import ./consent { Consent }
-import ./movement { Event, Movement, Plan }
+import ./movement { Event, Movement, Plan, is_live }
 import ./notices
 import ./reports
 import ./requests
@@ -41,7 +41,21 @@ pub fn update(edit tx: Tx, planner: auth.Owner, id: Int, event: Event) -> ignora
     }
   }
 
+  // Owners are told just when a movement is cancelled that wasn't already over.
+  claim if succeeds {
+    any apply_locked(_, _, _, _, at) returned (before, saved) {
+      if saved.plan.status == :cancelled and is_live(before, at) {
+        any notices.tell_owners(_, _, told_id, route) returned _ {
+          told_id == id and route == saved.plan.route.value
+        }
+      } else {
+        notices.tell_owners never called
+      }
+    }
+  }
+
   claim apply_locked.calls.size <= 1 and requests.ask_owners.calls.size <= 1
+  claim notices.tell_owners.calls.size <= 1
 
   now = Clock.now()
   (before, saved) = apply_locked(edit tx, planner, id, event, now)
