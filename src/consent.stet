@@ -45,7 +45,11 @@ pub fn Consent.after_change(
 
 // Returns the consent once the request for `version` has put the demand `now` to its owner.
 pub fn Consent.asked_again(self, now: Crossing, window: Window?, version: Int) -> Consent {
-  Consent { ..@voided(), asked: now, asked_in: version, window: json.AsText(window) }
+  var again = @voided()
+  again.asked = now
+  again.asked_in = version
+  again.window.value = window
+  again
 }
 
 // Returns the consent without its yes, silence or deadline. A refusal carries over, or a planner

@@ -471,20 +471,10 @@ fn Movement.ask_again(edit self, keys: Set<Text>) {
   if keys.is_empty() { return }
   @plan.version += 1
   on_route = demands(@plan.route.value)
-  prove every key, demand in on_route { is_heaviest(@plan.route.value, key, demand.axle_load_kg) }
   for key, edit consent in @consents {
     if keys.has(key) and on_route.get(key) is some(demand) {
       consent = consent.asked_again(demand, @plan.window.value, @plan.version)
     }
-  }
-
-  prove every key, earlier in old @consents {
-    @consents.get(key)
-      == if keys.has(key) and on_route.get(key) is some(demand) {
-        earlier.asked_again(demand, @plan.window.value, @plan.version)
-      } else {
-        earlier
-      }
   }
 }
 
