@@ -137,6 +137,39 @@ def every_bridge_is_asked_about_again(owner):
     assert send(1, "GET", corrected).count("You refused this bridge") == BRIDGES
 
 
+def add_movement(crossings):
+    added = api("POST", "/movements", {"description": "🚚" * 500, "route": crossings, "window": window(timedelta(days=1))})
+    return f"/movements/{added['id']}"
+
+
+def every_bridge_is_postponed_and_revived(owner):
+    known = set(links())
+    longest = route(lambda _: owner, 10_000, True)
+    path = add_movement(longest)
+    first = next_link("a request for the first dates", known)
+    api("PUT", f"{path}/route", {"route": longest, "window": window(timedelta(days=31))})
+    later = next_link("a request for the later dates", known | {first})
+    assert answer(1, later, {name: "yes" for name in NAMES}).count("consent recorded") == BRIDGES
+
+    assert api("PUT", f"{path}/route", {"route": longest, "window": window(timedelta(seconds=5))})["status"] == "cleared"
+    wait_until("expiry", lambda: api("GET", path)["status"] == "expired")
+    assert "is over" in send(1, "GET", later)
+
+    assert api("PUT", f"{path}/route", {"route": longest, "window": window(timedelta(days=1))})["status"] == "waiting"
+    revived = next_link("a request for the revival", known | {first, later})
+    assert send(1, "GET", revived).count("<fieldset>") == BRIDGES
+
+
+def notices():
+    return sum(log_of(port).read_text(errors="replace").count("You needn't reply") for port in PORTS)
+
+
+def every_owner_hears_of_a_cancellation(owners):
+    path = add_movement(route(lambda i: owners[i], 10_000, False))
+    assert api("POST", f"{path}/cancel")["status"] == "cancelled"
+    wait_until("a notice for every owner", lambda: notices() == BRIDGES)
+
+
 def main():
     servers = [start(port) for port in PORTS]
     try:
@@ -148,6 +181,8 @@ def main():
         one_owner_answers_for_every_bridge(owners[0])
         every_bridge_has_a_silent_owner(owners[1:])
         every_bridge_is_asked_about_again(owners[1])
+        every_bridge_is_postponed_and_revived(owners[0])
+        every_owner_hears_of_a_cancellation(owners[1:])
     finally:
         for server in servers:
             server.terminate()
