@@ -1,6 +1,6 @@
 # Bridge Owner Consents
 
-An HTTP service on Postgres that gets the consent of the counties and railways whose bridges an abnormal load will cross. A planner enters a route, and each owner is mailed one request with a link to answer by. Silence counts as consent, except for critical bridges. A route change asks again only about the bridges that it affects. An owner who refuses a load that has since got lighter is asked about the present one. The planner is mailed when the movement is cleared or blocked.
+An HTTP service on Postgres that gets the consent of the counties and railways whose bridges an abnormal load will cross. A planner enters a route and its dates, and each owner is mailed one request with a link to answer by. Silence counts as consent, except for critical bridges. A route change asks again only about the bridges that it affects. An owner who refuses a load that has since got lighter, or dates that have since changed, is asked about the present ones. The planner is mailed when the movement is cleared or blocked. It expires when its dates have passed, and can be postponed, revived or cancelled.
 
 NOTES.md has the rules, and the choices made where SPEC.md is silent.
 
@@ -12,7 +12,7 @@ This starts it on a development database, and prints mail to the log instead of 
     export ADMIN_TOKEN=choose-a-long-secret SMTP=log MAIL_FROM=consents@example.com PUBLIC_URL=http://127.0.0.1:8080
     kit/bin/with-database tmp/main
 
-In production, build it with `stet release`, and set DATABASE_URL. Several copies can share a database. When you upgrade from a release without `old_email_was_wrong`, stop all of its copies first, since they don't save where a link was mailed. That release won't start on the database afterwards.
+In production, build it with `stet release`, and set DATABASE_URL. Several copies can share a database. When you upgrade from a release without dates, stop all of its copies first, since they would ignore them. That release won't start on the database afterwards.
 
 | Setting | |
 |-|-|
@@ -35,11 +35,12 @@ Staff add the owners and the planners:
 
 A planner enters a movement, and follows it:
 
-    curl 127.0.0.1:8080/movements -H "$ann" --json '{"description": "A 90 t boiler, on 3 May", "route": [
+    curl 127.0.0.1:8080/movements -H "$ann" --json '{"description": "A 90 t boiler",
+      "window": {"starts_at": "2030-05-03T09:00:00+01:00", "ends_at": "2030-05-10T18:00:00+01:00"}, "route": [
       {"owner_id": 1, "bridge": "Mill Lane", "axle_load_kg": 12000, "is_critical": true}]}'
     curl 127.0.0.1:8080/movements/1 -H "$ann"
 
-Open the link in the log to answer as Kent. The movement's `status` is `waiting`, `cleared` or `blocked`. Each bridge's `answer` is `waiting`, `yes`, `silence` or `no`, and its `reply_by` is null until the relay has accepted its request.
+Open the link in the log to answer as Kent. The movement's `status` is `waiting`, `cleared`, `blocked`, `expired` or `cancelled`. Each bridge's `answer` is `waiting`, `yes`, `silence` or `no`, and its `reply_by` is null until the relay has accepted its request.
 
 | Route | Who | |
 |-|-|-|
@@ -47,13 +48,23 @@ Open the link in the log to answer as Kent. The movement's `status` is `waiting`
 | `POST /accounts/:id/token` | Staff | Replaces the account's token |
 | `POST /owners`, `PUT /owners/:id` | Staff | Adds or corrects a `county` or a `railway`. A change of `email` needs `old_email_was_wrong` |
 | `GET /owners`, `GET /movements` | Any account | Lists the owners, or the caller's movements. Pass a page's `next` as `?after=` |
-| `POST /movements` | Any account | Adds a movement. A route has up to 500 entries |
+| `POST /movements` | Any account | Adds a movement, with its `window`. A route has up to 500 entries |
 | `GET /movements/:id` | Its planner | Shows it, with where each bridge stands |
-| `PUT /movements/:id/route` | Its planner | Replaces the route with the body's `route`, as the next version |
+| `PUT /movements/:id/route` | Its planner | Replaces the route with the body's `route`, and the window with any `window`, as the next version |
+| `POST /movements/:id/cancel` | Its planner | Cancels it for good |
 | `GET /replies/:token`, `POST /replies/:token` | Whoever has the link | The owner's page, and its form, as in `Mill+Lane=yes` |
 | `GET /healthz` | Anyone | Says that the server is up |
 
 Send an `Idempotency-Key` header with a movement or a route, so that a retry isn't taken for a new one.
+
+### Dates
+
+A `window` has `starts_at` and `ends_at`, as RFC 3339 times with offsets. It may have begun, but has to end in the future, after it starts, and at most 31 days after. Times are shown in UTC.
+
+- **Changing them.** A consent covers the window that its request named. New dates within that ask nobody. If any of them lie outside, the bridge's yes, silence or deadline is void, and its owner is asked again. A refusal blocks whatever the dates, and its owner is asked about each new window.
+- **Expiry.** From `ends_at` on, the movement is `expired`. Its answers stay as they stood, queued requests aren't sent, and its links say that it's over. A route without a window gets 409. One with a window revives it: every bridge is asked about afresh, and refusals still block.
+- **Cancelling.** It's then like an expired movement, except that any route gets 409. Each owner with a bridge on the route gets one notice, unless it had already expired or been cancelled.
+- **Movements from before dates** have a null `window`, and don't expire until they're given one. A request that was made without a window counts as naming every date.
 
 ### Changing an owner's address
 
@@ -63,7 +74,7 @@ Only staff know whether an address was wrong or the owner has moved, so a change
       "email": "structures@kent.example", "old_email_was_wrong": true}'
 
 - With `false`, new mail goes to the new address, and old links, answers and deadlines stand.
-- With `true`, each of that owner's links that went to the old address gets 404, and any yes, silence or deadline that came of it is void. A refusal that it lifted blocks again. Each movement with such a bridge on its route gets its next version, and the owner gets one request for it. Links that went to an earlier address still work.
+- With `true`, each of that owner's links that went to the old address gets 404, and any yes, silence or deadline that came of it is void. A refusal that it lifted blocks again. Each movement with such a bridge on its route gets its next version, and the owner gets one request for it, unless it has expired or been cancelled. Links that went to an earlier address still work.
 
 A correction is made whole before it's answered, or not at all. It took 35 s for 20,000 short routes, or 49 s for 900 of the longest, and is given up after 30 minutes. Meanwhile requests, and changes to those movements, may have to wait.
 
@@ -74,24 +85,27 @@ A correction is made whole before it's answered, or not at all. It took 35 s for
 - A bridge is known by its exact name, and a refusal belongs to one movement. If a planner respells a refused bridge, even in a way that looks the same, or enters a new movement, the owner gets a fresh request, and silence clears it.
 - The service doesn't notice bounces, so someone has to read the mail that comes back to `MAIL_FROM`.
 - Deadlines run while the service is down, when nobody can refuse.
-- A movement is never finished, so a correction also asks again about those that have already been made.
+- A movement with no window is never over until it's cancelled, so a correction asks again about it even if it has already been made.
+- A notice of cancelling that went to a wrong address isn't sent again.
 
 ## What's proved, and what's tested
 
-An owner here is whoever has a link, and being mailed means that the relay accepted the mail. Nothing shows that it reached the right person.
+An owner here is whoever has a link, and being mailed means that the relay accepted the mail. Nothing shows that it reached the right person. A movement is over if it has expired or been cancelled.
 
 ### Proved of a movement
 
-These hold for any route and any order of events. The claims are on `Movement.apply` (src/movement.stet), and it's proved that the store hands the database just what that call made.
-- It's cleared exactly when every bridge on its route has a yes, or isn't critical and has consent by silence, for at least its load. It's blocked exactly when one has a refusal.
-- A yes comes only from that owner's reply to the request that named the load, and only such a yes lifts a refusal. If the bridge is on the route, that yes is always recorded, and so is the owner's no. A reply changes no other bridge.
+These hold for any route, any dates and any order of events. The claims are on `Movement.apply` (src/movement.stet), and it's proved that the store hands the database just what that call made.
+- It's cleared exactly when it isn't over, and every bridge on its route has a yes, or isn't critical and has consent by silence, for at least its load and the whole window. It's blocked exactly when it isn't over, and one has a refusal.
+- It's expired from the end of its window on, even with no event, and until a route with a new window revives it. Once cancelled, it stays so.
+- While it's over, it takes no answer, starts no deadline and makes no version, apart from a revival. Its answers change only by a correction, or if it has expired, by a deadline that came before that.
+- A yes comes only from that owner's reply to the request that named the load and the dates, and only such a yes lifts a refusal. No change of dates, expiry or revival does. If the bridge is on the route and the movement isn't over, that yes is always recorded, and so is the owner's no. A reply changes no other bridge.
 - An answer is called recorded only if it's now on file, or is a no where a refusal already stands. Any other answer has changed nothing.
-- Silence counts only from a deadline that was set by mailing that bridge's request, and only if the request didn't call it critical. Once the movement is told that the deadline has come, it always counts.
-- A route change leaves a yes as it is if its bridge stays and carries no more than was agreed. The same goes for silence and for a running deadline, unless the critical flag changes. A bridge that leaves loses its consent.
-- A bridge that's new, or heavier than its owner was told, is in that owner's request for the new version, at its full load. An owner whose own entries are the same isn't asked at all (src/movement_harms.stet).
-- The latest request for a refused bridge on the route always names the load that's really planned. If a no comes for a heavier one, the bridge is asked about again, in the next version of the same route. No other reply makes a version.
+- Silence counts only from a deadline that was set by mailing that bridge's request, and only if the request didn't call it critical. Once the movement is told that the deadline has come, it counts just if it was before the end of the window, and the movement hasn't been cancelled.
+- A route change leaves a yes as it is if its bridge stays, carries no more than was agreed, and has dates within those agreed. The same goes for silence and for a running deadline, unless the critical flag changes. A bridge that leaves loses its consent, and a revival voids them all.
+- A bridge that's new, revived, heavier than its owner was told or has dates outside theirs, is in that owner's request for the new version, at its full load and for the new window. Short of a revival, an owner whose own entries are the same isn't asked at all if no window is sent, or if they've refused nothing on the route and it lies within each of theirs (src/movement_harms.stet).
+- Unless the movement is over, the latest request for a refused bridge on the route names the load and the window that are really planned. If a no comes for a heavier load or another window, the bridge is asked about again, in the next version of the same route. No other reply makes a version.
 - Once the movement is told which requests went to a wrong address, no bridge on its route has a yes, silence or a deadline from one of them, and no refusal stays lifted by one. No later event changes that (src/movement_harms.stet).
-- It then asks again about just the bridges that those requests last asked about or refused, or whose refusal they lifted. That refusal is back, unless a yes from another request is on file. Every no stands, and so does every other answer and deadline. With nothing to ask, it makes no version.
+- It then asks again about just the bridges that those requests last asked about or refused, or whose refusal they lifted. That refusal is back, unless a yes from another request is on file. Every no stands, and so does every other answer and deadline. With nothing to ask, it makes no version. A movement that's over voids the same answers, and asks nothing.
 - The owners to ask are exactly those with a bridge asked about in this version. A request lists all of those bridges that are still its own, and no other owner's.
 
 These proofs stop at the database. They take it that a movement starts empty, and loads as it was last saved. If an earlier release left a refusal at a heavier load, it's proved that the next route change asks about the present one, even if that owner's entries are the same.
@@ -100,16 +114,18 @@ These proofs stop at the database. They take it that a movement starts empty, an
 
 These claims are about which calls are made, and with what. Those that cover the whole program are at the top of src/main.stet.
 - A change that makes a version has queued one request for each owner to ask, and none for anyone else. Any other change queues none.
+- Cancelling a movement that wasn't over has queued one notice for each owner on its route, and none for anyone else. Any other change queues none.
+- A request isn't mailed if its movement was over when that try read it. Its job ends unmailed only if the movement, once locked, is over or has no bridges left in it.
 - A deadline starts only after the relay has accepted that request's mail to its owner's address. It's the whole reply period from a time that's read after that, and the mail is written for the same period. That's the period saved with the request's job, so every try has the same one.
 - A call that says an address was wrong succeeds only if each movement that was found for that owner and that address has been told. No other call tells one so. Finding those movements and their requests, and ending the links, are only tested.
 - An answer is given only for the request that its link found, and a receipt means that the form's choices were passed to the movement.
-- The only time that a movement is told has come is that of a deadline which was read from the database.
+- Silence is only ever counted up to a deadline that was read from the database. Expiry goes by the server's clock, as read for that change.
 
 They don't see what a SQL statement does, or whether the mail library is right about the relay. That a deadline's job runs at its time, and not before, is only tested, and relies on the server's and the database's clocks agreeing.
 
 ### Proved of an owner's privacy
 
-An owner's page and receipt are the same for any two movements that have the same description, and the same bridges and consents for that owner. Mailing another owner, their reply or a correction of their address changes none of that (src/privacy.stet). This covers the functions that make the two pages, and says nothing of timing. The handlers around them, and a change to another owner's bridges, are tested by running the server with and without it.
+An owner's page and receipt are the same for any two movements that have the same description, are over in the same way or not at all, and have the same bridges and consents for that owner. Mailing another owner, their reply or a correction of their address changes none of that (src/privacy.stet). This covers the functions that make the two pages, and says nothing of timing. The handlers around them, and a change to another owner's bridges, are tested by running the server with and without it.
 
 ### Checked at run time
 
@@ -117,11 +133,11 @@ On every change, each bridge on the route has to have been put to its owner at i
 
 ### Only tested
 
-The rest is only tested. That includes saving and locking, reading the settings and the form, what the mails and pages say (including their lists of bridges and their links), retrying mail, idempotency keys, the planner's reports, which request a link stands for, keeping planners apart, keeping them from staff's routes, and what staff's replies show.
-- A new movement, a route change or a correction with its retry, and a passing deadline are each run with crashes, lost replies and other faults. The gate tries a sample of those faults, and `stet test --for` tries more.
-- Replies, route changes, corrections and retries are raced against each other, and the rules are compared with a plain model.
+The rest is only tested. That includes saving and locking, reading the settings, a window and the form, the 400s and 409s, that a reading or a listing goes by the present time, what the mails and pages say (including their lists of bridges, their dates and their links), retrying mail, idempotency keys, the planner's reports, which request a link stands for, keeping planners apart, keeping them from staff's routes, and what staff's replies show.
+- A new movement, a route change, a correction or a cancellation with its retry, and a passing deadline are each run with crashes, lost replies and other faults. The gate tries a sample of those faults, and `stet test --for` tries more.
+- Replies, route changes, corrections, cancellations and retries are raced against each other, and new dates against an expiry. The rules are compared with a plain model.
 - A generated test tries every route as another planner. Another moves and corrects an address at random, and judges the movement by what each mailbox got and answered.
-- The upgrade is tried on rows in the last release's form.
+- The upgrade is tried on rows in earlier releases' forms.
 - test/largest.py runs the longest route through two copies of the built program.
 
 The tests' mail relay is simulated.
