@@ -119,10 +119,14 @@ test "cancelling that races itself, a reply and a new route agrees with what eac
     ann = ann_with_owners()
     _ = plan(ann, [ford])
     link = link_in(mail_to("kent", 1))
+    delay = each(0ms, 1ms, 500ms)
     (_, receipt, changed) = simulate(
       only: [],
       () => tasks.all(
-        () => tasks.map_index(2, _ => cancel(ann)),
+        () => {
+          wait(delay)
+          tasks.map_index(2, _ => cancel(ann))
+        },
         () => answer(link, "Ford=no"),
         () => reroute(ann, 1, [ford, arch]),
       ),
