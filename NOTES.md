@@ -1,9 +1,7 @@
 # Notes
 
 ## Open questions about the spec
-- **Does a deadline count if it passed before expiry, while the service was down?** Yes, as it would have if the service had been up. One at or after `ends_at` doesn't, and none is applied once the movement is cancelled.
-- **Does cancelling an expired movement change it?** Yes. It becomes `cancelled`, so it can't be revived.
-- **400 or 409, for a bad route on a cancelled movement?** A body that could never be valid gets 400, as does an unknown owner. Any other gets 409, even if its window has ended.
+- **Should "The route as it stands" list other owners' bridges?** Its ticket says "the present route's entries", but rule 7 keeps those off an owner's page, and the ticket doesn't lift it. So it lists just that owner's entries, numbered from 1 with no gaps, and says "No bridges to show." if the route has only other owners'. Nothing on the page says that it may be only part of the route.
 - **Whose figure is the axle load?** We take it as the load that this movement puts on the bridge, since a route change can make it heavier. The planner enters it, with the bridge's owner and its critical flag, and nothing checks them against a register of bridges.
 - **Heavier than what?** Than the load that the owner was asked about. So a yes for 10 t stands if the load drops to 8 t and then rises to 9 t.
 - **How long is the reply deadline?** Five calendar days, unless the operator sets another period. It starts when the mail relay accepts the request.
@@ -25,13 +23,19 @@ An owner here is whoever has a link that was mailed to that owner's address, unl
 8. A refusal of a heavier load, or of other dates, always leads to its owner being asked about the load and the window that are really planned. If the movement is over, that waits until it's revived.
 9. Once staff have called an address wrong, no yes or silence from it helps to clear a movement. They learn nothing of the movements by doing so.
 10. A movement that's over records no answer and sends no request. A cancelled one stays cancelled.
+11. Each line of "The route as it stands" agrees with the load and the answer that the planner is shown for that entry at the same moment.
+12. Opening an owner's page changes nothing, and listing a bridge at its foot doesn't let its link answer for that bridge.
 
 ## Other rules
 - A bridge is known by its owner and its exact name. If either changes, that's another bridge.
 - A route may cross a bridge more than once. Its owner is asked once, about the heaviest load, and it's critical if any entry says so.
 - A route with no bridges is cleared at once.
 - Times are kept to the microsecond, and an offset may also be written as `+01` or `+0100`. In a route change, a null `window` is the same as none.
-- A request's mail and page show its own version's window. A report or a notice shows the present one. Where there's no window, they say nothing of dates.
+- A request's mail and the top of its page show its own version's window. The foot of the page, a report or a notice shows the present one. Where there's no window, they say nothing of dates.
+- Unless the movement is over, an owner's page ends with "The route as it stands", even if its request has no bridges left. That has a line for each of the owner's entries on the present route, in order and at the entry's own load, whichever request asked about it.
+- A deadline that passed before expiry counts, even if the service was down until after it. One at or after `ends_at` doesn't, and none is applied once the movement is cancelled.
+- Cancelling an expired movement makes it `cancelled`, so it can't be revived.
+- On a cancelled movement, a route that could never be valid gets 400, as does an unknown owner. Any other gets 409, even if its window has ended.
 - Short notice never shortens the reply period, so a movement may expire before its deadlines.
 - A revived version is reported if it's cleared or blocked, whatever the movement was before, and not if it's waiting.
 - A mail that's already on its way to the relay as the movement ends may still arrive.
