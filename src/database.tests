@@ -4,7 +4,7 @@ import server/db { Schema }
 import server/scenarios { anonymous }
 import ./sample { critical, day, days, ordinary }
 import ./scene {
-  admin, answer, bridges_in, mail_to, move_to, names, owners_mail, readdress, reschedule,
+  admin, answer, bridges_in, foot_of, mail_to, move_to, names, owners_mail, readdress, reschedule,
   summary_of, test_keys, with_upgraded_server,
 }
 
@@ -55,6 +55,18 @@ test "an earlier release's movement has a null window" {
     expect admin().get("/movements/1").json_at("window") == "null"
     expect admin().get("/movements").json_at("items.0.window") == "null"
     expect not anonymous().get("/replies/old").contains("Dates")
+  })
+}
+
+test "an earlier release's page lists its route without dates, and shows a name as it was typed" {
+  renamed: Sql = `
+    update movement set status = 'cleared',
+      route = '[{"owner_id":1,"bridge":"A<b>&C","axle_load_kg":12000,"is_critical":true}]';
+    delete from consent where bridge = 'Ford';
+    update consent set bridge_key = '1/A<b>&C', bridge = 'A<b>&C', axle_load_kg = 12000
+    `
+  with_upgraded_server(Migrations.steps[..13], [old_rows, renamed], () => {
+    expect foot_of("/replies/old") == ["1. A&lt;b&gt;&amp;C: 12,000 kg, consented"]
   })
 }
 

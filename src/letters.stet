@@ -2,7 +2,7 @@
 import time
 import ./consent { Consent }
 import ./fields { Name }
-import ./movement { Ending, Status }
+import ./movement { Ending, Standing, Status }
 import ./outbox { Letter }
 import ./window { Window }
 
@@ -16,6 +16,10 @@ pub data Asking {
   owner_name: Text,
   consents: List<Consent>,
   ending: Ending?,
+
+  // The route as it now stands, which only the page shows.
+  present_window: Window?,
+  standings: List<Standing>,
 }
 
 pub fn request(asking: Asking, link: Str, reply_period: Duration) -> Letter {

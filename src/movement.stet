@@ -3,7 +3,7 @@ part movement_harms, movement_proofs, movement_terms
 
 import json { Json }
 import sql { Row }
-import ./consent { Choice, Consent }
+import ./consent { Answer, Choice, Consent }
 import ./route {
   Crossing, Route, bridge_key, demands, is_critical_on, is_heaviest, is_on, key_for,
   key_names_bridge, key_of, keys_differ, keys_owned_by,
@@ -571,6 +571,21 @@ pub fn Movement.covered_by(self, request: Request) -> List<Consent> {
     .map(key => copy @consents.get(key))
     .filter_map(found => copy found)
     .filter(consent => request.covers(consent))
+}
+
+// An entry of the present route, and where its bridge stands.
+pub data Standing { crossing: Crossing, answer: Answer }
+
+// Returns the owner's entries in the route's order, whichever request asked about them.
+pub fn Movement.standings_of(self, owner_id: Int) -> List<Standing> {
+  @plan.route.value
+    .filter(crossing => crossing.owner_id == owner_id)
+    .map(crossing => Standing { crossing, answer: @consent_for(crossing).answer })
+}
+
+// The crossing has to be on the route.
+pub fn Movement.consent_for(self, crossing: Crossing) -> Consent {
+  @consents.get(crossing.key()) else panic("every bridge on a route has a consent")
 }
 
 fn Request.covers(self, consent: Consent) -> Bool {

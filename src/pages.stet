@@ -3,7 +3,7 @@ import markup
 import time
 import ./consent { Answer, Choice, Consent }
 import ./letters { Asking }
-import ./movement { Ending }
+import ./movement { Ending, Standing }
 import ./window { Window }
 
 pub fn request(asking: Asking) -> Html {
@@ -16,6 +16,7 @@ pub fn request(asking: Asking) -> Html {
       <p>Movement: {asking.description}</p>
       {dates(asking.window)}
       {if asking.ending is some(ending) { ended(ending) } else { form(asking.consents) }}
+      {present_route(asking)}
       """,
   )
 }
@@ -72,6 +73,40 @@ fn standing(consent: Consent) -> Text {
       "Please reply by {time.format_http(deadline)}. {letters.meaning_of_silence(consent)}"
     }
   }
+}
+
+fn present_route(asking: Asking) -> Html {
+  if asking.ending is not none { return "" }
+  entries: Html = if asking.standings.is_empty() {
+    "<p>No bridges to show.</p>"
+  } else {
+    "<ol>{asking.standings.map(route_item)}</ol>"
+  }
+
+  """
+    <section>
+    <h2>The route as it stands</h2>
+    {planned_dates(asking.present_window)}
+    {entries}
+    </section>
+    """
+}
+
+fn planned_dates(window: Window?) -> Html {
+  known = window else return ""
+  "<p>Now planned for {letters.dates(known)}</p>"
+}
+
+fn route_item(entry: Standing) -> Html {
+  load = entry.crossing.axle_load_kg.with_commas()
+  "<li>{entry.crossing.bridge}: {load} kg, {in_words(entry.answer)}</li>"
+}
+
+table in_words(answer: Answer) -> Str {
+  :waiting => "awaiting an answer"
+  :yes     => "consented"
+  :silence => "consent by silence"
+  :no      => "refused"
 }
 
 pub data ReceiptLine { bridge: Text, choice: Choice, is_recorded: Bool }

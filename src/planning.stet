@@ -10,7 +10,7 @@ import server/verbs { Verbs }
 import ./access
 import ./consent { Answer }
 import ./fields { Description }
-import ./movement { Movement, Status }
+import ./movement { Status }
 import ./route { Crossing, Route }
 import ./store
 import ./window { SavedWindow, Window }
@@ -70,9 +70,10 @@ data Step {
 Step is Json { writes_null = true }
 
 fn show_movement(planner: SignedIn<Text>, edit tx: Tx, id: Int) -> Shown {
-  Movement { plan, consents } = store.load(edit tx, planner.owner(), id)
+  current = store.load(edit tx, planner.owner(), id)
+  plan = current.plan
   steps = plan.route.value.map(crossing => {
-    consent = consents.get(crossing.key()) else panic("every bridge on a route has a consent")
+    consent = current.consent_for(crossing)
     Step {
       crossing: format.Flat(crossing),
       answer: consent.answer,

@@ -252,5 +252,7 @@ pub fn SavedRequest.asking(
     owner_name,
     consents: current.covered_by(@request),
     ending: current.plan.status_at(now).ending(),
+    present_window: current.plan.window.value,
+    standings: current.standings_of(@request.owner_id),
   }
 }

@@ -151,6 +151,28 @@ pub fn bridges_in(mail: OutgoingCall) -> List<Text> {
 // Returns whether a mail or a page names the window.
 pub fn names(body: Str, window: Window) -> Bool { body.contains("Dates: {letters.dates(window)}") }
 
+// Returns the lines of text under the page's last heading, or none if it has no such section. Those
+// of its list begin with their numbers, as in "1. Mill: 12,000 kg, consented".
+pub fn foot_of(link: Str) -> List<Text>? {
+  shown = anonymous().get(link)
+  expect shown.status() == 200
+  foot = try shown.body.cut_text("<h2>The route as it stands</h2>").1
+  var lines = List<Text>(), number = 0
+  for piece in foot.split('<') {
+    (tag, text) = piece.cut('>')
+    match tag.trim() {
+      "p" => lines.push(text else "")
+      "li" => {
+        number += 1
+        lines.push("{number}. {text else ""}")
+      }
+      other => expect other is "" | "/p" | "ol" | "/li" | "/ol" | "/section" | "/html"
+    }
+  }
+
+  lines
+}
+
 pub fn answer(link: Str, form: Str) -> Reply { anonymous().post(link, form, :form) }
 
 pub fn status_of(planner: TestClient, id: Int = 1) -> Text {
