@@ -262,7 +262,20 @@ fn take_steps(edit real: Movement, edit model: Model, steps: [Step]) {
       consent = real.consents["{entry.bridge.owner_id}/{entry.bridge.name.name}"]
       expect consent.answer.name == model.answer_for(entry.bridge)
     }
+
+    for owner_id in 1..=2 { expect_listing(real, model, owner_id) }
   }
+}
+
+fn expect_listing(real: Movement, model: Model, owner_id: Int) {
+  listed = real.standings_of(owner_id).map(each => {
+    "{each.crossing.bridge} {each.crossing.axle_load_kg} {each.answer.name}"
+  })
+
+  wanted = model.route
+    .filter(entry => entry.bridge.owner_id == owner_id)
+    .map(entry => "{entry.bridge.name.name} {entry.load} {model.answer_for(entry.bridge)}")
+  expect listed == wanted
 }
 
 // Cancelling isn't a Step, or few runs would get far before it. A first route with no dates stands

@@ -1,10 +1,13 @@
 // The route as it stands, at the foot of an owner's page.
 import keys
-import server/scenarios { anonymous, wait }
+import sql
+import tasks
+import server/scenarios { TestClient, anonymous, wait }
+import server/test_db
 import ./sample { arch, critical, day, days, ford, mill, ordinary, weir }
 import ./scene {
-  ann_with_owners, answer, cancel, foot_of, link_in, mail_to, move_to, names, plan, reroute,
-  reschedule, summary_of, test_keys, with_server,
+  ann_with_owners, answer, cancel, finish_jobs, foot_of, link_in, mail_to, move_to, names, plan,
+  readdress, reroute, reschedule, summary_of, test_keys, with_server,
 }
 
 with scenarios
@@ -134,5 +137,88 @@ test "each owner's list has only its own entries, with no gaps for the others'" 
 
     _ = reroute(ann, 1, [arch])
     expect foot_of(kents) == [planned_for(10, 20), "No bridges to show."]
+  })
+}
+
+// Returns the list that the owner's page should have, going by what the planner is shown.
+fn planners_lines(planner: TestClient, owner_id: Int) -> List<Text> {
+  shown = planner.get("/movements/1")
+  var lines = List<Text>()
+  for at in 0..shown.int_at("route.size") {
+    if shown.int_at("route.{at}.owner_id") != owner_id { continue }
+    words = match shown.text_at("route.{at}.answer") {
+      "waiting" => "awaiting an answer"
+      "yes" => "consented"
+      "silence" => "consent by silence"
+      "no" => "refused"
+      other => panic("{other} isn't an answer")
+    }
+
+    load = shown.int_at("route.{at}.axle_load_kg").with_commas()
+    lines.push("{lines.size + 1}. {shown.text_at("route.{at}.bridge")}: {load} kg, {words}")
+  }
+
+  lines
+}
+
+test "the list agrees with the planner's through silence, a new flag, a refusal and a correction" {
+  with_server(() => {
+    ann = ann_with_owners()
+    _ = plan(ann, [mill, arch, ford, weir], window: days(10, 20))
+    first = link_in(mail_to("kent", 1))
+    _ = answer(first, "Mill=no")
+    move_to(day(6))
+    wait(3s)
+    expect summary_of(ann) == "blocked at 1: Mill no, Arch silence, Ford silence, Weir silence"
+    expect foot_of(first) == [planned_for(10, 20)] + planners_lines(ann, 1)
+
+    _ = readdress(1, "typo", was_wrong: false)
+    _ = reroute(ann, 1, [ford, critical(1, "Mill", 8_000), critical(1, "Ford", 5_000), weir])
+    _ = answer(link_in(mail_to("typo", 1)), "Mill=yes")
+    expect summary_of(ann) == "waiting at 2: Ford waiting, Mill yes, Ford waiting, Weir silence"
+    expect foot_of(first) == [planned_for(10, 20)] + planners_lines(ann, 1)
+
+    _ = readdress(1, "kent", was_wrong: true)
+    expect summary_of(ann) == "blocked at 3: Ford waiting, Mill no, Ford waiting, Weir silence"
+    expect foot_of(first) == [planned_for(10, 20)] + planners_lines(ann, 1)
+  })
+}
+
+test "a page that races a route change has all of the old route or all of the new" {
+  with_server(() => {
+    ann = ann_with_owners()
+    _ = plan(ann, [mill, ford], window: days(10, 20))
+    link = link_in(mail_to("kent", 1))
+    _ = answer(link, "Mill=yes&Ford=yes")
+    finish_jobs()
+    before = foot_of(link)
+    (during, _) = simulate(
+      only: [],
+      () => tasks.all(
+        () => List.filled_by(4, _ => foot_of(link)),
+        () => reschedule(ann, 1, [weir, critical(1, "Mill", 14_000)], days(12, 14)),
+      ),
+    )
+
+    after = foot_of(link)
+    expect after == [planned_for(12, 14)] + planners_lines(ann, 1)
+    expect during.all(foot => foot == before or foot == after)
+  })
+}
+
+test "opening the page saves nothing, even once the window has ended" {
+  with_server(() => {
+    _ = plan(ann_with_owners(), [mill], window: days(1, 3))
+    link = link_in(mail_to("kent", 1))
+    finish_jobs()
+    saved: Sql = `
+      select movement::text from movement union all select consent::text from consent
+      union all select request::text from request union all select st_jobs::text from st_jobs
+      `
+    before = test_db.rows(saved)
+    expect foot_of(link) is not none
+    move_to(day(4))
+    expect foot_of(link) is none
+    expect test_db.rows(saved) == before
   })
 }
