@@ -5,7 +5,7 @@ import json { Json }
 import sql { Row }
 import ./consent { Answer, Choice, Consent }
 import ./route {
-  Crossing, Route, bridge_key, demands, is_critical_on, is_heaviest, is_on, key_for,
+  Crossing, Route, bridge_key, demands, entries_of, is_critical_on, is_heaviest, is_on, key_for,
   key_names_bridge, key_of, keys_differ, keys_owned_by,
 }
 import ./window { SavedWindow, Window, covers }
@@ -578,6 +578,9 @@ pub data Standing { crossing: Crossing, answer: Answer }
 
 // Returns the owner's entries in the route's order, whichever request asked about them.
 pub fn Movement.standings_of(self, owner_id: Int) -> List<Standing> {
+  claim result.map(each => copy each.crossing) == entries_of(@plan.route.value, owner_id)
+  claim every each in result { @consents.get(key_of(each.crossing))?.answer == each.answer }
+
   @plan.route.value
     .filter(crossing => crossing.owner_id == owner_id)
     .map(crossing => Standing { crossing, answer: @consent_for(crossing).answer })

@@ -11,7 +11,7 @@ import ./access
 import ./consent { Answer }
 import ./fields { Description }
 import ./movement { Status }
-import ./route { Crossing, Route }
+import ./route { Crossing, Route, key_of }
 import ./store
 import ./window { SavedWindow, Window }
 
@@ -70,6 +70,17 @@ data Step {
 Step is Json { writes_null = true }
 
 fn show_movement(planner: SignedIn<Text>, edit tx: Tx, id: Int) -> Shown {
+  // `standings_of` claims the same of an owner's entries, so the two agree.
+  claim if succeeds {
+    any store.load(_, _, loaded_id) returned current {
+      loaded_id == id
+        and result.route.map(step => copy step.crossing.value) == current.plan.route.value
+        and every step in result.route {
+          current.consents.get(key_of(step.crossing.value))?.answer == step.answer
+        }
+    }
+  }
+
   current = store.load(edit tx, planner.owner(), id)
   plan = current.plan
   steps = plan.route.value.map(crossing => {

@@ -4,7 +4,7 @@ import ./movement { Event, Movement, Reply, is_sound }
 import ./pages
 import ./replies
 import ./requests { SavedRequest }
-import ./route { Crossing, is_on, key_for, key_names_bridge, key_of, keys_owned_by }
+import ./route { Crossing, entries_of, is_on, key_for, key_names_bridge, key_of, keys_owned_by }
 
 // The two may differ in anything else, including whether they're waiting, cleared or blocked.
 spec fn have_same_share(one: Movement, other: Movement, owner_id: Int, now: Moment) -> Bool {
@@ -16,8 +16,9 @@ spec fn have_same_share(one: Movement, other: Movement, owner_id: Int, now: Mome
     }
 }
 
-spec fn entries_of(route: [Crossing], owner_id: Int) -> [Crossing] {
-  route.filter(crossing => crossing.owner_id == owner_id)
+// A page shows the present dates unless the movement is over, and a receipt never does.
+spec fn show_same_dates(one: Movement, other: Movement, now: Moment) -> Bool {
+  one.plan.status_at(now).is_over() or one.plan.window == other.plan.window
 }
 
 pub fn page_is_private(
@@ -29,6 +30,7 @@ pub fn page_is_private(
   owner_name: Text,
 ) -> ProofOnly<Bool> fails nothing {
   proved require have_same_share(one, other, saved.request.owner_id, now)
+  proved require show_same_dates(one, other, now)
   claim result
 
   keys = keys_owned_by(one.plan.route.value, saved.request.owner_id)
@@ -37,6 +39,9 @@ pub fn page_is_private(
   listed = one.covered_by(saved.request)
   other_listed = other.covered_by(saved.request)
   prove listed == other_listed
+  standings = one.standings_of(saved.request.owner_id)
+  other_standings = other.standings_of(saved.request.owner_id)
+  prove standings == other_standings
   first = pages.request(saved.asking(one, now, planner_name, owner_name))
   second = pages.request(saved.asking(other, now, planner_name, owner_name))
   proof_only(identical(first, second))
@@ -75,7 +80,7 @@ pub fn receipt_is_private(
 }
 
 // Nor does mailing another owner, their reply or a correction of their address make a difference to
-// the share that those show.
+// the share or the dates that those show.
 pub fn others_leave_share_alone(
   edit movement: Movement,
   event: Event,
@@ -106,7 +111,9 @@ pub fn others_leave_share_alone(
   }
 
   movement.apply(event, now)
-  proof_only(have_same_share(before, movement, owner_id, now))
+  proof_only(
+    have_same_share(before, movement, owner_id, now) and show_same_dates(before, movement, now)
+  )
 }
 
 proof fn own_entries_decide(route: [Crossing], owner_id: Int, bridge: Text) {

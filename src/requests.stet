@@ -242,6 +242,8 @@ pub fn SavedRequest.asking(
 ) -> Asking {
   claim result.consents == current.covered_by(@request) and result.window == @window.value
   claim result.ending == current.plan.status_at(now).ending()
+  claim result.present_window == current.plan.window.value
+  claim result.standings == current.standings_of(@request.owner_id)
 
   Asking {
     movement_id: @movement_id,

@@ -85,6 +85,10 @@ pub spec fn is_on(route: [Crossing], key: Text) -> Bool {
   any crossing in route { key_of(crossing) == key }
 }
 
+pub spec fn entries_of(route: [Crossing], owner_id: Int) -> [Crossing] {
+  route.filter(crossing => crossing.owner_id == owner_id)
+}
+
 pub spec fn is_critical_on(route: [Crossing], key: Text) -> Bool {
   any crossing in route { key_of(crossing) == key and crossing.is_critical }
 }
