@@ -62,6 +62,11 @@ def links():
     return re.findall(r"localhost(/replies/[0-9a-f]{64})", logs)
 
 
+def listed(link):
+    _, foot = send(1, "GET", link).split("The route as it stands")
+    return re.findall("<li>(.*?)</li>", foot)
+
+
 def status():
     return api("GET", "/movements")["items"][0]["status"]
 
@@ -96,12 +101,18 @@ def one_owner_answers_for_every_bridge(owner):
     answers = [step["answer"] for step in api("GET", "/movements/1")["route"]]
     assert answers == ["no"] * 32 + ["yes"] * (BRIDGES - 32)
     assert status() == "blocked"
+    words = {"yes": "consented", "no": "refused"}
+    assert listed(link) == [f"{name}: {2**63 - 1:,} kg, {words[said]}" for name, said in zip(NAMES, answers)]
 
 
 def every_bridge_has_a_silent_owner(owners):
     api("PUT", "/movements/1/route", {"route": route(lambda i: owners[i], 10_000, False)})
     wait_until("a request and a deadline for every owner", lambda: status() == "cleared")
     assert len(links()) == len(set(links())) == 1 + BRIDGES
+
+    # Each bridge is on its own owner's page, and no other.
+    lines = sorted(line for link in links() for line in listed(link))
+    assert lines == [f"{name}: 10,000 kg, consent by silence" for name in NAMES]
 
 
 def next_link(what, known):
