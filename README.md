@@ -57,6 +57,10 @@ Open the link in the log to answer as Kent. The movement's `status` is `waiting`
 
 Send an `Idempotency-Key` header with a movement or a route, so that a retry isn't taken for a new one.
 
+### The route as it stands
+
+An owner's page is about its own request, with that request's dates and loads. Its foot shows what's planned today: the present window, and a numbered line for each of that owner's entries on the route, as in "Mill: 12,000 kg, consented". All of an owner's links for a movement have the same foot. It's only for reading, never lists another owner's bridges, and is left out while the movement is expired or cancelled.
+
 ### Dates
 
 A `window` has `starts_at` and `ends_at`, as RFC 3339 times with offsets. It may have begun, but has to end in the future, after it starts, and at most 31 days after. Times are shown in UTC.
@@ -108,6 +112,8 @@ These hold for any route, any dates and any order of events. The claims are on `
 - It then asks again about just the bridges that those requests last asked about or refused, or whose refusal they lifted. That refusal is back, unless a yes from another request is on file. Every no stands, and so does every other answer and deadline. With nothing to ask, it makes no version. A movement that's over voids the same answers, and asks nothing.
 - The owners to ask are exactly those with a bridge asked about in this version. A request lists all of those bridges that are still its own, and no other owner's.
 
+The list that's made for the foot of an owner's page has exactly that owner's entries of the present route, in order, each with its own load and its bridge's answer. The planner's reading of the same movement has the same loads and answers. Putting that list into words is only tested.
+
 These proofs stop at the database. They take it that a movement starts empty, and loads as it was last saved. If an earlier release left a refusal at a heavier load, it's proved that the next route change asks about the present one, even if that owner's entries are the same.
 
 ### Proved of the server
@@ -125,7 +131,7 @@ They don't see what a SQL statement does, or whether the mail library is right a
 
 ### Proved of an owner's privacy
 
-An owner's page and receipt are the same for any two movements that have the same description, are over in the same way or not at all, and have the same bridges and consents for that owner. Mailing another owner, their reply or a correction of their address changes none of that (src/privacy.stet). This covers the functions that make the two pages, and says nothing of timing. The handlers around them, and a change to another owner's bridges, are tested by running the server with and without it.
+An owner's page and receipt are the same for any two movements that have the same description, are over in the same way or not at all, and have the same bridges and consents for that owner. For the page, they also need the same window, unless they're over. Mailing another owner, their reply or a correction of their address changes none of that (src/privacy.stet). This covers the functions that make the two pages, and says nothing of timing. The handlers around them, and a change to another owner's bridges, are tested by running the server with and without it.
 
 ### Checked at run time
 
@@ -133,9 +139,9 @@ On every change, each bridge on the route has to have been put to its owner at i
 
 ### Only tested
 
-The rest is only tested. That includes saving and locking, reading the settings, a window and the form, the 400s and 409s, that a reading or a listing goes by the present time, what the mails and pages say (including their lists of bridges, their dates and their links), retrying mail, idempotency keys, the planner's reports, which request a link stands for, keeping planners apart, keeping them from staff's routes, and what staff's replies show.
+The rest is only tested. That includes saving and locking, reading the settings, a window and the form, the 400s and 409s, that a reading or a listing goes by the present time, what the mails and pages say (including their lists of bridges, their dates and their links), that opening a page saves nothing, retrying mail, idempotency keys, the planner's reports, which request a link stands for, keeping planners apart, keeping them from staff's routes, and what staff's replies show.
 - A new movement, a route change, a correction or a cancellation with its retry, and a passing deadline are each run with crashes, lost replies and other faults. The gate tries a sample of those faults, and `stet test --for` tries more.
-- Replies, route changes, corrections, cancellations and retries are raced against each other, and new dates against an expiry. The rules are compared with a plain model.
+- Replies, route changes, corrections, cancellations and retries are raced against each other, new dates against an expiry, and an owner's page against a route change. The rules are compared with a plain model.
 - A generated test tries every route as another planner. Another moves and corrects an address at random, and judges the movement by what each mailbox got and answered.
 - The upgrade is tried on rows in earlier releases' forms.
 - test/largest.py runs the longest route through two copies of the built program.
