@@ -94,22 +94,24 @@ A correction is made whole before it's answered, or not at all. It took 35 s for
 
 ## What's proved, and what's tested
 
-An owner here is whoever has a link, and being mailed means that the relay accepted the mail. Nothing shows that it reached the right person. A movement is over if it has expired or been cancelled.
+An owner here is whoever has a link, and being mailed means that the relay accepted the mail. Nothing shows that it reached the right person. A bridge is an owner and an exact name, so a respelt one is new to every rule here. Its load and whether it's critical are whatever the planner entered. A movement is over if it has expired or been cancelled.
 
 ### Proved of a movement
 
 These hold for any route, any dates and any order of events. The claims are on `Movement.apply` (src/movement.stet), and it's proved that the store hands the database just what that call made.
-- It's cleared exactly when it isn't over, and every bridge on its route has a yes, or isn't critical and has consent by silence, for at least its load and the whole window. It's blocked exactly when it isn't over, and one has a refusal.
+- It's cleared exactly when it isn't over, and every bridge on its route has a yes, or isn't critical and has consent by silence, for at least its load and the whole window. It's blocked exactly when it isn't over, and a bridge on its route has a refusal.
 - It's expired from the end of its window on, even with no event, and until a route with a new window revives it. Once cancelled, it stays so.
 - While it's over, it takes no answer, starts no deadline and makes no version, apart from a revival. Its answers change only by a correction, or if it has expired, by a deadline that came before that.
 - A yes comes only from that owner's reply to the request that named the load and the dates, and only such a yes lifts a refusal. No change of dates, expiry or revival does. If the bridge is on the route and the movement isn't over, that yes is always recorded, and so is the owner's no. A reply changes no other bridge.
-- An answer is called recorded only if it's now on file, or is a no where a refusal already stands. Any other answer has changed nothing.
-- Silence counts only from a deadline that was set by mailing that bridge's request, and only if the request didn't call it critical. Once the movement is told that the deadline has come, it counts just if it was before the end of the window, and the movement hasn't been cancelled.
+- The check behind a receipt calls an answer recorded only if it's now on file, or is a no where a refusal already stands. Any other answer has changed nothing. That the receipt shows what the check found is only tested.
+- Silence counts only from a deadline that was set by mailing that bridge's request, and only if the request didn't call it critical. When the movement is told that a deadline has come, silence becomes consent, unless the window had ended by that deadline or the movement has been cancelled.
 - A route change leaves a yes as it is if its bridge stays, carries no more than was agreed, and has dates within those agreed. The same goes for silence and for a running deadline, unless the critical flag changes. A bridge that leaves loses its consent, and a revival voids them all.
-- A bridge that's new, revived, heavier than its owner was told or has dates outside theirs, is in that owner's request for the new version, at its full load and for the new window. Short of a revival, an owner whose own entries are the same isn't asked at all if no window is sent, or if they've refused nothing on the route and it lies within each of theirs (src/movement_harms.stet).
+- A bridge that's new, revived, heavier than its owner was told or has dates outside theirs, is in that owner's request for the new version, at its full load and for the new window.
+- A route change doesn't ask an owner whose own entries are the same, unless it sends a window. Even then it asks them only if it revives the movement, if they've refused a bridge on the route, or if the window goes outside the dates that they were asked about (src/movement_harms.stet).
 - Unless the movement is over, the latest request for a refused bridge on the route names the load and the window that are really planned. If a no comes for a heavier load or another window, the bridge is asked about again, in the next version of the same route. No other reply makes a version.
-- Once the movement is told which requests went to a wrong address, no bridge on its route has a yes, silence or a deadline from one of them, and no refusal stays lifted by one. No later event changes that (src/movement_harms.stet).
-- It then asks again about just the bridges that those requests last asked about or refused, or whose refusal they lifted. That refusal is back, unless a yes from another request is on file. Every no stands, and so does every other answer and deadline. With nothing to ask, it makes no version. A movement that's over voids the same answers, and asks nothing.
+- Once the movement is told which requests went to a wrong address, no bridge on its route has a yes, silence or a deadline from one of them, then or later (src/movement_harms.stet).
+- A refusal that the wrong address lifted is then back, unless a yes from another request is on file. That holds only if the bridge has stayed on the route since it was lifted. If it left, the refusal is forgotten, and silence can clear the bridge when it returns.
+- A correction asks again about a bridge just if its latest request went to the wrong address, if its refusal came from there, or if its refusal is back. Every no stands, and so does each other bridge's answer and deadline. With nothing to ask, it makes no version. On a movement that's over, it voids the same answers and asks nothing.
 - The owners to ask are exactly those with a bridge asked about in this version. A request lists all of those bridges that are still its own, and no other owner's.
 
 The list that's made for the foot of an owner's page has exactly that owner's entries of the present route, in order, each with its own load and its bridge's answer. The planner's reading of the same movement has the same loads and answers. Putting that list into words is only tested.
@@ -127,7 +129,7 @@ These claims are about which calls are made, and with what. Those that cover the
 - An answer is given only for the request that its link found, and a receipt means that the form's choices were passed to the movement.
 - Silence is only ever counted up to a deadline that was read from the database. Expiry goes by the server's clock, as read for that change.
 
-They don't see what a SQL statement does, or whether the mail library is right about the relay. That a deadline's job runs at its time, and not before, is only tested, and relies on the server's and the database's clocks agreeing.
+They don't see what a SQL statement does, or whether the mail library is right about the relay. They count the jobs that are queued, but don't see what's put in them. So it's only tested that a job names the right request or owner, that it has the operator's reply period, and that a notice is then mailed. That a deadline's job runs at its time, and not before, is only tested, and relies on the server's and the database's clocks agreeing.
 
 ### Proved of an owner's privacy
 
