@@ -94,6 +94,45 @@ test "a refusal that the wrong address lifted blocks again, and an earlier addre
   })
 }
 
+test "a refusal that the wrong address lifted blocks again, though its bridge left the route" {
+  is_corrected_first = each(true, false)
+  with_server(() => {
+    (ann, kent) = (add_planner("ann"), register_owner("kent"))
+    mill = ordinary(kent, "Mill", 12_000)
+    _ = plan(ann, [mill], window: days(30, 40))
+    _ = answer(link_in(mail_to("kent", 1)), "Mill=no")
+    refused_at = ann.get("/movements/1").text_at("route.0.answered_at")
+    _ = readdress(kent, "typo", was_wrong: false)
+    _ = reroute(ann, 1, [ordinary(kent, "Mill", 11_000)])
+    _ = answer(link_in(mail_to("typo", 1)), "Mill=yes")
+    _ = reroute(ann, 1, [])
+    finish_jobs()
+
+    if is_corrected_first {
+      reports = mails_to("ann").size
+      correct(kent)
+      finish_jobs()
+      expect summary_of(ann) == "cleared at 3: " and mails_to("ann").size == reports
+      expect mails_to("kent").size == 1 and mails_to("typo").size == 1
+      _ = reroute(ann, 1, [mill])
+    } else {
+      _ = reroute(ann, 1, [mill])
+      _ = mail_to("typo", 2)
+      expect summary_of(ann) == "waiting at 4: Mill waiting"
+      correct(kent)
+    }
+
+    version = if is_corrected_first { 4 } else { 5 }
+    expect summary_of(ann) == "blocked at {version}: Mill no"
+    expect ann.get("/movements/1").text_at("route.0.answered_at") == refused_at
+    link = link_in(mail_to("kent", 2))
+    skip(144h)
+    expect summary_of(ann) == "blocked at {version}: Mill no"
+    _ = answer(link, "Mill=yes")
+    expect summary_of(ann) == "cleared at {version}: Mill yes"
+  })
+}
+
 test "a correction reaches every planner's movements, and only those with something to ask" {
   with_server(() => {
     (ann, bob) = (add_planner("ann"), add_planner("bob"))
