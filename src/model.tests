@@ -84,7 +84,10 @@ fn Model.enter(edit self, route: List<Entry>, span: Span?) -> Set<Bridge> {
   @span = span
   for told in asks { @ask(told) }
   @route = route
-  @refusal_lifted_by.retain((bridge, _) => worst(route, bridge) is not none)
+  for bridge, edit question in @questions {
+    if worst(route, bridge) is none and question.said == true { question.said = none }
+  }
+
   Set.of(asks.map(told => told.bridge))
 }
 
@@ -97,8 +100,7 @@ fn Model.ask(edit self, told: Entry) {
 // Returns the bridges that have to be asked about.
 fn Model.correct(edit self, owner_id: Int, wrong: [Int]) -> Set<Bridge> {
   var asks = Set<Bridge>()
-  for entry in copy @route {
-    bridge = entry.bridge
+  for bridge in @questions.keys() {
     if bridge.owner_id != owner_id { continue }
     edit question = @questions[bridge]
     is_void = wrong.has(question.version)
@@ -115,6 +117,8 @@ fn Model.correct(edit self, owner_id: Int, wrong: [Int]) -> Set<Bridge> {
     }
   }
 
+  // What's asked is in the route's order, and leaves out any bridge that has left it.
+  asks = Set.of(@route.map(entry => entry.bridge).filter(bridge => asks.has(bridge)))
   if @is_over() {
     for bridge in asks {
       edit question = @questions[bridge]

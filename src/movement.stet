@@ -179,7 +179,7 @@ pub fn Movement.apply(edit self, event: Event, now: Moment) {
     }
   }
 
-  // A route change remembers each refusal, and who lifted it, while its bridge stays.
+  // A route change remembers each refusal, and who lifted it, even if its bridge leaves.
   claim if is_change { remembers_refusals(old @consents, @consents) }
 
   // Every other event has its whole effect on each bridge that it's about, and none on the rest.

@@ -173,6 +173,39 @@ pub fn wrong_address_never_regains_it(
   proof_only(owes_nothing_to(movement, wrong) and are_sent(wrong, movement))
 }
 
+// A refusal that only the wrong address has lifted stays so, whatever the planner sends and however
+// long it takes staff to find out. It's then back, with its own time.
+pub fn wrong_yes_is_always_undone(
+  edit movement: Movement,
+  key: Text,
+  wrong: Misdirected,
+  meanwhile: Event,
+  now: Moment,
+  later: Moment,
+) -> ProofOnly<Bool> fails nothing {
+  proved require is_lifted_only_by(movement, key, wrong)
+  proved require meanwhile is not :replied(_) | :address_corrected(_)
+  proved require is_sound(movement)
+  claim result
+
+  spec refused_at = movement.consents.get(key)?.refused_at
+  movement.apply(meanwhile, now)
+  spec is_still_so = is_lifted_only_by(movement, key, wrong)
+  movement.apply(:address_corrected(wrong), later)
+  proof_only(
+    is_still_so
+      and movement.consents.get(key) is some(consent)
+      and consent.answer == :no
+      and consent.answered_at == refused_at
+  )
+}
+
+pub spec fn is_lifted_only_by(movement: Movement, key: Text, wrong: Misdirected) -> Bool {
+  movement.consents.get(key) is some(consent)
+    and is_wrong(wrong, consent, consent.lifted_in)
+    and (consent.answer != :yes or is_wrong(wrong, consent, consent.asked_in))
+}
+
 pub spec fn are_sent(wrong: Misdirected, movement: Movement) -> Bool {
   every version in wrong.versions { version <= movement.plan.version }
 }

@@ -176,8 +176,14 @@ spec fn has_same_refusal(one: Consent, other: Consent) -> Bool {
     == (other.refused_at, other.refused_in, other.lifted_in)
 }
 
+// The bridge has a refusal, whether that stands or has been lifted.
+pub spec fn is_ever_refused(consent: Consent) -> Bool {
+  consent.answer == :no or consent.lifted_in is not none
+}
+
 spec fn remembers_refusals(before: Map<Text, Consent>, after: Map<Text, Consent>) -> Bool {
-  every key, consent in after {
+  is_each_kept = every key, earlier in before { after.has(key) or not is_ever_refused(earlier) }
+  is_each_kept and every key, consent in after {
     match before.get(key) {
       some(earlier) => has_same_refusal(consent, earlier)
       none => consent.lifted_in is none
