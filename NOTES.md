@@ -21,7 +21,7 @@ An owner here is whoever has a link that was mailed to that owner's address, unl
 6. Only a bridge's owner answers for it, and only a movement's planner sees it, changes its route or cancels it.
 7. An owner's page and receipt depend on no other owner's bridges or answers.
 8. A refusal of a heavier load, or of other dates, always leads to its owner being asked about the load and the window that are really planned. If the movement is over, that waits until it's revived.
-9. Once staff have called an address wrong, no yes or silence from it helps to clear a movement. They learn nothing of the movements by doing so.
+9. Once staff have called an address wrong, no yes or silence from it helps to clear a movement, even for a bridge that left the route and came back. They learn nothing of the movements by doing so.
 10. A movement that's over records no answer and sends no request. A cancelled one stays cancelled.
 11. Each line of "The route as it stands" agrees with the load and the answer that the planner is shown for that entry at the same moment.
 12. Opening an owner's page changes nothing, and listing a bridge at its foot doesn't let its link answer for that bridge.
@@ -46,7 +46,7 @@ An owner here is whoever has a link that was mailed to that owner's address, unl
 - If a no is recorded for a bridge whose latest request named a heavier load than the route now puts on it, or another window than the present one, its owner is asked at once about what's now planned. The refusal blocks until they say yes by the new link. One that an earlier release recorded is asked about when the planner next sends a route, even the same one, or the owner says no again.
 - An address is called wrong for one owner, and for the mail that has set out so far. If staff enter it again, or another owner has it too, new requests to it count. The ended links stay ended.
 - After a correction, a bridge on the route is asked about again if its latest request, or the answer that's on file, came through the wrong address. Its yes, silence or deadline is void, and a no still blocks.
-- If a yes from the wrong address lifted a refusal, and the bridge has stayed on the route since, the refusal is back with its own time, and the bridge is asked about again. But it doesn't come back while a later yes from another address is on file, unless that address is called wrong too.
+- If a yes from the wrong address lifted a refusal, the refusal is back with its own time, and the bridge is asked about again. If the bridge is off the route, it blocks nothing and nobody is asked until it returns. The refusal doesn't come back while a later yes from another address is on file, unless that address is called wrong too. A yes that has been voided, as by leaving the route, isn't on file.
 - A correction voids and restores in the same way on a movement that's over, but makes no version and mails nobody.
 - A link counts as sent to each address that it was tried at, even if the relay was down or refused it, and capitals make no difference. So a correction replaces a queued request that was tried at the wrong address by one for the next version. Any other queued request just goes to the new address.
 - A request from before addresses were saved counts as sent to the one that was on file at the upgrade. A refusal that had been lifted by then isn't remembered.

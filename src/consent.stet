@@ -30,6 +30,9 @@ pub data Consent {
 
 pub Consent is Row { window as "dates" }
 
+// Returns whether the bridge has ever been refused in this movement, even if a yes has lifted that.
+pub fn Consent.was_refused(self) -> Bool { @answer == :no or @lifted_in is not none }
+
 // Returns the bridge's consent once `version` of the route makes the demand `now` of it, for
 // `window`. `before` is the last version's demand, or none if the bridge wasn't on it.
 pub fn Consent.after_change(

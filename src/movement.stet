@@ -172,12 +172,8 @@ pub fn Movement.apply(edit self, event: Event, now: Moment) {
   // A sound movement is whole, so the store's check never has to refuse a change.
   claim if is_sound(old self) { is_sound(self) }
 
-  // Only a refusal outlasts its bridge's place on the route.
-  claim every key, consent in @consents {
-    if is_change and not is_on(@plan.route.value, key) {
-      consent.answer == :no and (old @consents).get(key) == consent
-    }
-  }
+  // Only a refusal outlasts its bridge's place on the route, whether it stands or was lifted.
+  claim if is_change { leaves_only_refusals(old @consents, self) }
 
   // A route change remembers each refusal, and who lifted it, even if its bridge leaves.
   claim if is_change { remembers_refusals(old @consents, @consents) }
@@ -314,15 +310,13 @@ fn Movement.change_route(edit self, route: Route, window: Window?) {
 
   claim if old @plan.status != :expired { keeps_untouched(old self, self) }
   claim asks_about_touched(old self, self, is_revival: old @plan.status == :expired)
-  claim every key, consent in @consents {
-    is_on(route, key) or (consent.answer == :no and (old @consents).get(key) == consent)
-  }
-
+  claim leaves_only_refusals(old @consents, self)
   claim remembers_refusals(old @consents, @consents)
 
-  // Each consent either stands as it was, or is asked for afresh. No refusal is lost.
+  // Each consent on the route either stands as it was, or is asked for afresh. No refusal is lost.
   claim every key, consent in @consents {
-    (old @consents).get(key) == consent
+    not is_on(route, key)
+      or (old @consents).get(key) == consent
       or (consent.asked_in == @plan.version
         and consent.reply_by is none
         and consent.answer is :waiting | :no)
@@ -340,7 +334,7 @@ fn Movement.change_route(edit self, route: Route, window: Window?) {
   // route.
   before = if @plan.status == :expired { Map<Text, Crossing>() } else { demands(@plan.route.value) }
   now = demands(route)
-  @consents.retain((key, consent) => now.has(key) or consent.answer == :no)
+  @drop_bridges_not_in(now)
   for key, demand in now {
     @consents[key] = match @consents.get(key) {
       some(consent) => consent.after_change(before.get(key), demand, window, version)
@@ -377,6 +371,22 @@ fn Movement.change_route(edit self, route: Route, window: Window?) {
   @plan.route = json.AsText(route)
   @plan.window = json.AsText(window)
   @plan.status = :waiting
+}
+
+// A bridge that leaves the route loses its consent, but a refusal is remembered for its return.
+fn Movement.drop_bridges_not_in(edit self, on_route: Map<Text, Crossing>) {
+  claim every key: Text {
+    @consents.get(key) == match (old @consents).get(key) {
+      some(earlier) if on_route.has(key) or is_ever_refused(earlier) =>
+        some(once_void(earlier, not on_route.has(key)))
+      else => none
+    }
+  }
+
+  @consents.retain((key, consent) => on_route.has(key) or consent.was_refused())
+  for key, edit consent in @consents {
+    if not on_route.has(key) { consent = consent.voided() }
+  }
 }
 
 fn Movement.start_deadline(edit self, request: Request, reply_by: Moment) {

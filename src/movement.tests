@@ -162,14 +162,22 @@ fn refused_and_lifted() -> Movement {
   movement
 }
 
-test "a refusal that a wrong address lifted comes back after a heavier load, but not after a detour" {
+test "a refusal that a wrong address lifted comes back after a heavier load or a detour" {
   var movement = refused_and_lifted()
   has_left = each(false, true)
   if has_left { movement.reroute([]) }
   movement.reroute([ordinary(kent, "A", 11)])
   if each(false, true) { movement.answer(kent, movement.plan.version, "A", :yes) }
   movement.correct(if has_left { [2, 4] } else { [2, 3] })
-  expect movement.plan.status == if has_left { :waiting } else { :blocked }
+  expect movement.plan.status == :blocked
+}
+
+test "a yes that lifted a refusal is void once its bridge has left the route" {
+  var movement = refused_and_lifted()
+  expect movement.reroute([]) == [] and movement.plan.status == :cleared
+  expect not movement.has_choice(Request { owner_id: kent, version: 2 }, "A", :yes)
+  expect movement.reroute([ordinary(kent, "A", 9)]) == ["1: A"]
+  expect movement.plan.status == :waiting
 }
 
 test "a refusal that the right address lifted stays lifted" {

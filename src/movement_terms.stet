@@ -37,7 +37,7 @@ pub spec fn is_sound(movement: Movement) -> Bool {
   is_each_asked and every key, consent in movement.consents {
     key_of(consent.asked) == key
       and consent.asked_in <= movement.plan.version
-      and (consent.answer == :no or is_on(route, key))
+      and (is_on(route, key) or (is_ever_refused(consent) and consent.answer != :yes))
       and (lies_within(movement.plan.window.value, consent.window.value) or not is_on(route, key))
       and (consent.answer is :yes | :no
         or is_saved_as_over(movement.plan)
@@ -188,6 +188,15 @@ spec fn remembers_refusals(before: Map<Text, Consent>, after: Map<Text, Consent>
       some(earlier) => has_same_refusal(consent, earlier)
       none => consent.lifted_in is none
     }
+  }
+}
+
+spec fn leaves_only_refusals(before: Map<Text, Consent>, after: Movement) -> Bool {
+  every key, consent in after.consents {
+    is_on(after.plan.route.value, key)
+      or (before.get(key) is some(earlier)
+        and is_ever_refused(earlier)
+        and consent == once_void(earlier, true))
   }
 }
 
