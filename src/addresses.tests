@@ -44,7 +44,10 @@ fn History.expect_fair(self, shown: Str) {
     expect owners_word == Said { by_mail: @mails.size - 1, choice: :yes }
   }
 
-  if shown == "silence" { expect latest.is_overdue }
+  if shown == "silence" {
+    expect latest.is_overdue and @answers.all(said => said.choice == :yes)
+  }
+
   if owners_word?.choice == :no { expect shown == "no" }
 }
 

@@ -2,7 +2,7 @@
 import time
 import ./consent { Consent }
 import ./fields { Name }
-import ./movement { Ending, Standing, Status }
+import ./movement { Ending, Standing, Status, is_open_to_silence }
 import ./outbox { Letter }
 import ./window { Window }
 
@@ -48,13 +48,18 @@ pub fn request(asking: Asking, link: Str, reply_period: Duration) -> Letter {
   }
 }
 
+const silence_counts: Str = "If you don't reply in time, that counts as consent."
+
 pub fn meaning_of_silence(consent: Consent) -> Str {
+  // An owner who has yet to answer is told that silence counts just if it will.
+  claim if consent.answer == :waiting { (result == silence_counts) == is_open_to_silence(consent) }
+
   if consent.answer == :no {
     return "You refused this bridge, and that stands until you say yes."
   }
 
   if consent.asked.is_critical { return "This bridge is critical, so it needs your yes." }
-  "If you don't reply in time, that counts as consent."
+  silence_counts
 }
 
 // What an owner is told of a movement that's been cancelled.

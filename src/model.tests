@@ -29,12 +29,20 @@ type Step =
   | mail(OwnerId, VersionsAgo)
   | answer(Bridge, VersionsAgo, Choice)
   | next_day
+  | wait_out                            // The latest requests go, and their deadline passes.
   | correct(OwnerId, Set<VersionsAgo>)  // These of its links went to the wrong address.
 
 const reply_days = 2
 
 // One question to an owner. `said` is true for a yes, and false for a no.
-data Question { told: Entry, span: Span?, version: Int, mailed_on: Int? = none, said: Bool? = none }
+data Question {
+  told: Entry,
+  span: Span?,
+  version: Int,
+  follows_refusal: Bool,
+  mailed_on: Int? = none,
+  said: Bool? = none,
+}
 
 data Model {
   route: List<Entry> = [],
@@ -94,7 +102,8 @@ fn Model.enter(edit self, route: List<Entry>, span: Span?) -> Set<Bridge> {
 fn Model.ask(edit self, told: Entry) {
   was_refused = @questions.get(told.bridge)?.said == false
   said: Bool? = if was_refused { false } else { none }
-  @questions[told.bridge] = Question { told, span: @span, version: @version, said }
+  follows_refusal = @last_refused_by.has(told.bridge)
+  @questions[told.bridge] = Question { told, span: @span, version: @version, follows_refusal, said }
 }
 
 // Returns the bridges that have to be asked about.
@@ -140,6 +149,7 @@ fn Model.answer_for(self, bridge: Bridge) -> Str {
     return if is_yes { "yes" } else { "no" }
   }
 
+  if question.follows_refusal { return "waiting" }
   deadline = (question.mailed_on else return "waiting") + reply_days
   has_passed = deadline <= (@cancelled_on else @today)
   is_too_late = @span is some(span) and deadline >= span.last
@@ -157,7 +167,8 @@ fn Model.status(self) -> Str {
   for entry in @route {
     question = @questions[entry.bridge]
     is_past = question.mailed_on is some(day) and @today >= day + reply_days
-    if question.said is none and (entry.is_critical or not is_past) { return "waiting" }
+    needs_yes = entry.is_critical or question.follows_refusal
+    if question.said is none and (needs_yes or not is_past) { return "waiting" }
   }
 
   "cleared"
@@ -244,6 +255,10 @@ fn take_step(edit real: Movement, edit model: Model, step: Step) {
       model.today += 1
       real.apply(:time_reached(date(model.today)), date(model.today))
     }
+    :wait_out => {
+      for owner_id in 1..=2 { take_step(edit real, edit model, :mail(owner_id, 0)) }
+      for _ in 0..reply_days { take_step(edit real, edit model, :next_day) }
+    }
     :correct(owner_id, agos) => {
       versions = agos
         .map(ago => model.version - ago)
@@ -265,6 +280,7 @@ fn take_steps(edit real: Movement, edit model: Model, steps: [Step]) {
     for entry in model.route {
       consent = real.consents["{entry.bridge.owner_id}/{entry.bridge.name.name}"]
       expect consent.answer.name == model.answer_for(entry.bridge)
+      expect consent.was_refused() == model.last_refused_by.has(entry.bridge)
     }
 
     for owner_id in 1..=2 { expect_listing(real, model, owner_id) }

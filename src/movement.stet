@@ -108,7 +108,7 @@ pub fn Movement.apply(edit self, event: Event, now: Moment) {
   }
 
   // Silence only counts once a deadline has passed while its owner could still object, and never
-  // for a bridge that was called critical.
+  // for a bridge that was called critical, or had been refused.
   claim every key, consent in @consents {
     if consent.answer == :silence {
       (old @consents).get(key) is some(earlier)

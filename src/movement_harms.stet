@@ -92,6 +92,26 @@ pub fn bystander_is_not_asked(
   not movement.owners_to_ask().has(owner_id)
 }
 
+// Once a bridge has been refused, no event forgets that, or lets silence consent to it.
+pub fn silence_never_follows_a_refusal(
+  edit movement: Movement,
+  key: Text,
+  event: Event,
+  now: Moment,
+) -> ProofOnly<Bool> fails nothing {
+  proved require is_sound(movement) and is_held_for_a_yes(movement, key)
+  claim result
+
+  movement.apply(event, now)
+  proof_only(is_held_for_a_yes(movement, key))
+}
+
+pub spec fn is_held_for_a_yes(movement: Movement, key: Text) -> Bool {
+  movement.consents.get(key) is some(consent)
+    and is_ever_refused(consent)
+    and consent.answer != :silence
+}
+
 // A receipt calls an answer recorded only if that very answer is now on file, or if it's a no and a
 // refusal stands. Any other answer has changed nothing.
 pub fn receipt_is_true(

@@ -72,10 +72,13 @@ spec fn is_owners_no(reply: Reply, consent: Consent) -> Bool {
     and reply.choices.get(consent.asked.bridge) == :no
 }
 
+pub spec fn is_open_to_silence(consent: Consent) -> Bool {
+  consent.answer == :waiting and not consent.asked.is_critical and not is_ever_refused(consent)
+}
+
 spec fn is_silent_deadline(event: Event, consent: Consent, window: Window?) -> Bool {
   event is :time_reached(now)
-    and consent.answer == :waiting
-    and not consent.asked.is_critical
+    and is_open_to_silence(consent)
     and consent.reply_by is some(deadline)
     and deadline <= now
     and not is_past(window, deadline)
