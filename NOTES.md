@@ -6,7 +6,7 @@
 - **Heavier than what?** Than the load that the owner was asked about. So a yes for 10 t stands if the load drops to 8 t and then rises to 9 t.
 - **How long is the reply deadline?** Five calendar days, unless the operator sets another period. It starts when the mail relay accepts the request.
 - **Does a route change end a refusal?** Only while the bridge is off the route. If its load changes, or it leaves and comes back, the owner is asked again, but the refusal blocks the movement until they say yes.
-- **What if only the critical flag changes?** A yes or a no stands. Otherwise the owner is asked again, since the last mail told them the wrong thing about what silence means. So a bridge that becomes critical loses a consent by silence, though the spec voids consents only for two other reasons.
+- **What if only the critical flag changes?** A yes or a no stands. Otherwise the owner is asked again, since the last mail told them the wrong thing about what silence means. So a bridge that becomes critical loses a consent by silence, though the spec voids consents only for two other reasons. One that was refused before is asked about again too, though it needs a yes either way.
 - **May an owner change an answer, or answer late?** Yes, until the movement is over. So a refusal can block a movement that had been cleared.
 - **"At most one request", or "retried until it's accepted"?** If the relay takes a mail and its confirmation is lost, both can't hold. We send the same request again, with the same link and Message-ID.
 
@@ -25,6 +25,7 @@ An owner here is whoever has a link that was mailed to that owner's address, unl
 10. A movement that's over records no answer and sends no request. A cancelled one stays cancelled.
 11. Each line of "The route as it stands" agrees with the load and the answer that the planner is shown for that entry at the same moment.
 12. Opening an owner's page changes nothing, and listing a bridge at its foot doesn't let its link answer for that bridge.
+13. Silence never consents to a request that was made after its bridge was refused in that movement, unless an earlier release made that request.
 
 ## Other rules
 - A bridge is known by its owner and its exact name. If either changes, that's another bridge.
@@ -44,6 +45,8 @@ An owner here is whoever has a link that was mailed to that owner's address, unl
 - A retry with the same `Idempotency-Key`, within a day, gets the first reply and makes no new version, even if the route has changed since. A different request under that key gets 409.
 - If a load gets lighter while its owner hasn't answered, the request stands, with the heavier figure and its deadline.
 - If a no is recorded for a bridge whose latest request named a heavier load than the route now puts on it, or another window than the present one, its owner is asked at once about what's now planned. The refusal blocks until they say yes by the new link. One that an earlier release recorded is asked about when the planner next sends a route, even the same one, or the owner says no again.
+- Any refusal that was recorded makes later requests need a yes, even one from a wrong address, or one that was changed to a yes at once. `was_refused` is true from then on, whatever the answer. Such a request still has a `reply_by`, as a critical bridge's does.
+- A request that an earlier release made keeps what it said about silence, even if it's still queued, so `silence` can go with a true `was_refused`. A lifted refusal that such a release still remembered counts for every request after that.
 - An address is called wrong for one owner, and for the mail that has set out so far. If staff enter it again, or another owner has it too, new requests to it count. The ended links stay ended.
 - After a correction, a bridge on the route is asked about again if its latest request, or the answer that's on file, came through the wrong address. Its yes, silence or deadline is void, and a no still blocks.
 - If a yes from the wrong address lifted a refusal, the refusal is back with its own time, and the bridge is asked about again. If the bridge is off the route, it blocks nothing and nobody is asked until it returns. The refusal doesn't come back while a later yes from another address is on file, unless that address is called wrong too. A yes that has been voided, as by leaving the route, isn't on file.

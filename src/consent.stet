@@ -22,16 +22,23 @@ pub data Consent {
   answered_at: Moment? = none,
   reply_by: Moment? = none,  // None until the relay has accepted that request.
 
-  // The latest refusal is remembered after it's lifted, in case that yes came from a wrong address.
+  // The latest refusal is remembered after it's lifted, since later requests then need a yes, and
+  // in case that yes came from a wrong address.
   refused_at: Moment? = none,
   refused_in: Int? = none,  // The version whose link gave it.
   lifted_in: Int? = none,   // The version whose link lifted it.
+
+  // An earlier release made the request after a refusal, and didn't say that it needs a yes.
+  has_old_terms: Bool = false,
 }
 
 pub Consent is Row { window as "dates" }
 
 // Returns whether the bridge has ever been refused in this movement, even if a yes has lifted that.
 pub fn Consent.was_refused(self) -> Bool { @answer == :no or @lifted_in is not none }
+
+// Returns whether a refusal keeps silence from counting for the bridge's latest request.
+pub fn Consent.needs_yes_after_refusal(self) -> Bool { @was_refused() and not @has_old_terms }
 
 // Returns the bridge's consent once `version` of the route makes the demand `now` of it, for
 // `window`. `before` is the last version's demand, or none if the bridge wasn't on it.
@@ -58,8 +65,8 @@ pub fn Consent.asked_again(self, now: Crossing, window: Window?, version: Int) -
 // Returns the consent without its yes, silence or deadline. A refusal carries over, or a planner
 // could turn it into silence by asking again.
 pub fn Consent.voided(self) -> Consent {
-  if @answer == :no { return Consent { ..self, reply_by: none } }
-  Consent { ..self, answer: :waiting, answered_at: none, reply_by: none }
+  ended = Consent { ..self, reply_by: none, has_old_terms: false }
+  if @answer == :no { ended } else { Consent { ..ended, answer: :waiting, answered_at: none } }
 }
 
 pub fn Consent.needs_asking_again(self, before: Crossing, now: Crossing, window: Window?) -> Bool {
@@ -135,7 +142,8 @@ fn is_among(version: Int?, versions: [Int]) -> Bool { version is some(it) and ve
 pub fn Consent.apply_deadline(edit self, now: Moment, window: Window?) {
   deadline = @reply_by else return
   if window is some(dates) and dates.has_ended(deadline) { return }
-  if @answer == :waiting and not @asked.is_critical and deadline <= now {
+  if @asked.is_critical or @needs_yes_after_refusal() { return }
+  if @answer == :waiting and deadline <= now {
     @answer = :silence
     @answered_at = deadline
   }

@@ -124,5 +124,15 @@ pub Migrations is db.Schema {
       "add_consent_window",
       "alter table consent add column dates jsonb not null default 'null'",
     ),
+
+    // An older build would let silence clear a bridge that was refused, so it mustn't start.
+    db.step(
+      "add_consent_old_terms",
+      """
+        alter table consent add column has_old_terms boolean not null default false;
+        update consent set has_old_terms = true
+        where lifted_in is not null and answer in ('waiting', 'silence')
+        """,
+    ).block_rollback(),
   ]
 }

@@ -5,7 +5,7 @@ import server/scenarios { anonymous }
 import ./sample { critical, day, days, ordinary }
 import ./scene {
   admin, answer, bridges_in, foot_of, mail_to, move_to, names, owners_mail, readdress, reschedule,
-  summary_of, test_keys, with_upgraded_server,
+  reroute, skip, summary_of, test_keys, with_upgraded_server,
 }
 
 with scenarios
@@ -101,5 +101,33 @@ test "a movement that the last release cleared stays so, until it's given a wind
     expect owners_mail() == (0, 0)
     move_to(day(420))
     expect summary_of(admin()) == "expired at 2: Mill yes, Ford yes"
+  })
+}
+
+test "an earlier release's request after a refusal keeps its word on silence, and the next needs a yes" {
+  asked_again: Sql = `
+    update movement set version = 2, status = 'waiting';
+    update request set version = 2, due_at = '2027-03-03 09:00Z';
+    update consent set asked_in = 2;
+    update consent set answer = 'waiting', answered_at = null, reply_by = '2027-03-03 09:00Z',
+      refused_at = answered_at, refused_in = 1, lifted_in = 1
+    where bridge = 'Ford'
+    `
+  with_upgraded_server(Migrations.steps[..16], [old_rows, asked_again], () => {
+    _ = readdress(1, "kent", was_wrong: false)
+    route = [critical(1, "Mill", 10), ordinary(1, "Ford", 10)]
+    _ = reroute(admin(), 1, route)
+    shown = anonymous().get("/replies/old")
+    expect shown.contains("that counts as consent") and not shown.contains("refused before")
+    skip(48h)
+    expect summary_of(admin()) == "cleared at 3: Mill yes, Ford silence"
+    expect admin().get("/movements/1").json_at("route.0.was_refused") == "false"
+    expect admin().get("/movements/1").json_at("route.1.was_refused") == "true"
+
+    _ = reroute(admin(), 1, [])
+    _ = reroute(admin(), 1, route)
+    expect mail_to("kent", 1).contains("- Ford: axle load 10 kg. This bridge was refused before")
+    skip(144h)
+    expect summary_of(admin()) == "waiting at 5: Mill waiting, Ford waiting"
   })
 }

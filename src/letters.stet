@@ -58,6 +58,10 @@ pub fn meaning_of_silence(consent: Consent) -> Str {
     return "You refused this bridge, and that stands until you say yes."
   }
 
+  if consent.needs_yes_after_refusal() {
+    return "This bridge was refused before, so it needs your yes."
+  }
+
   if consent.asked.is_critical { return "This bridge is critical, so it needs your yes." }
   silence_counts
 }

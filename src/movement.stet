@@ -119,6 +119,15 @@ pub fn Movement.apply(edit self, event: Event, now: Moment) {
     }
   }
 
+  // No request that's made now is on an earlier release's terms.
+  claim every key, consent in @consents {
+    if consent.has_old_terms {
+      (old @consents).get(key) is some(earlier)
+        and earlier.has_old_terms
+        and earlier.asked_in == consent.asked_in
+    }
+  }
+
   // A deadline only comes from mailing the request that the bridge is in.
   claim every key, consent in @consents {
     if consent.reply_by is some(deadline) {

@@ -110,6 +110,7 @@ pub spec fn is_held_for_a_yes(movement: Movement, key: Text) -> Bool {
   movement.consents.get(key) is some(consent)
     and is_ever_refused(consent)
     and consent.answer != :silence
+    and not consent.has_old_terms
 }
 
 // A receipt calls an answer recorded only if that very answer is now on file, or if it's a no and a

@@ -73,7 +73,9 @@ spec fn is_owners_no(reply: Reply, consent: Consent) -> Bool {
 }
 
 pub spec fn is_open_to_silence(consent: Consent) -> Bool {
-  consent.answer == :waiting and not consent.asked.is_critical and not is_ever_refused(consent)
+  consent.answer == :waiting
+    and not consent.asked.is_critical
+    and (not is_ever_refused(consent) or consent.has_old_terms)
 }
 
 spec fn is_silent_deadline(event: Event, consent: Consent, window: Window?) -> Bool {
@@ -128,6 +130,7 @@ spec fn is_asked_afresh(consent: Consent, plan: Plan, key: Text) -> Bool {
     and consent.window == plan.window
     and consent.answer is :waiting | :no
     and consent.reply_by is none
+    and not consent.has_old_terms
 }
 
 spec fn is_untouched(
@@ -282,8 +285,8 @@ spec fn once_void(consent: Consent, is_void: Bool) -> Consent {
   if not is_void {
     consent
   } else if consent.answer == :no {
-    Consent { ..consent, reply_by: none }
+    Consent { ..consent, reply_by: none, has_old_terms: false }
   } else {
-    Consent { ..consent, answer: :waiting, answered_at: none, reply_by: none }
+    Consent { ..consent, answer: :waiting, answered_at: none, reply_by: none, has_old_terms: false }
   }
 }

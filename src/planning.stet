@@ -63,6 +63,7 @@ data Step {
   crossing: format.Flat<Crossing>,
   answer: Answer,
   answered_at: Moment?,
+  was_refused: Bool,
   asked_in_version: Int,
   reply_by: Moment?,
 }
@@ -89,6 +90,7 @@ fn show_movement(planner: SignedIn<Text>, edit tx: Tx, id: Int) -> Shown {
       crossing: format.Flat(crossing),
       answer: consent.answer,
       answered_at: consent.answered_at,
+      was_refused: consent.was_refused(),
       asked_in_version: consent.asked_in,
       reply_by: consent.reply_by,
     }
