@@ -84,7 +84,9 @@ pub fn bystander_is_not_asked(
   spec before = movement
   movement.apply(:route_changed(route, window), now)
   prove every key, consent in movement.consents {
-    if consent.asked.owner_id == owner_id { before.consents.get(key) == consent }
+    if consent.asked.owner_id == owner_id and is_on(route, key) {
+      before.consents.get(key) == consent
+    }
   } by {
     own_consent_stands(before, movement, key, consent)
   }
@@ -209,15 +211,22 @@ pub fn wrong_yes_is_always_undone(
   proved require is_sound(movement)
   claim result
 
-  spec refused_at = movement.consents.get(key)?.refused_at
+  spec earlier = movement.consents[key]
   movement.apply(meanwhile, now)
+  prove movement.consents.get(key) is some(consent)
+      and consent.asked.owner_id == wrong.owner_id by {
+    if movement.consents.get(key) is some(consent) { keys_differ(earlier.asked, consent.asked) }
+  }
+
+  prove is_lifted_only_by(movement, key, wrong) by { cases meanwhile }
+  prove movement.consents.get(key)?.refused_at == earlier.refused_at by { cases meanwhile }
   spec is_still_so = is_lifted_only_by(movement, key, wrong)
   movement.apply(:address_corrected(wrong), later)
   proof_only(
     is_still_so
       and movement.consents.get(key) is some(consent)
       and consent.answer == :no
-      and consent.answered_at == refused_at
+      and consent.answered_at == earlier.refused_at
   )
 }
 

@@ -5,11 +5,7 @@ proof fn route_change_is_sound(before: Movement, after: Movement, is_revival: Bo
   require is_sound(before), after.plan.version == before.plan.version + 1
   require is_revival or (not is_saved_as_over(before.plan) and keeps_untouched(before, after))
   require asks_about_touched(before, after, is_revival)
-  require every key, consent in after.consents {
-    is_on(after.plan.route.value, key)
-      or (consent.answer == :no and before.consents.get(key) == consent)
-  }
-
+  require leaves_only_refusals(before.consents, after)
   claim is_sound(after)
 }
 
@@ -28,7 +24,7 @@ proof fn answers_are_sound(before: Movement, after: Movement) {
           and (consent.answer is :yes | :no
             or earlier.answer is :waiting | :silence
             or is_saved_as_over(after.plan))
-          and (consent.answer == earlier.answer or earlier.answer != :no or is_on_route)))
+          and (is_on_route or (is_ever_refused(consent) and consent.answer != :yes))))
   }
 
   claim is_sound(after)
@@ -40,7 +36,7 @@ proof fn own_consent_stands(before: Movement, after: Movement, key: Text, consen
   require keeps_untouched(before, after)
   require after.plan.window == before.plan.window
     or are_dates_known(before, after.plan.window.value, consent.asked.owner_id)
-  require is_on(after.plan.route.value, key) or before.consents.get(key) == consent
+  require is_on(after.plan.route.value, key)
   claim if has_same_entries(
     before.plan.route.value, after.plan.route.value, consent.asked.owner_id,
   ) {
@@ -48,7 +44,7 @@ proof fn own_consent_stands(before: Movement, after: Movement, key: Text, consen
   }
 
   (was, now) = (before.plan.route.value, after.plan.route.value)
-  if not has_same_entries(was, now, consent.asked.owner_id) or not is_on(now, key) { return }
+  if not has_same_entries(was, now, consent.asked.owner_id) { return }
   prove every crossing in was {
     if key_of(crossing) == key {
       any other in now { key_of(other) == key and identical(other, crossing) }
@@ -64,4 +60,13 @@ proof fn own_consent_stands(before: Movement, after: Movement, key: Text, consen
   } by {
     keys_differ(crossing, consent.asked)
   }
+
+  prove is_on(was, key)
+  prove before.consents.get(key) is some(earlier)
+      and earlier.asked.owner_id == consent.asked.owner_id by {
+    if before.consents.get(key) is some(earlier) { keys_differ(earlier.asked, consent.asked) }
+  }
+
+  prove before.consents.get(key) is some(earlier)
+    and is_untouched(earlier, was, now, after.plan.window.value, key)
 }

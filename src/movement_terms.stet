@@ -41,6 +41,7 @@ pub spec fn is_sound(movement: Movement) -> Bool {
       and (lies_within(movement.plan.window.value, consent.window.value) or not is_on(route, key))
       and (consent.answer is :yes | :no
         or is_saved_as_over(movement.plan)
+        or not is_on(route, key)
         or consent.asked.is_critical == is_critical_on(route, key))
   }
 }
