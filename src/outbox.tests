@@ -1,8 +1,8 @@
 import keys
-import server/scenarios { Behavior, becomes_true, set_peer_behavior, wait }
+import server/scenarios { Behavior, becomes_true, set_peer, set_peer_behavior, wait }
 import ./route { Crossing }
 import ./sample { ordinary }
-import ./scene { add_planner, mails_to, plan, register_owner, skip, test_keys, with_server }
+import ./scene { add_planner, cancel, mails_to, plan, register_owner, skip, test_keys, with_server }
 
 with scenarios
 with Keys, keys.KeyChecks = test_keys()
@@ -47,5 +47,45 @@ test "however the relay refuses an address, other mail goes at once, and that ma
     set_peer_behavior("smtp", Behavior { path: "gone@example.com" })
     skip(10m)
     expect becomes_true(1m, () => mails_to("gone").size == 50)
+  })
+}
+
+fn refuse_gone(code: Int) {
+  set_peer_behavior("smtp", Behavior { response: :status(code), path: "gone@example.com" })
+}
+
+test "a request or a notice goes at once from the middle of 400 that the relay refuses" {
+  set_time_limit(5m)
+  with_server(() => {
+    (ann, gone, kent) = (add_planner("ann"), register_owner("gone"), register_owner("kent"))
+    refuse_gone(550)
+    for id in 1..=401 {
+      _ = plan(ann, [ordinary(if id == 201 { kent } else { gone }, "Mill", 10)])
+    }
+
+    expect becomes_true(10s, () => mails_to("kent").size == 1)
+    for id in 1..=401 { _ = cancel(ann, id) }
+    expect becomes_true(10s, () => mails_to("kent").size == 2)
+  })
+}
+
+test "after an outage, 400 refused requests hold up no other, and all go once they're accepted" {
+  set_time_limit(5m)
+  with_server(() => {
+    (ann, gone, kent) = (add_planner("ann"), register_owner("gone"), register_owner("kent"))
+    set_peer("smtp", :down)
+    for id in 1..=401 {
+      _ = plan(ann, [ordinary(if id == 201 { kent } else { gone }, "Mill", 10)])
+    }
+
+    wait(5s)
+    set_peer("smtp", :ok)
+    refuse_gone(550)
+    expect becomes_true(10s, () => mails_to("kent").size == 1)
+
+    wait(10s)
+    set_peer_behavior("smtp", Behavior { path: "gone@example.com" })
+    skip(5m)
+    expect becomes_true(1m, () => mails_to("gone").size == 400)
   })
 }
