@@ -1,5 +1,7 @@
 import keys
-import server/scenarios { Behavior, becomes_true, set_peer, set_peer_behavior, wait }
+import server/scenarios {
+  Behavior, Checkpoint, TestClient, becomes_true, set_peer, set_peer_behavior, wait,
+}
 import ./route { Crossing }
 import ./sample { ordinary }
 import ./scene { add_planner, cancel, mails_to, plan, register_owner, skip, test_keys, with_server }
@@ -87,5 +89,58 @@ test "after an outage, 400 refused requests hold up no other, and all go once th
     set_peer_behavior("smtp", Behavior { path: "gone@example.com" })
     skip(5m)
     expect becomes_true(1m, () => mails_to("gone").size == 400)
+  })
+}
+
+type Kind = request | notice | report
+type Backlog = Int where 0 <= it <= 30
+
+table Refusal  | code: Int {
+  busy_mailbox | 450
+  full_mailbox | 452
+  unknown_user | 550
+  too_large    | 552
+  bad_name     | 553
+  policy       | 554
+}
+
+// A report goes to the planner, and the rest to the owner.
+fn queue_mail(kind: Kind, planner: TestClient, owner_id: Int) {
+  route: List<Crossing> = if kind == :report { [] } else { [ordinary(owner_id, "Mill", 10)] }
+  id = plan(planner, route).int_at("id")
+  if kind == :notice { _ = cancel(planner, id) }
+}
+
+fn tries_at_gone() -> Int { Checkpoint {}.outgoing_calls("RCPT gone@example.com").size }
+
+test "wherever a mail is among refused ones, it goes at once, and they wait five minutes" (
+  kind: Kind,
+  refusal: Refusal,
+  ahead: Backlog,
+  behind: Backlog,
+) {
+  set_time_limit(5m)
+  with_server(() => {
+    (gone, kent) = (register_owner("gone"), register_owner("kent"))
+    (ann, unlucky) = (add_planner("ann"), add_planner("gone"))
+    sender = if kind == :report { unlucky } else { ann }
+    refuse_gone(refusal.code)
+    for _ in 0..=ahead { queue_mail(kind, sender, gone) }
+    queue_mail(kind, ann, kent)
+    for _ in 0..behind { queue_mail(kind, sender, gone) }
+    (to, subject) = match kind {
+      :request => ("kent", "Consent requested")
+      :notice => ("kent", "Cancelled")
+      :report => ("ann", "Cleared")
+    }
+
+    wait(2s)
+    expect mails_to(to).any(mail => mail.header("subject").starts_with(subject))
+
+    tries = tries_at_gone()
+    skip(290s)
+    expect tries_at_gone() == tries
+    skip(10s)
+    expect tries_at_gone() == tries + ahead + 1 + behind
   })
 }
