@@ -9,6 +9,7 @@
 - **What if only the critical flag changes?** A yes or a no stands. Otherwise the owner is asked again, since the last mail told them the wrong thing about what silence means. So a bridge that becomes critical loses a consent by silence, though the spec voids consents only for two other reasons. One that was refused before is asked about again too, though it needs a yes either way.
 - **May an owner change an answer, or answer late?** Yes, until the movement is over. So a refusal can block a movement that had been cleared.
 - **"At most one request", or "retried until it's accepted"?** If the relay takes a mail and its confirmation is lost, both can't hold. We send the same request again, with the same link and Message-ID.
+- **Is a slow refusal a fault of the whole relay?** We take it as one, like a hang. A queue makes eight tries at a time, so a relay that took a second over each of 200 refusals kept that planner's next request waiting for 32 s.
 
 ## Rules that must always hold
 An owner here is whoever has a link that was mailed to that owner's address, unless staff have since called that address wrong. A movement is over if it has expired or been cancelled.
@@ -26,6 +27,7 @@ An owner here is whoever has a link that was mailed to that owner's address, unl
 11. Each line of "The route as it stands" agrees with the load and the answer that the planner is shown for that entry at the same moment.
 12. Opening an owner's page changes nothing, and listing a bridge at its foot doesn't let its link answer for that bridge.
 13. Silence never consents to a request that was made after its bridge was refused in that movement, unless an earlier release made that request.
+14. Mail to an address that the relay refuses holds up no mail to anyone else, wherever it is in the queue. It only takes its turn at the relay, as accepted mail does.
 
 ## Other rules
 - A bridge is known by its owner and its exact name. If either changes, that's another bridge.
@@ -56,7 +58,7 @@ An owner here is whoever has a link that was mailed to that owner's address, unl
 - To ask again, the service makes the movement's next version, with the same route and one request for all the bridges concerned. Other consents and deadlines stand. With nothing to ask, it makes no version.
 - An answer counts only while its bridge is on the route. A yes has to come by the link of the bridge's latest request, and a no by any of that owner's links for the movement. The owner is told of each answer that wasn't recorded.
 - A new reply period applies to versions that are made after it's set. A request that's already queued keeps its own.
-- A mail is retried until the relay accepts it. If the relay refuses its address, that's every five minutes, and holds up no mail to anyone else.
+- A mail is retried until the relay accepts it. If the relay refuses or defers it, that's every five minutes, and each such try is logged.
 - A request that hasn't gone yet leaves out bridges that later versions took from it, and isn't sent if none are left.
 - A planner is mailed when a version is cleared or blocked, and when the movement goes back to waiting. A report that has become untrue before it's sent is dropped, as it is if the movement is over, and an account with no address gets none.
 - Staff see only their own movements, though they can make a token for any account. `ADMIN_TOKEN` keeps working if the first account is given a token.

@@ -46,11 +46,19 @@ pub fn Outbox.send(self, key: Str, to: Str, letter: Letter) {
     text: letter.text,
   })
 
-  // Even a mail that's refused for good is kept, since staff can correct its address. It waits as a
-  // deferred one does, so that its tries don't crowd out other mail.
-  if verdict is :give_up(reason, _) {
-    return jobs.require_sent(:retry(error.with_retry_after(reason, 5m)))
-  }
+  match verdict {
+    // Even a mail that's refused for good is kept, since staff can correct its address.
+    :give_up(reason, _) => fail put_off(key, reason)
 
-  jobs.require_sent(verdict)
+    // The relay has deferred or refused it. A broken connection asks for no wait.
+    :retry(reason) if reason.wait() > 0s => fail put_off(key, reason)
+    else => jobs.require_sent(verdict)
+  }
+}
+
+// A queue slows down for everyone while its tries fail, so one mail's refusal mustn't count as a
+// failure. The queue doesn't log it then.
+fn put_off(key: Str, reason: error.Error) -> error.Error {
+  Log.line("mail: {key} will be tried again in five minutes: {reason}")
+  jobs.again_in(5m)
 }

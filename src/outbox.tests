@@ -9,10 +9,14 @@ import ./scene { add_planner, cancel, mails_to, plan, register_owner, skip, test
 with scenarios
 with Keys, keys.KeyChecks = test_keys()
 
+fn refuse_gone(code: Int) {
+  set_peer_behavior("smtp", Behavior { response: :status(code), path: "gone@example.com" })
+}
+
 test "requests to an address that the relay refuses don't hold up another owner's" {
   with_server(() => {
     (ann, gone, kent) = (add_planner("ann"), register_owner("gone"), register_owner("kent"))
-    set_peer_behavior("smtp", Behavior { response: :status(550), path: "gone@example.com" })
+    refuse_gone(550)
     for _ in 0..100 { _ = plan(ann, [ordinary(gone, "Mill", 10)]) }
     for number in 1..=6 {
       if number == 4 { skip(6m) } else { wait(10s) }  // After the skip, they're all due again.
@@ -34,7 +38,7 @@ test "however the relay refuses an address, other mail goes at once, and that ma
       [ordinary(register_owner("gone"), "Mill", 10)]
     }
 
-    set_peer_behavior("smtp", Behavior { response: :status(refusal), path: "gone@example.com" })
+    refuse_gone(refusal)
     for _ in 0..50 { _ = plan(sender, route) }
     for number in 1..=4 {
       wait(5s)
@@ -50,10 +54,6 @@ test "however the relay refuses an address, other mail goes at once, and that ma
     skip(10m)
     expect becomes_true(1m, () => mails_to("gone").size == 50)
   })
-}
-
-fn refuse_gone(code: Int) {
-  set_peer_behavior("smtp", Behavior { response: :status(code), path: "gone@example.com" })
 }
 
 test "a request or a notice goes at once from the middle of 400 that the relay refuses" {
@@ -137,6 +137,7 @@ test "wherever a mail is among refused ones, it goes at once, and they wait five
     wait(2s)
     expect mails_to(to).any(mail => mail.header("subject").starts_with(subject))
 
+    expect Checkpoint {}.was_logged("{refusal.code} at recipients")
     tries = tries_at_gone()
     skip(290s)
     expect tries_at_gone() == tries
