@@ -133,6 +133,20 @@ test "a refusal that the wrong address lifted blocks again, though its bridge le
   })
 }
 
+test "the right address is told that a refusal is on file, and not that it refused" {
+  with_server(() => {
+    (ann, kent) = (add_planner("ann"), register_owner("typo"))
+    _ = plan(ann, [ordinary(kent, "Mill", 12_000)], window: days(30, 40))
+    _ = answer(link_in(mail_to("typo", 1)), "Mill=no")
+    correct(kent)
+    request = mail_to("kent", 1)
+    for words in [copy request.body, anonymous().get(link_in(request)).body] {
+      expect words.contains("A refusal of this bridge is on file, and stands until you say yes.")
+      expect not words.contains("You refused")
+    }
+  })
+}
+
 test "a correction reaches every planner's movements, and only those with something to ask" {
   with_server(() => {
     (ann, bob) = (add_planner("ann"), add_planner("bob"))

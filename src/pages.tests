@@ -140,6 +140,24 @@ test "each owner's list has only its own entries, with no gaps for the others'" 
   })
 }
 
+test "the foot says that it has only the owner's bridges, whether or not the route has others" {
+  with_server(() => {
+    ann = ann_with_owners()
+    _ = plan(ann, [ordinary(1, "Mill", 12_000)], window: days(30, 40))
+    link = link_in(mail_to("kent", 1))
+    ending = "\n<p>Only your own bridges are listed.</p>\n</section>"
+    expect anonymous()
+      .get(link).body
+      .contains("Mill: 12,000 kg, awaiting an answer</li></ol>{ending}")
+
+    _ = reroute(ann, 1, [arch])
+    shown = anonymous().get(link).body
+    expect shown.contains("<p>No bridges to show.</p>{ending}")
+    _ = reroute(ann, 1, [])
+    expect anonymous().get(link).body == shown
+  })
+}
+
 // Returns the list that the owner's page should have, going by what the planner is shown.
 fn planners_lines(planner: TestClient, owner_id: Int) -> List<Text> {
   shown = planner.get("/movements/1")
