@@ -49,6 +49,12 @@ fn History.expect_fair(self, shown: Str) {
   }
 
   if owners_word?.choice == :no { expect shown == "no" }
+
+  // The owner is told of any refusal that stands, and never of an answer as theirs that wasn't.
+  page = anonymous().get(latest.link)
+  if page.contains("You refused") { expect owners_word?.choice == :no }
+  if page.contains("You have consented") { expect owners_word?.choice == :yes }
+  expect page.contains("stands until you say yes") == (shown == "no")
 }
 
 test "no mailbox that was called wrong has a say, and no other loses its own" (steps: Steps) {

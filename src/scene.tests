@@ -152,7 +152,8 @@ pub fn bridges_in(mail: OutgoingCall) -> List<Text> {
 pub fn names(body: Str, window: Window) -> Bool { body.contains("Dates: {letters.dates(window)}") }
 
 // Returns the lines of text under the page's last heading, or none if it has no such section. Those
-// of its list begin with their numbers, as in "1. Mill: 12,000 kg, consented".
+// of its list begin with their numbers, as in "1. Mill: 12,000 kg, consented". Every foot has to
+// end by saying that it isn't the whole route, and that line is left out.
 pub fn foot_of(link: Str) -> List<Text>? {
   shown = anonymous().get(link)
   expect shown.status() == 200
@@ -170,6 +171,7 @@ pub fn foot_of(link: Str) -> List<Text>? {
     }
   }
 
+  expect lines.pop() == "Only your own bridges are listed."
   lines
 }
 
