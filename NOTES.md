@@ -1,7 +1,6 @@
 # Notes
 
 ## Open questions about the spec
-- **Should "The route as it stands" list other owners' bridges?** Its ticket says "the present route's entries", but rule 7 keeps those off an owner's page, and the ticket doesn't lift it. So it lists just that owner's entries, numbered from 1 with no gaps, and says "No bridges to show." if the route has only other owners'. Nothing on the page says that it may be only part of the route.
 - **Whose figure is the axle load?** We take it as the load that this movement puts on the bridge, since a route change can make it heavier. The planner enters it, with the bridge's owner and its critical flag, and nothing checks them against a register of bridges.
 - **Heavier than what?** Than the load that the owner was asked about. So a yes for 10 t stands if the load drops to 8 t and then rises to 9 t.
 - **How long is the reply deadline?** Five calendar days, unless the operator sets another period. It starts when the mail relay accepts the request.
@@ -35,7 +34,7 @@ An owner here is whoever has a link that was mailed to that owner's address, unl
 - A route with no bridges is cleared at once.
 - Times are kept to the microsecond, and an offset may also be written as `+01` or `+0100`. In a route change, a null `window` is the same as none.
 - A request's mail and the top of its page show its own version's window. The foot of the page, a report or a notice shows the present one. Where there's no window, they say nothing of dates.
-- Unless the movement is over, an owner's page ends with "The route as it stands", even if its request has no bridges left. That has a line for each of the owner's entries on the present route, in order and at the entry's own load, whichever request asked about it.
+- Unless the movement is over, an owner's page ends with "The route as it stands", even if its request has no bridges left. That has a line for each of the owner's entries on the present route, in order and at the entry's own load, whichever request asked about it. They're numbered from 1 with no gaps, and with none it says "No bridges to show."
 - A deadline that passed before expiry counts, even if the service was down until after it. One at or after `ends_at` doesn't, and none is applied once the movement is cancelled.
 - Cancelling an expired movement makes it `cancelled`, so it can't be revived.
 - On a cancelled movement, a route that could never be valid gets 400, as does an unknown owner. Any other gets 409, even if its window has ended.

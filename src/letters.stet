@@ -55,7 +55,7 @@ pub fn meaning_of_silence(consent: Consent) -> Str {
   claim if consent.answer == :waiting { (result == silence_counts) == is_open_to_silence(consent) }
 
   if consent.answer == :no {
-    return "You refused this bridge, and that stands until you say yes."
+    return "A refusal of this bridge is on file, and stands until you say yes."
   }
 
   if consent.needs_yes_after_refusal() {

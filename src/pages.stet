@@ -88,6 +88,7 @@ fn present_route(asking: Asking) -> Html {
     <h2>The route as it stands</h2>
     {planned_dates(asking.present_window)}
     {entries}
+    <p>Only your own bridges are listed.</p>
     </section>
     """
 }

@@ -26,7 +26,7 @@ test "owners clear a movement by their links, and a refusal blocks it" {
 
     expect answer(kents, "Mill+Lane=no").contains("Mill Lane: refusal recorded")
     expect status_of(ann) == "blocked"
-    expect anonymous().get(kents).contains("You refused this bridge")
+    expect anonymous().get(kents).contains("A refusal of this bridge is on file")
   })
 }
 

@@ -145,7 +145,7 @@ def every_bridge_is_asked_about_again(owner):
     assert [step["answer"] for step in api("GET", "/movements/1")["route"]] == ["no"] * BRIDGES
     assert is_dead(heavier) and is_dead(lighter)
     corrected = next_link("a request to the right address", known | {heavier, lighter})
-    assert send(1, "GET", corrected).count("You refused this bridge") == BRIDGES
+    assert send(1, "GET", corrected).count("A refusal of this bridge is on file") == BRIDGES
 
 
 def add_movement(crossings):
