@@ -4,8 +4,8 @@ import server/db { Schema }
 import server/scenarios { anonymous }
 import ./sample { critical, day, days, ordinary }
 import ./scene {
-  admin, answer, bridges_in, foot_of, mail_to, move_to, names, owners_mail, readdress, reschedule,
-  reroute, skip, summary_of, test_keys, with_upgraded_server,
+  admin, answer, bridges_in, cancel, foot_of, mail_to, move_to, names, owners_mail, readdress,
+  reschedule, reroute, skip, summary_of, test_keys, with_upgraded_server,
 }
 
 with scenarios
@@ -129,5 +129,28 @@ test "an earlier release's request after a refusal keeps its word on silence, an
     expect mail_to("kent", 1).contains("- Ford: axle load 10 kg. This bridge was refused before")
     skip(144h)
     expect summary_of(admin()) == "waiting at 5: Mill waiting, Ford waiting"
+  })
+}
+
+test "an earlier release's window that ends after 9999 can be read, mailed, changed and cancelled" {
+  too_late: Sql = `
+    update movement
+    set dates = '{"starts_at":"9999-12-30T00:00:00.000Z","ends_at":"+010000-01-01T22:59:59.000Z"}';
+    update request set dates = (select dates from movement);
+    update consent set dates = (select dates from movement)
+    `
+  with_upgraded_server(Migrations.steps[..16], [old_rows, too_late], () => {
+    _ = readdress(1, "kent", was_wrong: false)
+    expect admin().get("/movements/1").text_at("window.ends_at") == "+010000-01-01T22:59:59.000Z"
+    expect admin().get("/movements").int_at("items.size") == 1
+    expect reroute(admin(), 1, [ordinary(1, "Weir", 10)]).status() == 200
+    dates = "Dates: Thu, 30 Dec 9999 00:00:00 UTC to Sat, 01 Jan 10000 22:59:59 UTC"
+    expect mail_to("kent", 1).contains(dates) and anonymous().get("/replies/old").contains(dates)
+
+    if each(false, true) {
+      expect reschedule(admin(), 1, [], days(10, 20)).status() == 200
+    }
+
+    expect cancel(admin()).text_at("status") == "cancelled"
   })
 }

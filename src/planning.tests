@@ -3,7 +3,10 @@ import keys
 import tasks
 import server/scenarios { kill, start }
 import ./sample { critical, days, ordinary }
-import ./scene { add_planner, admin, cancel, plan, register_owner, reroute, test_keys, with_server }
+import ./scene {
+  add_planner, admin, cancel, mail_to, plan, register_owner, reroute, test_keys, with_server,
+}
+import ./window { Window }
 
 with scenarios
 with Keys, keys.KeyChecks = test_keys()
@@ -121,5 +124,22 @@ test "a window is shown in UTC, and stays when a route is sent without one" {
     expect reroute(ann, 1, []).status() == 200
     expect ann.get("/movements/1").json_at("window") == shown
     expect ann.get("/movements").json_at("items.0.window") == shown
+  })
+}
+
+test "a window has to end by the year 9999 in UTC, and one that just does is mailed as it is" {
+  with_server(() => {
+    (ann, kent) = (add_planner("ann"), register_owner("kent"))
+    _ = plan(ann, [])
+    before = ann.get("/movements").body
+    too_late = `{"starts_at":"9999-12-30T00:00:00Z","ends_at":"9999-12-31T23:59:59-23:00"}`
+    expect ann.post("/movements", with_window(too_late)).status() == 400
+    expect ann.put("/movements/1/route", "\{\"route\":[],\"window\":{too_late}}").status() == 400
+    expect ann.get("/movements").body == before
+
+    last = `{"starts_at":"9999-12-30T00:00:00Z","ends_at":"9999-12-31T23:59:59Z"}`
+    expect plan(ann, [ordinary(kent, "Mill", 10)], window: json.decode<Window>(last)).status()
+      == 201
+    expect mail_to("kent", 1).contains("to Fri, 31 Dec 9999 23:59:59 UTC")
   })
 }
