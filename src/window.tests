@@ -1,6 +1,8 @@
 // What a change of dates voids, and whom it asks.
+import json
 import keys
 import server/scenarios { anonymous }
+import ./letters
 import ./sample { arch, day, days, ford, mill, weir }
 import ./scene {
   ann_with_owners, answer, bridges_in, link_in, mail_to, names, owners_mail, plan, reschedule, skip,
@@ -115,4 +117,42 @@ test "an owner who refuses dates that have since changed is asked about the pres
     expect summary_of(ann) == "blocked at 3: Arch no, Ford waiting"
     expect owners_mail() == (1, 2)
   })
+}
+
+type Hour = Int where 0 <= it <= 23
+type Offset = Int where -23 <= it <= 23
+
+test "a window is accepted just if it ends by 9999 in UTC, and is then mailed with that end" (
+  hour: Hour,
+  offset: Offset,
+) {
+  zone = "{if offset < 0 { "-" } else { "+" }}{offset.abs().zero_pad(2)}:00"
+  window = json.object()
+    .text("starts_at", "9999-12-20T00:00:00Z")
+    .text("ends_at", "9999-12-31T{hour.zero_pad(2)}:00:00{zone}")
+  body = json.object()
+    .text("description", "A boiler")
+    .put("route", [mill])
+    .object("window", window)
+    .finish()
+  with_server(() => {
+    status = ann_with_owners().post("/movements", body).status()
+    in_utc = hour - offset
+    expect status == if in_utc < 24 { 201 } else { 400 }
+    if status == 400 { return }
+    date = if in_utc < 0 { "Thu, 30" } else { "Fri, 31" }
+    expect mail_to("kent", 1)
+      .contains("to {date} Dec 9999 {in_utc.floor_mod(24).zero_pad(2)}:00:00 UTC")
+  })
+}
+
+type Year = Int where 9_990 <= it <= 19_000
+
+test "any saved window is written with its own year" (year: Year) {
+  text = if year > 9_999 { "+{year.zero_pad(6)}" } else { "{year}" }
+  window = json.decode<Window>(
+    "\{\"starts_at\":\"{text}-12-01T00:00:00Z\",\"ends_at\":\"{text}-12-31T23:59:59.9999Z\"}"
+  )
+  expect letters.dates(window).contains(" 01 Dec {year} 00:00:00 UTC to ")
+  expect letters.dates(window).ends_with(" 31 Dec {year} 23:59:59 UTC")
 }
