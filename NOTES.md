@@ -33,6 +33,7 @@ An owner here is whoever has a link that was mailed to that owner's address, unl
 - A route may cross a bridge more than once. Its owner is asked once, about the heaviest load, and it's critical if any entry says so.
 - A route with no bridges is cleared at once.
 - Times are kept to the microsecond, and an offset may also be written as `+01` or `+0100`. In a route change, a null `window` is the same as none.
+- A window that an earlier release saved may end after the year 9999. It's shown with its real year, and stays when a route is sent without a window, but sending it again gets 400.
 - A request's mail and the top of its page show its own version's window. The foot of the page, a report or a notice shows the present one. Where there's no window, they say nothing of dates.
 - Unless the movement is over, an owner's page ends with "The route as it stands", even if its request has no bridges left. That has a line for each of the owner's entries on the present route, in order and at the entry's own load, whichever request asked about it. They're numbered from 1 with no gaps, and with none it says "No bridges to show."
 - A deadline that passed before expiry counts, even if the service was down until after it. One at or after `ends_at` doesn't, and none is applied once the movement is cancelled.

@@ -128,7 +128,16 @@ fn heading(description: Str, window: Window?) -> Text {
 
 pub fn dates(window: Window) -> Text { "{in_utc(window.starts_at)} to {in_utc(window.ends_at)}" }
 
-fn in_utc(moment: Moment) -> Text { time.format_http(moment).replace("GMT", "UTC") }
+// The calendar repeats after this long, even in its days of the week.
+const four_centuries: Duration = 24h * 146_097
+
+// `format_http` stops at the year 9999, and an earlier release's window may end after that.
+fn in_utc(moment: Moment) -> Text {
+  cycles = max((moment.ms() - time.max_millis).ceil_div(four_centuries.ms()), 0)
+  alike = moment - four_centuries * cycles
+  year = time.date(alike).year
+  time.format_http(alike).replace(" {year} ", " {year + 400 * cycles} ").replace("GMT", "UTC")
+}
 
 fn in_words(period: Duration) -> Text {
   seconds = period.seconds()

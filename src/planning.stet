@@ -13,7 +13,7 @@ import ./fields { Description }
 import ./movement { Status }
 import ./route { Crossing, Route, key_of }
 import ./store
-import ./window { SavedWindow, Window }
+import ./window { NewWindow, SavedWindow, Window }
 
 pub fn add_routes(edit router: http.Router<Text>) {
   router.read("GET /movements", list_movements)
@@ -106,8 +106,8 @@ fn show_movement(planner: SignedIn<Text>, edit tx: Tx, id: Int) -> Shown {
   }
 }
 
-data NewMovement is Json { description: Description, route: Route, window: Window }
-data NewRoute is Json { route: Route, window: Window? = none }
+data NewMovement is Json { description: Description, route: Route, window: NewWindow }
+data NewRoute is Json { route: Route, window: NewWindow? = none }
 data Saved is Json { id: Int, version: Int, status: Status }
 
 fn add_movement(planner: SignedIn<Text>, edit tx: Tx, new: NewMovement) -> Created<Saved> {

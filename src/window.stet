@@ -1,9 +1,14 @@
 // The dates of a movement.
 import json { Json }
+import time
 
 pub data Window is Json { starts_at: Moment, ends_at: Moment }
   where starts_at < ends_at and ends_at - starts_at <= 24h * 31,
     "must end after it starts, and at most 31 days after"
+
+// What a planner may send. An earlier release saved some that end later, and those still load.
+pub type NewWindow = Window
+  where it.ends_at.ms() <= time.max_millis, "must end by the year 9999 in UTC"
 
 pub fn Window.has_ended(self, now: Moment) -> Bool { @ends_at <= now }
 
