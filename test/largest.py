@@ -171,6 +171,29 @@ def every_bridge_is_postponed_and_revived(owner):
     assert send(1, "GET", revived).count("<fieldset>") == BRIDGES
 
 
+def every_bridge_is_refused_and_comes_back(owner):
+    known = set(links())
+    longest = route(lambda _: owner, 10_000, False)
+    path = add_movement(longest)
+    first = next_link("a request to refuse", known)
+    for choice in ["no", "yes"]:
+        answer(1, first, {name: choice for name in NAMES})
+    for crossings in [[], longest]:
+        api("PUT", f"{path}/route", {"route": crossings})
+    second = next_link("a request after the refusals", known | {first})
+    time.sleep(4)  # The reply period passes.
+    assert send(1, "GET", second).count("This bridge was refused before") == BRIDGES
+    steps = api("GET", path)["route"]
+    assert [(step["answer"], step["was_refused"]) for step in steps] == [("waiting", True)] * BRIDGES
+
+    api("PUT", f"{path}/route", {"route": []})
+    details = {"name": "Essex", "kind": "county", "email": "essex@example.com", "old_email_was_wrong": True}
+    api("PUT", f"/owners/{owner}", details)
+    assert api("GET", path)["status"] == "cleared"
+    assert api("PUT", f"{path}/route", {"route": longest})["status"] == "blocked"
+    assert [step["answer"] for step in api("GET", path)["route"]] == ["no"] * BRIDGES
+
+
 def notices():
     return sum(log_of(port).read_text(errors="replace").count("You needn't reply") for port in PORTS)
 
@@ -193,6 +216,7 @@ def main():
         every_bridge_has_a_silent_owner(owners[1:])
         every_bridge_is_asked_about_again(owners[1])
         every_bridge_is_postponed_and_revived(owners[0])
+        every_bridge_is_refused_and_comes_back(owners[2])
         every_owner_hears_of_a_cancellation(owners[1:])
     finally:
         for server in servers:
