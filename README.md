@@ -1,6 +1,6 @@
 # Bridge Owner Consents
 
-An HTTP service on Postgres that gets the consent of the counties and railways whose bridges an abnormal load will cross. A planner enters a route and its dates, and each owner is mailed one request with a link to answer by. Silence counts as consent, except for critical bridges. A route change asks again only about the bridges that it affects. An owner who refuses a load that has since got lighter, or dates that have since changed, is asked about the present ones. The planner is mailed when the movement is cleared or blocked. It expires when its dates have passed, and can be postponed, revived or cancelled.
+An HTTP service on Postgres that gets the consent of the counties and railways whose bridges an abnormal load will cross. A planner enters a route and its dates, and each owner is mailed one request with a link to answer by. Silence counts as consent, except for critical bridges and those that have been refused in that movement. A route change asks again only about the bridges that it affects. An owner who refuses a load that has since got lighter, or dates that have since changed, is asked about the present ones. The planner is mailed when the movement is cleared or blocked. It expires when its dates have passed, and can be postponed, revived or cancelled.
 
 NOTES.md has the rules, and the choices made where SPEC.md is silent.
 
@@ -12,7 +12,7 @@ This starts it on a development database, and prints mail to the log instead of 
     export ADMIN_TOKEN=choose-a-long-secret SMTP=log MAIL_FROM=consents@example.com PUBLIC_URL=http://127.0.0.1:8080
     kit/bin/with-database tmp/main
 
-In production, build it with `stet release`, and set DATABASE_URL. Several copies can share a database. When you upgrade from a release without dates, stop all of its copies first, since they would ignore them. That release won't start on the database afterwards.
+In production, build it with `stet release`, and set DATABASE_URL. Several copies can share a database. When you upgrade from a release without `was_refused`, stop all of its copies first, since they would let silence clear a bridge that was refused. That release won't start on the database afterwards.
 
 | Setting | |
 |-|-|
@@ -40,7 +40,7 @@ A planner enters a movement, and follows it:
       {"owner_id": 1, "bridge": "Mill Lane", "axle_load_kg": 12000, "is_critical": true}]}'
     curl 127.0.0.1:8080/movements/1 -H "$ann"
 
-Open the link in the log to answer as Kent. The movement's `status` is `waiting`, `cleared`, `blocked`, `expired` or `cancelled`. Each bridge's `answer` is `waiting`, `yes`, `silence` or `no`, and its `reply_by` is null until the relay has accepted its request.
+Open the link in the log to answer as Kent. The movement's `status` is `waiting`, `cleared`, `blocked`, `expired` or `cancelled`. Each bridge's `answer` is `waiting`, `yes`, `silence` or `no`, and its `reply_by` is null until the relay has accepted its request. `was_refused` says whether it has ever been refused in this movement.
 
 | Route | Who | |
 |-|-|-|
@@ -57,13 +57,17 @@ Open the link in the log to answer as Kent. The movement's `status` is `waiting`
 
 Send an `Idempotency-Key` header with a movement or a route, so that a retry isn't taken for a new one.
 
+### Refusals
+
+A refusal blocks the movement while its bridge is on the route, until the owner says yes. That yes stands as any other does. But every later request about that bridge in that movement needs a yes too, whatever the load or the dates, and even after leaving the route, a correction or a revival. Its mail and page say so, and the bridge stays `waiting` past its `reply_by`. A request from before this rule keeps what it said about silence, and a refusal that had been forgotten by then stays so.
+
 ### The route as it stands
 
-An owner's page is about its own request, with that request's dates and loads. Its foot shows what's planned today: the present window, and a numbered line for each of that owner's entries on the route, as in "Mill: 12,000 kg, consented". All of an owner's links for a movement have the same foot. It's only for reading, never lists another owner's bridges, and is left out while the movement is expired or cancelled.
+An owner's page is about its own request, with that request's dates and loads. Its foot shows what's planned today: the present window, and a numbered line for each of that owner's entries on the route, as in "Mill: 12,000 kg, consented". All of an owner's links for a movement have the same foot. It's only for reading, ends "Only your own bridges are listed.", and is left out while the movement is expired or cancelled.
 
 ### Dates
 
-A `window` has `starts_at` and `ends_at`, as RFC 3339 times with offsets. It may have begun, but has to end in the future, after it starts, and at most 31 days after. Times are shown in UTC.
+A `window` has `starts_at` and `ends_at`, as RFC 3339 times with offsets. It may have begun, but has to end in the future, after it starts, at most 31 days after, and by the year 9999 in UTC. Times are shown in UTC.
 
 - **Changing them.** A consent covers the window that its request named. New dates within that ask nobody. If any of them lie outside, the bridge's yes, silence or deadline is void, and its owner is asked again. A refusal blocks whatever the dates, and its owner is asked about each new window.
 - **Expiry.** From `ends_at` on, the movement is `expired`. Its answers stay as they stood, queued requests aren't sent, and its links say that it's over. A route without a window gets 409. One with a window revives it: every bridge is asked about afresh, and refusals still block.
@@ -78,7 +82,7 @@ Only staff know whether an address was wrong or the owner has moved, so a change
       "email": "structures@kent.example", "old_email_was_wrong": true}'
 
 - With `false`, new mail goes to the new address, and old links, answers and deadlines stand.
-- With `true`, each of that owner's links that went to the old address gets 404, and any yes, silence or deadline that came of it is void. A refusal that it lifted blocks again. Each movement with such a bridge on its route gets its next version, and the owner gets one request for it, unless it has expired or been cancelled. Links that went to an earlier address still work.
+- With `true`, each of that owner's links that went to the old address gets 404, and any yes, silence or deadline that came of it is void. A refusal that it lifted blocks again, or will when its bridge returns to the route. Each movement with such a bridge on its route gets its next version, and the owner gets one request for it, unless it has expired or been cancelled. Links that went to an earlier address still work.
 
 A correction is made whole before it's answered, or not at all. It took 35 s for 20,000 short routes, or 49 s for 900 of the longest, and is given up after 30 minutes. Meanwhile requests, and changes to those movements, may have to wait.
 
@@ -88,7 +92,12 @@ A correction is made whole before it's answered, or not at all. It took 35 s for
 
 - A bridge is known by its exact name, and a refusal belongs to one movement. If a planner respells a refused bridge, even in a way that looks the same, or enters a new movement, the owner gets a fresh request, and silence clears it.
 - The service doesn't notice bounces, so someone has to read the mail that comes back to `MAIL_FROM`.
-- Deadlines run while the service is down, when nobody can refuse.
+- Deadlines run while an owner can't refuse, though they can still refuse late. The service may be down. A refusal gets 429 if others at the same network address have used up its 600 replies a minute. It can also get 503 during a long correction that touches its movement, even of another owner's address, and then has to be sent again.
+- An address that an owner has left keeps its links. They show that owner's present bridges and dates in their movement, and can refuse any of those bridges. To end them, staff have to put that address back and call it wrong.
+- A no isn't recorded while its bridge is off the route. The owner is told so, and silence can clear the bridge when it returns, unless it had been refused before.
+- The planner alone says what's critical. If they resend a critical bridge as not critical, its owner is asked again, and silence can clear it.
+- An owner whose bridges have all left the route gets no mail about that, or about a later cancellation.
+- Mail that the relay refuses is logged and tried again every five minutes, and other mail goes on. But a 530, a hang, a slow answer or a dropped connection can delay all mail, even if it only happens for one address.
 - A movement with no window is never over until it's cancelled, so a correction asks again about it even if it has already been made.
 - A notice of cancelling that went to a wrong address isn't sent again.
 
@@ -104,14 +113,16 @@ These hold for any route, any dates and any order of events. The claims are on `
 - While it's over, it takes no answer, starts no deadline and makes no version, apart from a revival. Its answers change only by a correction, or if it has expired, by a deadline that came before that.
 - A yes comes only from that owner's reply to the request that named the load and the dates, and only such a yes lifts a refusal. No change of dates, expiry or revival does. If the bridge is on the route and the movement isn't over, that yes is always recorded, and so is the owner's no. A reply changes no other bridge.
 - The check behind a receipt calls an answer recorded only if it's now on file, or is a no where a refusal already stands. Any other answer has changed nothing. That the receipt shows what the check found is only tested.
-- Silence counts only from a deadline that was set by mailing that bridge's request, and only if the request didn't call it critical. When the movement is told that a deadline has come, silence becomes consent, unless the window had ended by that deadline or the movement has been cancelled.
+- Silence counts only from a deadline that was set by mailing that bridge's request, and only if the request didn't call it critical and doesn't follow a refusal. When the movement is told that a deadline has come, such silence becomes consent, unless the window had ended by that deadline or the movement has been cancelled.
+- Once a bridge has been refused, no event forgets that, and silence never consents to a later request about it (src/movement_harms.stet). The exception is a request that the upgrade marked as an earlier release's, and no event marks another. Which requests the upgrade marks is only tested.
+- The sentence that's chosen for an unanswered bridge says that silence counts just if it can. Putting it in the mail and the page is only tested.
 - A route change leaves a yes as it is if its bridge stays, carries no more than was agreed, and has dates within those agreed. The same goes for silence and for a running deadline, unless the critical flag changes. A bridge that leaves loses its consent, and a revival voids them all.
 - A bridge that's new, revived, heavier than its owner was told or has dates outside theirs, is in that owner's request for the new version, at its full load and for the new window.
 - A route change doesn't ask an owner whose own entries are the same, unless it sends a window. Even then it asks them only if it revives the movement, if they've refused a bridge on the route, or if the window goes outside the dates that they were asked about (src/movement_harms.stet).
 - Unless the movement is over, the latest request for a refused bridge on the route names the load and the window that are really planned. If a no comes for a heavier load or another window, the bridge is asked about again, in the next version of the same route. No other reply makes a version.
 - Once the movement is told which requests went to a wrong address, no bridge on its route has a yes, silence or a deadline from one of them, then or later (src/movement_harms.stet).
-- A refusal that the wrong address lifted is then back, unless a yes from another request is on file. That holds only if the bridge has stayed on the route since it was lifted. If it left, the refusal is forgotten, and silence can clear the bridge when it returns.
-- A correction asks again about a bridge just if its latest request went to the wrong address, if its refusal came from there, or if its refusal is back. Every no stands, and so does each other bridge's answer and deadline. With nothing to ask, it makes no version. On a movement that's over, it voids the same answers and asks nothing.
+- A refusal that the wrong address lifted is then back, unless a yes from another request is on file. That holds whatever routes and dates were sent meanwhile, even if the bridge left the route (src/movement_harms.stet).
+- A correction asks again about a bridge on the route just if its latest request went to the wrong address, if its refusal came from there, or if its refusal is back. Every no stands, and so does each other bridge's answer and deadline. With nothing to ask, it makes no version. On a movement that's over, it voids the same answers and asks nothing.
 - The owners to ask are exactly those with a bridge asked about in this version. A request lists all of those bridges that are still its own, and no other owner's.
 
 The list that's made for the foot of an owner's page has exactly that owner's entries of the present route, in order, each with its own load and its bridge's answer. The planner's reading of the same movement has the same loads and answers. Putting that list into words is only tested.
@@ -141,7 +152,7 @@ On every change, each bridge on the route has to have been put to its owner at i
 
 ### Only tested
 
-The rest is only tested. That includes saving and locking, reading the settings, a window and the form, the 400s and 409s, that a reading or a listing goes by the present time, what the mails and pages say (including their lists of bridges, their dates and their links), that opening a page saves nothing, retrying mail, idempotency keys, the planner's reports, which request a link stands for, keeping planners apart, keeping them from staff's routes, and what staff's replies show.
+The rest is only tested. That includes saving and locking, reading the settings, a window and the form, the 400s and 409s, that a reading or a listing goes by the present time, what the mails and pages say (including their lists of bridges, their dates and their links), that opening a page saves nothing, that the planner is shown `was_refused`, retrying mail, that refused mail holds up no other, idempotency keys, the planner's reports, which request a link stands for, keeping planners apart, keeping them from staff's routes, and what staff's replies show.
 - A new movement, a route change, a correction or a cancellation with its retry, and a passing deadline are each run with crashes, lost replies and other faults. The gate tries a sample of those faults, and `stet test --for` tries more.
 - Replies, route changes, corrections, cancellations and retries are raced against each other, new dates against an expiry, and an owner's page against a route change. The rules are compared with a plain model.
 - A generated test tries every route as another planner. Another moves and corrects an address at random, and judges the movement by what each mailbox got and answered.
