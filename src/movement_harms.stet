@@ -49,11 +49,6 @@ pub fn new_load_is_asked_about(
     and covers(told.window.value, dates)
   if not is_new and is_told { return true }
 
-  spec before = movement
-  prove if is_live(before.plan, now) and before.consents.get(key) is some(earlier) {
-    not is_untouched(earlier, before.plan.route.value, route, dates, key)
-  }
-
   movement.apply(:route_changed(route, window), now)
   consent = movement.consents.get(key) else return false
   prove is_asked_afresh(consent, movement.plan, key)
@@ -218,8 +213,8 @@ pub fn wrong_yes_is_always_undone(
     if movement.consents.get(key) is some(consent) { keys_differ(earlier.asked, consent.asked) }
   }
 
-  prove is_lifted_only_by(movement, key, wrong) by { cases meanwhile }
-  prove movement.consents.get(key)?.refused_at == earlier.refused_at by { cases meanwhile }
+  prove is_lifted_only_by(movement, key, wrong)
+  prove movement.consents.get(key)?.refused_at == earlier.refused_at
   spec is_still_so = is_lifted_only_by(movement, key, wrong)
   movement.apply(:address_corrected(wrong), later)
   proof_only(

@@ -61,7 +61,6 @@ proof fn own_consent_stands(before: Movement, after: Movement, key: Text, consen
     keys_differ(crossing, consent.asked)
   }
 
-  prove is_on(was, key)
   prove before.consents.get(key) is some(earlier)
       and earlier.asked.owner_id == consent.asked.owner_id by {
     if before.consents.get(key) is some(earlier) { keys_differ(earlier.asked, consent.asked) }
