@@ -65,8 +65,14 @@ pub fn Consent.asked_again(self, now: Crossing, window: Window?, version: Int) -
 // Returns the consent without its yes, silence or deadline. A refusal carries over, or a planner
 // could turn it into silence by asking again.
 pub fn Consent.voided(self) -> Consent {
-  ended = Consent { ..self, reply_by: none, has_old_terms: false }
-  if @answer == :no { ended } else { Consent { ..ended, answer: :waiting, answered_at: none } }
+  is_refused = @answer == :no
+  Consent {
+    ..self,
+    answer: if is_refused { :no } else { :waiting },
+    answered_at: if is_refused { @answered_at } else { none },
+    reply_by: none,
+    has_old_terms: false,
+  }
 }
 
 pub fn Consent.needs_asking_again(self, before: Crossing, now: Crossing, window: Window?) -> Bool {

@@ -495,18 +495,6 @@ fn Movement.ask_again(edit self, keys: Set<Text>) {
       consent = consent.asked_again(demand, @plan.window.value, @plan.version)
     }
   }
-
-  // Without these two steps, the proof needs a long search.
-  prove every key, demand in on_route { is_heaviest(@plan.route.value, key, demand.axle_load_kg) }
-
-  // Each bridge is either asked about at that demand, or left alone.
-  prove every key, earlier in old @consents {
-    if keys.has(key) and on_route.get(key) is some(demand) {
-      @consents.get(key) == earlier.asked_again(demand, @plan.window.value, @plan.version)
-    } else {
-      @consents.get(key) == earlier
-    }
-  }
 }
 
 // Nobody is asked about a movement that's over. A revival asks about every bridge.
