@@ -2,10 +2,10 @@
 import keys
 import tasks
 import server/scenarios { anonymous, set_peer, wait }
-import ./sample { arch, day, days, ford, mill, weir }
+import ./sample { arch, critical_mill, day, days, ford, weir }
 import ./scene {
-  add_planner, ann_with_owners, answer, bridges_in, cancel, finish_jobs, names, requests_to,
-  link_in, mail_to, mails_to, move_to, owners_mail, plan, readdress, reroute, reschedule, skip,
+  add_planner, ann_with_owners, answer, bridges_in, cancel, distinct_mails_to, finish_jobs, link_in,
+  mail_to, mails_to, move_to, owners_mail, plan, readdress, reroute, reschedule, shows_dates, skip,
   summary_of, test_keys, with_server,
 }
 
@@ -17,7 +17,7 @@ const cancelled: Str = `{"id":1,"version":1,"status":"cancelled"}`
 test "each owner gets one notice of a cancelled movement, which then takes no answer, deadline or route" {
   with_server(() => {
     ann = ann_with_owners()
-    _ = plan(ann, [mill, ford, arch], window: days(10, 20))
+    _ = plan(ann, [critical_mill, ford, arch], window: days(10, 20))
     expect owners_mail() == (1, 1)
     expect cancel(add_planner("bob")).status() == 404
     for _ in 0..2 {
@@ -31,7 +31,7 @@ test "each owner gets one notice of a cancelled movement, which then takes no an
     expect bridges_in(rails) == ["Arch"] and not rails.contains("Mill")
     for notice in [kents, rails] {
       expect notice.header("subject") == "Cancelled: movement 1"
-      expect notice.contains("A boiler") and names(notice.body, days(10, 20))
+      expect notice.contains("A boiler") and shows_dates(notice.body, days(10, 20))
       expect not notice.contains("/replies/")
     }
 
@@ -44,7 +44,7 @@ test "each owner gets one notice of a cancelled movement, which then takes no an
 
     skip(24h * 21)
     for window in [days(30, 35), days(10, 20)] {
-      expect reschedule(ann, 1, [mill, ford, arch], window).status() == 409
+      expect reschedule(ann, 1, [critical_mill, ford, arch], window).status() == 409
     }
 
     expect summary_of(ann) == "cancelled at 1: Mill waiting, Ford waiting, Arch waiting"
@@ -108,7 +108,7 @@ test "whatever fails, cancelling and its retry give an owner one notice" {
 
     expect cancel(ann).body == cancelled
     finish_jobs()
-    expect requests_to("kent").map(mail => mail.header("subject"))
+    expect distinct_mails_to("kent").map(mail => mail.header("subject"))
       == ["Consent requested: movement 1, route version 1", "Cancelled: movement 1"]
   })
 }

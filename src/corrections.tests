@@ -1,11 +1,11 @@
 import keys
 import tasks
 import server/scenarios { anonymous, set_peer, wait }
-import ./sample { critical, day, days, ordinary }
+import ./sample { critical, critical_mill, day, days, mill, mill_at, ordinary }
 import ./scene {
-  add_planner, admin, answer, requests_to, bridges_in, finish_jobs, link_in, mail_to, mails_to,
-  move_to, reschedule, plan, readdress, register_owner, reroute, skip, summary_of, test_keys,
-  with_server,
+  add_planner, admin, answer, bridges_in, distinct_mails_to, finish_jobs, link_in, mail_to,
+  mails_to, move_to, plan, readdress, register_owner, reroute, reschedule, skip, summary_of,
+  test_keys, with_server,
 }
 
 with scenarios
@@ -71,7 +71,6 @@ test "a correction voids a running deadline, and the right address gets a whole 
 test "a refusal that the wrong address lifted blocks again, and an earlier address's yes stands" {
   with_server(() => {
     (ann, kent) = (add_planner("ann"), register_owner("kent"))
-    mill = ordinary(kent, "Mill", 12_000)
     _ = plan(ann, [mill, ordinary(kent, "Ford", 12_000)])
     first = link_in(mail_to("kent", 1))
     _ = answer(first, "Mill=yes&Ford=no")
@@ -98,12 +97,11 @@ test "a refusal that the wrong address lifted blocks again, though its bridge le
   is_corrected_first = each(true, false)
   with_server(() => {
     (ann, kent) = (add_planner("ann"), register_owner("kent"))
-    mill = ordinary(kent, "Mill", 12_000)
     _ = plan(ann, [mill], window: days(30, 40))
     _ = answer(link_in(mail_to("kent", 1)), "Mill=no")
     refused_at = ann.get("/movements/1").text_at("route.0.answered_at")
     _ = readdress(kent, "typo", was_wrong: false)
-    _ = reroute(ann, 1, [ordinary(kent, "Mill", 11_000)])
+    _ = reroute(ann, 1, [mill_at(11_000)])
     _ = answer(link_in(mail_to("typo", 1)), "Mill=yes")
     _ = reroute(ann, 1, [])
     finish_jobs()
@@ -136,7 +134,7 @@ test "a refusal that the wrong address lifted blocks again, though its bridge le
 test "the right address is told that a refusal is on file, and not that it refused" {
   with_server(() => {
     (ann, kent) = (add_planner("ann"), register_owner("typo"))
-    _ = plan(ann, [ordinary(kent, "Mill", 12_000)], window: days(30, 40))
+    _ = plan(ann, [mill], window: days(30, 40))
     _ = answer(link_in(mail_to("typo", 1)), "Mill=no")
     correct(kent)
     request = mail_to("kent", 1)
@@ -220,11 +218,10 @@ test "a reply that races a correction is either refused or undone" {
   set_time_limit(5m)
   with_server(() => {
     (ann, kent) = (add_planner("ann"), register_owner("kent"))
-    mill = critical(kent, "Mill", 10)
-    _ = plan(ann, [mill])
+    _ = plan(ann, [critical_mill])
     _ = answer(link_in(mail_to("kent", 1)), "Mill=yes")
     _ = readdress(kent, "typo", was_wrong: false)
-    _ = reroute(ann, 1, [mill, critical(kent, "Ford", 10)])
+    _ = reroute(ann, 1, [critical_mill, critical(kent, "Ford", 10)])
     wrong = link_in(mail_to("typo", 1))
     (receipt, _) = simulate(
       only: [],
@@ -320,7 +317,7 @@ test "whatever fails, a correction and its retry reach every movement once" {
     expect readdress(kent, "kent", was_wrong: true).status() == if is_saved { 400 } else { 200 }
     for id in 1..=2 { expect summary_of(ann, id) == "waiting at 2: Mill waiting" }
     finish_jobs()
-    expect requests_to("kent").size == 2
+    expect distinct_mails_to("kent").size == 2
     for mail in mails_to("typo") { expect is_dead(link_in(mail)) }
   })
 }

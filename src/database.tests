@@ -4,8 +4,8 @@ import server/db { Schema }
 import server/scenarios { anonymous }
 import ./sample { critical, day, days, ordinary }
 import ./scene {
-  admin, answer, bridges_in, cancel, foot_of, mail_to, move_to, names, owners_mail, readdress,
-  reschedule, reroute, skip, summary_of, test_keys, with_upgraded_server,
+  admin, answer, bridges_in, cancel, foot_of, mail_to, move_to, owners_mail, readdress, reroute,
+  reschedule, shows_dates, skip, summary_of, test_keys, with_upgraded_server,
 }
 
 with scenarios
@@ -76,7 +76,8 @@ test "an earlier release's yes covers every date, and its refusal is asked about
     _ = reschedule(admin(), 1, [critical(1, "Mill", 10), ordinary(1, "Ford", 10)], days(10, 20))
     expect summary_of(admin()) == "blocked at 2: Mill yes, Ford no"
     request = mail_to("kent", 1)
-    expect bridges_in(request) == ["Ford: axle load 10 kg"] and names(request.body, days(10, 20))
+    expect bridges_in(request) == ["Ford: axle load 10 kg"]
+      and shows_dates(request.body, days(10, 20))
 
     _ = answer("/replies/old", "Mill=no")
     expect bridges_in(mail_to("kent", 2)) == ["Mill: axle load 10 kg"]

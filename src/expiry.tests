@@ -4,8 +4,9 @@ import tasks
 import server/scenarios { anonymous, kill, set_peer, start, wait }
 import ./sample { arch, day, days, ford, ordinary }
 import ./scene {
-  ann_with_owners, answer, finish_jobs, link_in, mail_to, mails_to, move_to, names, owners_mail,
-  plan, register_owner, reroute, reschedule, skip, status_of, summary_of, test_keys, with_server,
+  ann_with_owners, answer, finish_jobs, link_in, mail_to, mails_to, move_to, owners_mail, plan,
+  register_owner, reroute, reschedule, shows_dates, skip, status_of, summary_of, test_keys,
+  with_server,
 }
 
 with scenarios
@@ -41,7 +42,7 @@ test "a movement that expired while the server was off says so at once, and stay
     expect reschedule(ann, 1, [ford, arch], days(20, 25)).status() == 200
     expect summary_of(ann) == "waiting at 2: Ford waiting, Arch waiting"
     expect owners_mail() == (2, 2) and mails_to("ann").is_empty()
-    expect names(mail_to("rail", 2).body, days(20, 25))
+    expect shows_dates(mail_to("rail", 2).body, days(20, 25))
   })
 }
 
@@ -121,7 +122,7 @@ test "a request that's queued from before an expiry gives way to the revival's" 
     move_to(day(3))
     _ = reschedule(ann, 1, [ford], days(10, 12))
     set_peer("smtp", :ok)
-    expect owners_mail() == (1, 0) and names(mail_to("kent", 1).body, days(10, 12))
+    expect owners_mail() == (1, 0) and shows_dates(mail_to("kent", 1).body, days(10, 12))
   })
 }
 

@@ -7,8 +7,8 @@ import server/test_db
 import ./route { Crossing }
 import ./sample { critical, ordinary }
 import ./scene {
-  add_planner, admin, answer, finish_jobs, link_in, mail_to, mails_to, plan, readdress,
-  register_owner, requests_to, reroute, skip, status_of, test_keys, with_server,
+  add_planner, admin, answer, distinct_mails_to, finish_jobs, link_in, mail_to, mails_to, plan,
+  readdress, register_owner, reroute, skip, status_of, test_keys, with_server,
 }
 
 with scenarios
@@ -59,8 +59,8 @@ fn prepare_change() -> (TestClient, List<Crossing>) {
 fn expect_one_change(ann: TestClient) {
   finish_jobs()
   expect ann.get("/movements/1").int_at("version") == 2
-  expect mails_to("rail").size == 1 and requests_to("kent").size == 2
-  request = copy requests_to("kent")[1]
+  expect mails_to("rail").size == 1 and distinct_mails_to("kent").size == 2
+  request = copy distinct_mails_to("kent")[1]
   expect request.contains("- Ford:") and request.contains("- Weir:")
   expect not request.contains("Mill")
 

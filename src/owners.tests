@@ -1,6 +1,6 @@
 import keys
 import server/scenarios
-import ./sample { critical }
+import ./sample { critical_mill }
 import ./scene {
   add_planner, admin, answer, finish_jobs, link_in, mail_to, mails_to, owner_json, plan, readdress,
   register_owner, summary_of, test_keys, with_server,
@@ -32,7 +32,7 @@ test "an owner needs a name of its own, a kind and a real address" {
 test "a change of address has to say whether the old one was wrong, and a move asks nobody again" {
   with_server(() => {
     (ann, kent) = (add_planner("ann"), register_owner("kent"))
-    _ = plan(ann, [critical(kent, "Mill", 12_000)])
+    _ = plan(ann, [critical_mill])
     link = link_in(mail_to("kent", 1))
     listed = ann.get("/owners").body
     for body in [

@@ -4,10 +4,10 @@ import sql
 import tasks
 import server/scenarios { TestClient, anonymous, wait }
 import server/test_db
-import ./sample { arch, critical, day, days, ford, mill, ordinary, weir }
+import ./sample { arch, critical, critical_mill, day, days, ford, mill, ordinary, weir }
 import ./scene {
-  ann_with_owners, answer, cancel, finish_jobs, foot_of, link_in, mail_to, move_to, names, plan,
-  readdress, reroute, reschedule, summary_of, test_keys, with_server,
+  ann_with_owners, answer, cancel, finish_jobs, foot_of, link_in, mail_to, move_to, plan, readdress,
+  reroute, reschedule, shows_dates, summary_of, test_keys, with_server,
 }
 
 with scenarios
@@ -19,7 +19,7 @@ fn planned_for(first: Int, last: Int) -> Text {
 
 test "the page lists the present dates, and follows a yes and a deadline" {
   with_server(() => {
-    _ = plan(ann_with_owners(), [mill, ford], window: days(10, 20))
+    _ = plan(ann_with_owners(), [critical_mill, ford], window: days(10, 20))
     link = link_in(mail_to("kent", 1))
     expect foot_of(link) == [
       "Now planned for Thu, 11 Mar 2027 09:00:00 UTC to Sun, 21 Mar 2027 09:00:00 UTC",
@@ -41,7 +41,7 @@ test "the page lists the present dates, and follows a yes and a deadline" {
 test "an old link's foot has the present route, and the rest of its page has its own request" {
   with_server(() => {
     ann = ann_with_owners()
-    _ = plan(ann, [mill, ford], window: days(10, 20))
+    _ = plan(ann, [critical_mill, ford], window: days(10, 20))
     first = link_in(mail_to("kent", 1))
     _ = answer(first, "Mill=yes&Ford=yes")
     _ = reschedule(ann, 1, [weir, critical(1, "Mill", 10_000)], days(12, 14))
@@ -49,7 +49,7 @@ test "an old link's foot has the present route, and the rest of its page has its
     expect not request.contains("Mill") and not request.contains("Now planned")
 
     shown = anonymous().get(first)
-    expect names(shown.body, days(10, 20)) and not names(shown.body, days(12, 14))
+    expect shows_dates(shown.body, days(10, 20)) and not shows_dates(shown.body, days(12, 14))
     expect shown.body.count("<fieldset>") == 1 and shown.contains("Mill: axle load up to 12,000 kg")
     for link in [first, link_in(request)] {
       expect foot_of(link) == [
@@ -83,7 +83,7 @@ test "a request with no bridges left still lists the route" {
 test "a bridge is listed each time that it's crossed, and not once it has left, even if refused" {
   with_server(() => {
     ann = ann_with_owners()
-    _ = plan(ann, [mill, ford, critical(1, "Mill", 9_000)], window: days(10, 20))
+    _ = plan(ann, [critical_mill, ford, critical(1, "Mill", 9_000)], window: days(10, 20))
     link = link_in(mail_to("kent", 1))
     _ = answer(link, "Mill=no")
     expect foot_of(link) == [
@@ -120,7 +120,7 @@ test "the route isn't listed while the movement is expired or cancelled" {
 test "each owner's list has only its own entries, with no gaps for the others'" {
   with_server(() => {
     ann = ann_with_owners()
-    _ = plan(ann, [arch, mill, ordinary(2, "Mill", 9_000), ford], window: days(10, 20))
+    _ = plan(ann, [arch, critical_mill, ordinary(2, "Mill", 9_000), ford], window: days(10, 20))
     (kents, rails) = (link_in(mail_to("kent", 1)), link_in(mail_to("rail", 1)))
     _ = answer(rails, "Mill=no")
     expect foot_of(kents) == [
@@ -143,7 +143,7 @@ test "each owner's list has only its own entries, with no gaps for the others'" 
 test "the foot says that it has only the owner's bridges, whether or not the route has others" {
   with_server(() => {
     ann = ann_with_owners()
-    _ = plan(ann, [ordinary(1, "Mill", 12_000)], window: days(30, 40))
+    _ = plan(ann, [mill], window: days(30, 40))
     link = link_in(mail_to("kent", 1))
     ending = "\n<p>Only your own bridges are listed.</p>\n</section>"
     expect anonymous()
@@ -182,7 +182,7 @@ fn planners_lines(planner: TestClient, owner_id: Int) -> List<Text> {
 test "the list agrees with the planner's through silence, a new flag, a refusal and a correction" {
   with_server(() => {
     ann = ann_with_owners()
-    _ = plan(ann, [mill, arch, ford, weir], window: days(10, 20))
+    _ = plan(ann, [critical_mill, arch, ford, weir], window: days(10, 20))
     first = link_in(mail_to("kent", 1))
     _ = answer(first, "Mill=no")
     move_to(day(6))
@@ -205,7 +205,7 @@ test "the list agrees with the planner's through silence, a new flag, a refusal 
 test "a page that races a route change has all of the old route or all of the new" {
   with_server(() => {
     ann = ann_with_owners()
-    _ = plan(ann, [mill, ford], window: days(10, 20))
+    _ = plan(ann, [critical_mill, ford], window: days(10, 20))
     link = link_in(mail_to("kent", 1))
     _ = answer(link, "Mill=yes&Ford=yes")
     finish_jobs()
@@ -226,7 +226,7 @@ test "a page that races a route change has all of the old route or all of the ne
 
 test "opening the page saves nothing, even once the window has ended" {
   with_server(() => {
-    _ = plan(ann_with_owners(), [mill], window: days(1, 3))
+    _ = plan(ann_with_owners(), [critical_mill], window: days(1, 3))
     link = link_in(mail_to("kent", 1))
     finish_jobs()
     saved: Sql = `

@@ -3,10 +3,10 @@
 import keys
 import server/scenarios { TestClient, as_user }
 import server/two_worlds
-import ./sample { critical, ordinary }
+import ./sample { arch, critical, ford, mill, ordinary }
 import ./scene {
-  add_planner, answer, link_in, mail_to, plan, register_owner, reroute, skip, test_keys,
-  with_server,
+  add_planner, ann_with_owners, answer, link_in, mail_to, plan, register_owner, reroute, skip,
+  test_keys, with_server,
 }
 
 with scenarios
@@ -51,14 +51,13 @@ test "an owner can't tell how another has answered" {
 test "an owner can't tell which bridges of another's are on the route" {
   set_time_limit(5m)
   two_worlds.run(with_server, worlds => {
-    (ann, kent, rail) = (add_planner("ann"), register_owner("kent"), register_owner("rail"))
-    (mill, ford) = (ordinary(kent, "Mill", 10), ordinary(kent, "Ford", 10))
+    ann = ann_with_owners()
     _ = plan(ann, [mill, ford])
     link = link_in(mail_to("kent", 1))
     _ = worlds.secretly_either(
       owner: ann,
       outsiders: [kents_clerk()],
-      () => reroute(ann, 1, [critical(rail, "Ford", 99), mill, ordinary(rail, "Arch", 10), ford]),
+      () => reroute(ann, 1, [critical(2, "Ford", 99_000), mill, arch, ford]),
       () => reroute(ann, 1, [mill, ford]),
     )
 

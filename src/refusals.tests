@@ -1,8 +1,7 @@
 // Once a bridge has been refused in a movement, silence no longer consents to it there.
 import keys
 import server/scenarios { anonymous }
-import ./route { Crossing, Kilograms }
-import ./sample { critical, day, days, ford, ordinary }
+import ./sample { critical_mill, day, days, ford, mill, mill_at }
 import ./scene {
   ann_with_owners, answer, link_in, mail_to, move_to, owners_mail, plan, reroute, reschedule, skip,
   summary_of, test_keys, with_server,
@@ -13,18 +12,16 @@ with Keys, keys.KeyChecks = test_keys()
 
 const needs_yes: Str = "This bridge was refused before, so it needs your yes."
 
-fn mill_at(load_kg: Kilograms) -> Crossing { ordinary(1, "Mill", load_kg) }
-
 test "a load that was refused waits for a yes, even after a yes to a lighter one" {
   with_server(() => {
     ann = ann_with_owners()
-    _ = plan(ann, [mill_at(12_000)], window: days(30, 40))
+    _ = plan(ann, [mill], window: days(30, 40))
     _ = answer(link_in(mail_to("kent", 1)), "Mill=no")
     _ = reroute(ann, 1, [mill_at(8_000)])
     _ = answer(link_in(mail_to("kent", 2)), "Mill=yes")
     expect summary_of(ann) == "cleared at 2: Mill yes"
 
-    _ = reroute(ann, 1, [mill_at(12_000), ford])
+    _ = reroute(ann, 1, [mill, ford])
     request = mail_to("kent", 3)
     skip(144h)
     expect summary_of(ann) == "waiting at 3: Mill waiting, Ford silence"
@@ -47,7 +44,7 @@ test "a load that was refused waits for a yes, even after a yes to a lighter one
 test "dates that were refused wait for a yes, but only in that movement" {
   with_server(() => {
     ann = ann_with_owners()
-    route = [mill_at(12_000)]
+    route = [mill]
     _ = plan(ann, route, window: days(30, 40))
     _ = answer(link_in(mail_to("kent", 1)), "Mill=no")
     _ = reschedule(ann, 1, route, days(50, 60))
@@ -65,10 +62,10 @@ test "dates that were refused wait for a yes, but only in that movement" {
 }
 
 test "a refused bridge still needs a yes after leaving the route and a revival, critical or not" {
-  mill = each(mill_at(12_000), critical(1, "Mill", 12_000))
+  bridge = each(mill, critical_mill)
   with_server(() => {
     ann = ann_with_owners()
-    _ = plan(ann, [mill], window: days(1, 3))
+    _ = plan(ann, [bridge], window: days(1, 3))
     link = link_in(mail_to("kent", 1))
     for form in ["Mill=no", "Mill=yes"] {
       _ = answer(link, form)
@@ -79,7 +76,7 @@ test "a refused bridge still needs a yes after leaving the route and a revival, 
     _ = reroute(ann, 1, [])
 
     move_to(day(4))
-    _ = reschedule(ann, 1, [mill], days(30, 40))
+    _ = reschedule(ann, 1, [bridge], days(30, 40))
     request = mail_to("kent", 2)
     expect request.contains(needs_yes) and not request.contains("critical")
     skip(144h)

@@ -1,17 +1,16 @@
 import keys
-import server/scenarios { becomes_true, set_peer, wait }
-import server/test_db
+import server/scenarios { set_peer, wait }
 import ./sample { days, ordinary }
 import ./scene {
-  add_planner, admin, answer, link_in, mail_to, mails_to, plan, register_owner, reroute, skip,
-  test_keys, with_server,
+  add_planner, admin, answer, finish_jobs, link_in, mail_to, mails_to, plan, register_owner,
+  reroute, skip, test_keys, with_server,
 }
 
 with scenarios
 with Keys, keys.KeyChecks = test_keys()
 
 fn subjects_to(name: Str) -> List<Text> {
-  expect becomes_true(15m, () => test_db.rows("select id from st_jobs").is_empty())
+  finish_jobs(15m)
   mails_to(name).map(mail => mail.header("subject"))
 }
 

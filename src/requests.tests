@@ -1,13 +1,11 @@
 import json
 import keys
-import server/scenarios {
-  anonymous, becomes_true, checkpoint, kill, move_clock, set_peer, start, wait,
-}
+import server/scenarios { anonymous, kill, move_clock, set_peer, start, wait }
 import server/test_db
-import ./sample { critical, days, ordinary }
+import ./sample { arch, critical, days, ford, mill, ordinary, weir }
 import ./scene {
-  add_planner, link_in, mail_to, mails_to, plan, readdress, register_owner, reroute, test_keys,
-  with_server,
+  add_planner, ann_with_owners, finish_jobs, link_in, mail_to, mails_to, plan, readdress,
+  register_owner, reroute, test_keys, with_server,
 }
 
 with scenarios
@@ -38,11 +36,10 @@ test "each owner gets one mail, which lists its own bridges" {
 
 test "a route change mails only the owners whose bridges it touches" {
   with_server(() => {
-    (ann, kent, rail) = (add_planner("ann"), register_owner("kent"), register_owner("rail"))
-    (mill, arch) = (ordinary(kent, "Mill", 10), ordinary(rail, "Arch", 10))
-    _ = plan(ann, [mill, arch, ordinary(kent, "Ford", 10)])
+    ann = ann_with_owners()
+    _ = plan(ann, [mill, arch, ford])
     _ = mail_to("kent", 1)
-    _ = reroute(ann, 1, [arch, mill, ordinary(kent, "Ford", 11), ordinary(kent, "Weir", 10)])
+    _ = reroute(ann, 1, [arch, mill, ordinary(1, "Ford", 12_001), weir])
 
     second = mail_to("kent", 2)
     expect second.contains("- Ford:") and second.contains("- Weir:") and not second.contains("Mill")
@@ -85,16 +82,15 @@ test "a request that the relay refuses goes to the corrected address" {
 
 test "a request that hasn't gone yet drops the bridges that a change took from it" {
   with_server(() => {
-    (ann, kent, rail) = (add_planner("ann"), register_owner("kent"), register_owner("rail"))
+    ann = ann_with_owners()
     set_peer("smtp", :down)
-    mill = ordinary(kent, "Mill", 10)
-    _ = plan(ann, [mill, ordinary(kent, "Ford", 10), ordinary(rail, "Arch", 10)])
+    _ = plan(ann, [mill, ford, arch])
     _ = reroute(ann, 1, [mill])
     wait(1s)
     set_peer("smtp", :ok)
 
     expect not mail_to("kent", 1).contains("Ford")
-    expect becomes_true(5m, () => test_db.rows("select id from st_jobs").is_empty())
+    finish_jobs(5m)
     expect mails_to("rail").is_empty()
   })
 }

@@ -18,8 +18,11 @@ pub fn days(first: Int, last: Int) -> Window {
   Window { starts_at: day(first), ends_at: day(last) }
 }
 
-// The bridges of the scenes about dates, where Kent is the first owner and the railway the second.
-pub const mill: Crossing = critical(1, "Mill", 12_000)
+// The usual bridges, where Kent is the first owner and the railway the second.
+pub const mill: Crossing = ordinary(1, "Mill", 12_000)
 pub const ford: Crossing = ordinary(1, "Ford", 12_000)
 pub const weir: Crossing = ordinary(1, "Weir", 12_000)
 pub const arch: Crossing = ordinary(2, "Arch", 12_000)
+pub const critical_mill: Crossing = critical(1, "Mill", 12_000)
+
+pub fn mill_at(axle_load_kg: Kilograms) -> Crossing { ordinary(1, "Mill", axle_load_kg) }

@@ -106,8 +106,9 @@ pub fn cancel(planner: TestClient, id: Int = 1) -> Reply {
   planner.post("/movements/{id}/cancel", "")
 }
 
-pub fn finish_jobs() {
-  expect becomes_true(20m, () => test_db.rows("select id from st_jobs").is_empty())
+// Waits until every queued mail has been sent or dropped.
+pub fn finish_jobs(limit: Duration = 20m) {
+  expect becomes_true(limit, () => test_db.rows("select id from st_jobs").is_empty())
 }
 
 pub fn mails_to(name: Str) -> List<OutgoingCall> {
@@ -121,7 +122,7 @@ pub fn owners_mail() -> (Int, Int) {
 }
 
 // Returns someone's mails, without the copies that are sent when a relay's confirmation is lost.
-pub fn requests_to(name: Str) -> List<OutgoingCall> {
+pub fn distinct_mails_to(name: Str) -> List<OutgoingCall> {
   var by_id = Map<Text, OutgoingCall>()
   for mail in mails_to(name) {
     expect by_id.get_or_insert(mail.header("message-id"), mail).body == mail.body
@@ -148,8 +149,10 @@ pub fn bridges_in(mail: OutgoingCall) -> List<Text> {
   mail.body.lines().filter_map(line => line.strip_prefix("- ")).map(line => Text(line.cut('.').0))
 }
 
-// Returns whether a mail or a page names the window.
-pub fn names(body: Str, window: Window) -> Bool { body.contains("Dates: {letters.dates(window)}") }
+// Returns whether a mail, or the top of a page, gives the window as the movement's dates.
+pub fn shows_dates(body: Str, window: Window) -> Bool {
+  body.contains("Dates: {letters.dates(window)}")
+}
 
 // Returns the lines of text under the page's last heading, or none if it has no such section. Those
 // of its list begin with their numbers, as in "1. Mill: 12,000 kg, consented". Every foot has to

@@ -3,10 +3,10 @@ import json
 import keys
 import server/scenarios { anonymous }
 import ./letters
-import ./sample { arch, day, days, ford, mill, weir }
+import ./sample { arch, critical_mill, day, days, ford, weir }
 import ./scene {
-  ann_with_owners, answer, bridges_in, link_in, mail_to, names, owners_mail, plan, reschedule, skip,
-  summary_of, test_keys, with_server,
+  ann_with_owners, answer, bridges_in, link_in, mail_to, owners_mail, plan, reschedule, shows_dates,
+  skip, summary_of, test_keys, with_server,
 }
 
 with scenarios
@@ -22,25 +22,25 @@ test "a window covers itself, and nothing that overhangs either end" {
 test "dates within those asked about void nothing, and a day more voids every consent" {
   with_server(() => {
     ann = ann_with_owners()
-    _ = plan(ann, [mill, ford, arch], window: days(10, 20))
+    _ = plan(ann, [critical_mill, ford, arch], window: days(10, 20))
     expect owners_mail() == (1, 1)
     first = link_in(mail_to("kent", 1))
     _ = answer(first, "Mill=yes")
     skip(120h)
     expect summary_of(ann) == "cleared at 1: Mill yes, Ford silence, Arch silence"
 
-    _ = reschedule(ann, 1, [mill, ford, arch], days(12, 14))
+    _ = reschedule(ann, 1, [critical_mill, ford, arch], days(12, 14))
     expect summary_of(ann) == "cleared at 2: Mill yes, Ford silence, Arch silence"
-    _ = reschedule(ann, 1, [mill, ford, arch], days(10, 20))
+    _ = reschedule(ann, 1, [critical_mill, ford, arch], days(10, 20))
     expect summary_of(ann) == "cleared at 3: Mill yes, Ford silence, Arch silence"
     expect owners_mail() == (1, 1)
 
-    _ = reschedule(ann, 1, [mill, ford, arch, weir], days(10, 21))
+    _ = reschedule(ann, 1, [critical_mill, ford, arch, weir], days(10, 21))
     expect owners_mail() == (2, 2)
     (kents, rails) = (mail_to("kent", 2), mail_to("rail", 2))
     expect bridges_in(kents) == ["Mill", "Ford", "Weir"].map(name => "{name}: axle load 12,000 kg")
     expect bridges_in(rails) == ["Arch: axle load 12,000 kg"]
-    expect names(kents.body, days(10, 21)) and names(rails.body, days(10, 21))
+    expect shows_dates(kents.body, days(10, 21)) and shows_dates(rails.body, days(10, 21))
     expect answer(first, "Mill=yes").contains("not recorded")
     expect summary_of(ann) == "waiting at 4: Mill waiting, Ford waiting, Arch waiting, Weir waiting"
   })
@@ -53,7 +53,7 @@ test "each consent covers the window that its own request named" {
     _ = answer(link_in(mail_to("kent", 1)), "Ford=yes")
     _ = reschedule(ann, 1, [ford, arch], days(12, 14))
     request = mail_to("rail", 1)
-    expect names(request.body, days(12, 14))
+    expect shows_dates(request.body, days(12, 14))
     _ = answer(link_in(request), "Arch=yes")
 
     _ = reschedule(ann, 1, [ford, arch], days(15, 17))
@@ -85,7 +85,7 @@ test "a refusal blocks whatever the dates, and its owner is asked about each new
     _ = answer(link_in(mail_to("rail", 1)), "Arch=no")
     _ = reschedule(ann, 1, [arch], moved)
     request = mail_to("rail", 2)
-    expect names(request.body, moved)
+    expect shows_dates(request.body, moved)
     skip(121h)
     expect summary_of(ann) == "blocked at 2: Arch no"
 
@@ -105,12 +105,12 @@ test "an owner who refuses dates that have since changed is asked about the pres
     _ = reschedule(ann, 1, [arch, ford], days(12, 14))
     expect owners_mail() == (1, 1)
     first = link_in(mail_to("rail", 1))
-    expect names(anonymous().get(first).body, days(10, 20))
+    expect shows_dates(anonymous().get(first).body, days(10, 20))
 
     _ = answer(first, "Arch=no")
     expect summary_of(ann) == "blocked at 3: Arch no, Ford waiting"
-    expect names(mail_to("rail", 2).body, days(12, 14))
-    expect names(anonymous().get(first).body, days(10, 20))
+    expect shows_dates(mail_to("rail", 2).body, days(12, 14))
+    expect shows_dates(anonymous().get(first).body, days(10, 20))
     expect ann.get("/movements/1").text_at("route.1.reply_by") == fords_deadline
 
     _ = answer(first, "Arch=no")
@@ -132,7 +132,7 @@ test "a window is accepted just if it ends by 9999 in UTC, and is then mailed wi
     .text("ends_at", "9999-12-31T{hour.zero_pad(2)}:00:00{zone}")
   body = json.object()
     .text("description", "A boiler")
-    .put("route", [mill])
+    .put("route", [critical_mill])
     .object("window", window)
     .finish()
   with_server(() => {
