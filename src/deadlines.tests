@@ -1,9 +1,9 @@
 import keys
 import server/scenarios { anonymous, kill, move_clock, set_peer, start, wait }
-import ./sample { critical, ordinary }
+import ./sample { critical, critical_mill, days, mill, ordinary }
 import ./scene {
-  add_planner, answer, link_in, mail_to, mails_to, plan, register_owner, reroute, skip, status_of,
-  test_keys, with_server,
+  add_planner, ann_with_owners, answer, link_in, mail_to, mails_to, plan, register_owner, reroute,
+  skip, status_of, summary_of, test_keys, with_server,
 }
 
 with scenarios
@@ -144,5 +144,24 @@ test "whatever happens between tries, the deadline is the one that every copy of
     expect status_of(ann) == "waiting"
     skip(1m)
     expect status_of(ann) == "cleared"
+  })
+}
+
+test "a critical bridge waits past its deadline, and gets a new one if it stops being critical" {
+  with_server(() => {
+    ann = ann_with_owners()
+    _ = plan(ann, [critical_mill], window: days(30, 40))
+    link = link_in(mail_to("kent", 1))
+    skip(144h)
+    expect summary_of(ann) == "waiting at 1: Mill waiting"
+    shown = anonymous().get(link)
+    expect shown.contains("Please reply by Sat, 06 Mar 2027 09:0")
+    expect shown.contains(" GMT. This bridge is critical, so it needs your yes.")
+
+    _ = reroute(ann, 1, [mill])
+    expect mail_to("kent", 2).contains("If you don't reply in time, that counts as consent.")
+    expect summary_of(ann) == "waiting at 2: Mill waiting"
+    skip(144h)
+    expect summary_of(ann) == "cleared at 2: Mill silence"
   })
 }

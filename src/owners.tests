@@ -1,9 +1,10 @@
 import keys
 import server/scenarios
-import ./sample { critical_mill }
+import ./sample { critical_mill, days, ford, mill }
 import ./scene {
-  add_planner, admin, answer, finish_jobs, link_in, mail_to, mails_to, owner_json, plan, readdress,
-  register_owner, summary_of, test_keys, with_server,
+  add_planner, admin, ann_with_owners, answer, bridges_in, finish_jobs, foot_of, link_in, mail_to,
+  mails_to, owner_json, plan, readdress, register_owner, reroute, summary_of, test_keys,
+  with_server,
 }
 
 with scenarios
@@ -51,5 +52,21 @@ test "a change of address has to say whether the old one was wrong, and a move a
     expect mails_to("kent").size == 1 and mails_to("new").is_empty()
     _ = answer(link, "Mill=yes")
     expect summary_of(ann) == "cleared at 1: Mill yes"
+  })
+}
+
+test "an address that an owner has left still sees a later bridge, and can refuse it but not consent" {
+  with_server(() => {
+    ann = ann_with_owners()
+    _ = plan(ann, [mill], window: days(30, 40))
+    link = link_in(mail_to("kent", 1))
+    _ = readdress(1, "depot", was_wrong: false)
+    _ = reroute(ann, 1, [mill, ford])
+    expect bridges_in(mail_to("depot", 1)) == ["Ford: axle load 12,000 kg"]
+
+    expect foot_of(link) is some(lines) and lines.has("2. Ford: 12,000 kg, awaiting an answer")
+    expect answer(link, "Ford=yes").contains("not recorded")
+    expect answer(link, "Ford=no").contains("refusal recorded")
+    expect summary_of(ann) == "blocked at 2: Mill waiting, Ford no"
   })
 }

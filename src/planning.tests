@@ -2,9 +2,10 @@ import json
 import keys
 import tasks
 import server/scenarios { kill, start }
-import ./sample { critical, days, ordinary }
+import ./sample { critical, day, days, mill, ordinary }
 import ./scene {
-  add_planner, admin, cancel, mail_to, plan, register_owner, reroute, test_keys, with_server,
+  add_planner, admin, ann_with_owners, cancel, mail_to, move_to, owners_mail, plan, register_owner,
+  reroute, test_keys, with_server,
 }
 import ./window { Window }
 
@@ -141,5 +142,50 @@ test "a window has to end by the year 9999 in UTC, and one that just does is mai
     expect plan(ann, [ordinary(kent, "Mill", 10)], window: json.decode<Window>(last)).status()
       == 201
     expect mail_to("kent", 1).contains("to Fri, 31 Dec 9999 23:59:59 UTC")
+  })
+}
+
+fn mill_with_null_window() -> Text { "\{\"route\":[{json.encode(mill)}],\"window\":null}" }
+
+test "a movement that's over refuses a route with its own code, unless an owner is unknown" {
+  with_server(() => {
+    ann = ann_with_owners()
+    _ = plan(ann, [mill], window: days(1, 3))
+    _ = mail_to("kent", 1)
+    move_to(day(4))
+    for code in ["expired", "cancelled"] {
+      if code == "cancelled" { _ = cancel(ann) }
+      replies = [
+        reroute(ann, 1, [mill]),
+        ann.put("/movements/1/route", mill_with_null_window()),
+        reroute(ann, 1, [ordinary(99, "Mill", 12_000)]),
+      ]
+
+      expect replies.map(reply => "{reply.status()} {reply.text_at("code")}")
+        == ["409 {code}", "409 {code}", "400 unknown_owner"]
+    }
+  })
+}
+
+test "an offset may be written short, and a null window keeps the present one" {
+  with_server(() => {
+    ann = ann_with_owners()
+    body = json.object()
+      .text("description", "A boiler")
+      .put("route", [mill])
+      .object(
+        "window",
+        json.object()
+          .text("starts_at", "2030-05-03T09:00:00+01")
+          .text("ends_at", "2030-05-10T18:00:00+0100"),
+      )
+    _ = ann.post("/movements", body.finish())
+    expect mail_to("kent", 1)
+      .contains("Dates: Fri, 03 May 2030 08:00:00 UTC to Fri, 10 May 2030 17:00:00 UTC")
+
+    expect ann.put("/movements/1/route", mill_with_null_window()).int_at("version") == 2
+    expect owners_mail() == (1, 0)
+    expect ann.get("/movements/1").json_at("window")
+      == `{"starts_at":"2030-05-03T08:00:00.000Z","ends_at":"2030-05-10T17:00:00.000Z"}`
   })
 }

@@ -1,10 +1,10 @@
 // Once a bridge has been refused in a movement, silence no longer consents to it there.
 import keys
 import server/scenarios { anonymous }
-import ./sample { critical_mill, day, days, ford, mill, mill_at }
+import ./sample { critical, critical_mill, day, days, ford, mill, mill_at, ordinary }
 import ./scene {
-  ann_with_owners, answer, link_in, mail_to, move_to, owners_mail, plan, reroute, reschedule, skip,
-  summary_of, test_keys, with_server,
+  ann_with_owners, answer, link_in, mail_to, move_to, owners_mail, plan, readdress, reroute,
+  reschedule, skip, summary_of, test_keys, with_server,
 }
 
 with scenarios
@@ -81,5 +81,77 @@ test "a refused bridge still needs a yes after leaving the route and a revival, 
     expect request.contains(needs_yes) and not request.contains("critical")
     skip(144h)
     expect summary_of(ann) == "waiting at 3: Mill waiting"
+  })
+}
+
+test "a new flag asks again about a bridge that was refused before, though it needs a yes either way" {
+  with_server(() => {
+    ann = ann_with_owners()
+    _ = plan(ann, [mill], window: days(30, 40))
+    first = link_in(mail_to("kent", 1))
+    for form in ["Mill=no", "Mill=yes"] { _ = answer(first, form) }
+    _ = reroute(ann, 1, [mill_at(13_000)])
+    second = link_in(mail_to("kent", 2))
+
+    _ = reroute(ann, 1, [critical(1, "Mill", 13_000)])
+    request = mail_to("kent", 3)
+    expect request.contains(needs_yes) and not request.contains("critical")
+    expect answer(second, "Mill=yes").contains("not recorded")
+    _ = answer(link_in(request), "Mill=yes")
+    expect summary_of(ann) == "cleared at 3: Mill yes"
+  })
+}
+
+test "a yes that was voided off the route doesn't keep a correction from bringing a refusal back" {
+  with_server(() => {
+    ann = ann_with_owners()
+    _ = plan(ann, [mill], window: days(30, 40))
+    _ = answer(link_in(mail_to("kent", 1)), "Mill=no")
+    refused_at = ann.get("/movements/1").text_at("route.0.answered_at")
+    for (mailbox, bridge) in [("typo", mill_at(11_000)), ("depot", mill)] {
+      _ = readdress(1, mailbox, was_wrong: false)
+      _ = reroute(ann, 1, [bridge])
+      expect answer(link_in(mail_to(mailbox, 1)), "Mill=yes").contains("consent recorded")
+    }
+
+    _ = reroute(ann, 1, [])
+    _ = readdress(1, "typo", was_wrong: false)
+    _ = readdress(1, "depot", was_wrong: true)
+    expect summary_of(ann) == "cleared at 4: "
+    _ = reroute(ann, 1, [mill])
+    expect summary_of(ann) == "blocked at 5: Mill no"
+    expect ann.get("/movements/1").text_at("route.0.answered_at") == refused_at
+  })
+}
+
+test "a no for a bridge that's off the route isn't a refusal" {
+  with_server(() => {
+    ann = ann_with_owners()
+    _ = plan(ann, [mill], window: days(30, 40))
+    link = link_in(mail_to("kent", 1))
+    _ = reroute(ann, 1, [])
+    expect answer(link, "Mill=no").contains("not recorded")
+
+    _ = reroute(ann, 1, [mill])
+    _ = mail_to("kent", 2)
+    skip(144h)
+    expect summary_of(ann) == "cleared at 3: Mill silence"
+    expect ann.get("/movements/1").json_at("route.0.was_refused") == "false"
+  })
+}
+
+test "a refusal belongs to the bridge's exact name" {
+  with_server(() => {
+    ann = ann_with_owners()
+    _ = plan(ann, [mill], window: days(30, 40))
+    _ = answer(link_in(mail_to("kent", 1)), "Mill=no")
+    _ = reroute(ann, 1, [ordinary(1, "mill", 12_000)])
+    _ = mail_to("kent", 2)
+    skip(144h)
+    expect summary_of(ann) == "cleared at 2: mill silence"
+    expect ann.get("/movements/1").json_at("route.0.was_refused") == "false"
+
+    _ = reroute(ann, 1, [mill])
+    expect summary_of(ann) == "blocked at 3: Mill no"
   })
 }
