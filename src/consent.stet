@@ -28,7 +28,8 @@ pub data Consent {
   refused_in: Int? = none,  // The version whose link gave it.
   lifted_in: Int? = none,   // The version whose link lifted it.
 
-  // An earlier release made the request after a refusal, and didn't say that it needs a yes.
+  // A release before `was_refused` made the request after a refusal, and didn't say that it needs a
+  // yes.
   has_old_terms: Bool = false,
 }
 
@@ -80,7 +81,7 @@ pub fn Consent.needs_asking_again(self, before: Crossing, now: Crossing, window:
   match @answer {
     :yes => asks_more
 
-    // The last two loads only differ for a refusal that an earlier release recorded.
+    // The last two loads only differ for a refusal that was recorded before corrections.
     :no => window != @window.value
       or not (now.axle_load_kg == before.axle_load_kg == @asked.axle_load_kg)
 

@@ -1,6 +1,6 @@
 import keys
 import sql
-import server/db { Schema }
+import server/db
 import server/scenarios { anonymous }
 import ./sample { critical, day, days, ordinary }
 import ./scene {
@@ -10,6 +10,11 @@ import ./scene {
 
 with scenarios
 with Keys, keys.KeyChecks = test_keys()
+
+// The migrations that each older release had run.
+const before_corrections: List<db.Step> = first_steps
+const before_dates: List<db.Step> = before_corrections + correction_steps
+const before_was_refused: List<db.Step> = before_dates + date_steps
 
 // The owner has said yes to Mill and no to Ford, by the link /replies/old.
 const old_rows: Sql = `
@@ -25,12 +30,12 @@ const old_rows: Sql = `
   values (1, 1, 1, 1, sha256('old'))
   `
 
-fn with_old_rows(scene: fn()) {
-  with_upgraded_server(Migrations.steps[..10], [old_rows], scene)
+fn with_rows_from_before_corrections(scene: fn()) {
+  with_upgraded_server(before_corrections, [old_rows], scene)
 }
 
-test "an earlier release's request counts as mailed to the address on file at the upgrade" {
-  with_old_rows(() => {
+test "a request from before corrections counts as mailed to the address on file at the upgrade" {
+  with_rows_from_before_corrections(() => {
     _ = answer("/replies/old", "Ford=yes")
     expect summary_of(admin()) == "cleared at 1: Mill yes, Ford yes"
     _ = readdress(1, "kent", was_wrong: true)
@@ -41,8 +46,8 @@ test "an earlier release's request counts as mailed to the address on file at th
   })
 }
 
-test "an earlier release's request isn't touched when a later address is called wrong" {
-  with_old_rows(() => {
+test "a request from before corrections isn't touched when a later address is called wrong" {
+  with_rows_from_before_corrections(() => {
     _ = readdress(1, "depot", was_wrong: false)
     _ = readdress(1, "kent", was_wrong: true)
     expect summary_of(admin()) == "blocked at 1: Mill yes, Ford no"
@@ -50,28 +55,28 @@ test "an earlier release's request isn't touched when a later address is called 
   })
 }
 
-test "an earlier release's movement has a null window" {
-  with_old_rows(() => {
+test "a movement from before dates has a null window" {
+  with_rows_from_before_corrections(() => {
     expect admin().get("/movements/1").json_at("window") == "null"
     expect admin().get("/movements").json_at("items.0.window") == "null"
     expect not anonymous().get("/replies/old").contains("Dates")
   })
 }
 
-test "an earlier release's page lists its route without dates, and shows a name as it was typed" {
+test "a page from before dates lists its route without dates, and shows a name as it was typed" {
   renamed: Sql = `
     update movement set status = 'cleared',
       route = '[{"owner_id":1,"bridge":"A<b>&C","axle_load_kg":12000,"is_critical":true}]';
     delete from consent where bridge = 'Ford';
     update consent set bridge_key = '1/A<b>&C', bridge = 'A<b>&C', axle_load_kg = 12000
     `
-  with_upgraded_server(Migrations.steps[..13], [old_rows, renamed], () => {
+  with_upgraded_server(before_dates, [old_rows, renamed], () => {
     expect foot_of("/replies/old") == ["1. A&lt;b&gt;&amp;C: 12,000 kg, consented"]
   })
 }
 
-test "an earlier release's yes covers every date, and its refusal is asked about for the first window" {
-  with_old_rows(() => {
+test "a yes from before dates covers every date, and a refusal is asked about for the first window" {
+  with_rows_from_before_corrections(() => {
     _ = readdress(1, "kent", was_wrong: false)
     _ = reschedule(admin(), 1, [critical(1, "Mill", 10), ordinary(1, "Ford", 10)], days(10, 20))
     expect summary_of(admin()) == "blocked at 2: Mill yes, Ford no"
@@ -85,13 +90,13 @@ test "an earlier release's yes covers every date, and its refusal is asked about
   })
 }
 
-test "a movement that the last release cleared stays so, until it's given a window and that ends" {
+test "a movement that was cleared before dates stays so, until it's given a window and that ends" {
   cleared: Sql = `
     update consent set answer = 'yes', refused_at = answered_at, refused_in = 1, lifted_in = 1
     where bridge = 'Ford';
     update movement set status = 'cleared'
     `
-  with_upgraded_server(Migrations.steps[..13], [old_rows, cleared], () => {
+  with_upgraded_server(before_dates, [old_rows, cleared], () => {
     _ = readdress(1, "kent", was_wrong: false)
     move_to(day(400))
     expect summary_of(admin()) == "cleared at 1: Mill yes, Ford yes"
@@ -105,7 +110,7 @@ test "a movement that the last release cleared stays so, until it's given a wind
   })
 }
 
-test "an earlier release's request after a refusal keeps its word on silence, and the next needs a yes" {
+test "a request from before was_refused keeps its word on silence, and the next one needs a yes" {
   asked_again: Sql = `
     update movement set version = 2, status = 'waiting';
     update request set version = 2, due_at = '2027-03-03 09:00Z';
@@ -114,7 +119,7 @@ test "an earlier release's request after a refusal keeps its word on silence, an
       refused_at = answered_at, refused_in = 1, lifted_in = 1
     where bridge = 'Ford'
     `
-  with_upgraded_server(Migrations.steps[..16], [old_rows, asked_again], () => {
+  with_upgraded_server(before_was_refused, [old_rows, asked_again], () => {
     _ = readdress(1, "kent", was_wrong: false)
     route = [critical(1, "Mill", 10), ordinary(1, "Ford", 10)]
     _ = reroute(admin(), 1, route)
@@ -133,14 +138,14 @@ test "an earlier release's request after a refusal keeps its word on silence, an
   })
 }
 
-test "an earlier release's window that ends after 9999 can be read, mailed, changed and cancelled" {
+test "a window from before was_refused that ends after 9999 can be read, mailed, changed and cancelled" {
   too_late: Sql = `
     update movement
     set dates = '{"starts_at":"9999-12-30T00:00:00.000Z","ends_at":"+010000-01-01T22:59:59.000Z"}';
     update request set dates = (select dates from movement);
     update consent set dates = (select dates from movement)
     `
-  with_upgraded_server(Migrations.steps[..16], [old_rows, too_late], () => {
+  with_upgraded_server(before_was_refused, [old_rows, too_late], () => {
     _ = readdress(1, "kent", was_wrong: false)
     expect admin().get("/movements/1").text_at("window.ends_at") == "+010000-01-01T22:59:59.000Z"
     expect admin().get("/movements").int_at("items.size") == 1

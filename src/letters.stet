@@ -131,7 +131,7 @@ pub fn dates(window: Window) -> Text { "{in_utc(window.starts_at)} to {in_utc(wi
 // The calendar repeats after this long, even in its days of the week.
 const four_centuries: Duration = 24h * 146_097
 
-// `format_http` stops at the year 9999, and an earlier release's window may end after that.
+// `format_http` stops at the year 9999, and a window from before `was_refused` may end later.
 fn in_utc(moment: Moment) -> Text {
   cycles = max((moment.ms() - time.max_millis).ceil_div(four_centuries.ms()), 0)
   alike = moment - four_centuries * cycles

@@ -299,7 +299,7 @@ fn expect_listing(real: Movement, model: Model, owner_id: Int) {
 }
 
 // Cancelling isn't a Step, or few runs would get far before it. A first route with no dates stands
-// for an earlier release's.
+// for one that was saved before dates.
 test "a movement agrees with the model" (
   first: Entries,
   ahead: Ahead?,

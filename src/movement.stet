@@ -119,7 +119,7 @@ pub fn Movement.apply(edit self, event: Event, now: Moment) {
     }
   }
 
-  // No request that's made now is on an earlier release's terms.
+  // Only a request from before `was_refused` can ignore a refusal.
   claim every key, consent in @consents {
     if consent.has_old_terms {
       (old @consents).get(key) is some(earlier)
@@ -149,7 +149,7 @@ pub fn Movement.apply(edit self, event: Event, now: Moment) {
   }
 
   // No refusal blocks a load or dates that its owner hasn't been asked about. A route change even
-  // mends one that an earlier release left so.
+  // mends one that was left so before corrections.
   claim if is_sound(old self) and (are_refusals_current(old self) or is_change) {
     are_refusals_current(self)
   }

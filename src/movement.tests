@@ -141,7 +141,7 @@ test "a lighter load is only asked about once its owner refuses, even after a ye
   expect movement.consents["1/A"].asked == ordinary(kent, "A", 8)
 }
 
-test "sending the route again mends a refusal that an earlier release left at a heavier load" {
+test "sending the route again mends a refusal that was left at a heavier load before corrections" {
   var movement = planned([ordinary(kent, "A", 120)])
   movement.reroute([ordinary(kent, "A", 12)])
   movement.consents["1/A"].answer = :no

@@ -40,7 +40,7 @@ pub SavedRequest is Row { window as "dates" }
 data Unsent { request_id: Int, token: Text, reply_period: time.Milliseconds? = none }
 Unsent is Json { is_saved = true }
 
-// Only a job that an earlier release saved has no period of its own.
+// Only a job from the very first release, before corrections, has no period of its own.
 fn Unsent.period(self, terms: Terms) -> Duration {
   claim if @reply_period is some(own) { result == own }
 

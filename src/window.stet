@@ -6,14 +6,14 @@ pub data Window is Json { starts_at: Moment, ends_at: Moment }
   where starts_at < ends_at and ends_at - starts_at <= 24h * 31,
     "must end after it starts, and at most 31 days after"
 
-// What a planner may send. An earlier release saved some that end later, and those still load.
+// What a planner may send. Some from before `was_refused` end later, and those still load.
 pub type NewWindow = Window
   where it.ends_at.ms() <= time.max_millis, "must end by the year 9999 in UTC"
 
 pub fn Window.has_ended(self, now: Moment) -> Bool { @ends_at <= now }
 
 // How a row keeps a window, in a column named `dates`, since SQL reserves the word "window". Only
-// what an earlier release made has none.
+// a row from before dates has none.
 pub type SavedWindow = json.AsText<Window?>
 
 // Returns whether all of `planned` lies within `named`, ends included. No window means every date.
