@@ -2,8 +2,9 @@
 import time
 import ./consent { Consent }
 import ./fields { Name }
-import ./movement { Ending, Standing, Status, is_open_to_silence }
+import ./movement { Standing, is_open_to_silence }
 import ./outbox { Letter }
+import ./status { Ending, Status }
 import ./window { Window }
 
 // What an owner is shown of a request, in its mail and on its page.

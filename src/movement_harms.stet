@@ -1,4 +1,4 @@
-// What owners count on, put in their terms. Nothing calls this code.
+// What owners count on, put in their words. Nothing calls this code.
 part of movement
 
 // A movement never reads as cleared once its window has ended, or with any moment in that window

@@ -3,7 +3,8 @@ import markup
 import time
 import ./consent { Answer, Choice, Consent }
 import ./letters { Asking }
-import ./movement { Ending, Standing }
+import ./movement { Standing }
+import ./status { Ending }
 import ./window { Window }
 
 pub fn request(asking: Asking) -> Html {

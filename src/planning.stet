@@ -10,8 +10,8 @@ import server/verbs { Verbs }
 import ./access
 import ./consent { Answer }
 import ./fields { Description }
-import ./movement { Status }
 import ./route { Crossing, Route, key_of }
+import ./status { Status }
 import ./store
 import ./window { NewWindow, SavedWindow, Window }
 

@@ -8,8 +8,9 @@ import server/jobs_sql
 import server/row
 import ./access
 import ./letters
-import ./movement { Plan, Status }
+import ./movement { Plan }
 import ./outbox { Outbox }
+import ./status { Status }
 
 data Report { movement_id: Int, version: Int, status: Status }
 Report is Json { is_saved = true }

@@ -76,7 +76,7 @@ pub fn keys_owned_by(route: [Crossing], owner_id: Int) -> List<Text> {
   demands(route.filter(crossing => crossing.owner_id == owner_id)).keys()
 }
 
-// The terms below use this and not `key`, which a proof doesn't know to return.
+// The spec functions below use this and not `key`, which a proof doesn't know to return.
 pub spec fn key_of(crossing: Crossing) -> Text { key_for(crossing.owner_id, crossing.bridge) }
 
 pub spec fn key_for(owner_id: Int, bridge: Str) -> Text { "{owner_id}/{bridge}" }

@@ -22,3 +22,7 @@ pub fn covers(named: Window?, planned: Window?) -> Bool {
   inner = planned else return false
   outer.starts_at <= inner.starts_at and inner.ends_at <= outer.ends_at
 }
+
+pub spec fn is_past(window: Window?, moment: Moment) -> Bool {
+  window is some(dates) and moment >= dates.ends_at
+}

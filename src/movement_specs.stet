@@ -1,9 +1,5 @@
-// The terms that a Movement's claims use. The code calls none of them.
+// The spec functions that a Movement's claims use. The code calls none of them.
 part of movement
-
-spec fn is_past(window: Window?, time: Moment) -> Bool {
-  window is some(dates) and time >= dates.ends_at
-}
 
 spec fn is_saved_as_over(plan: Plan) -> Bool { plan.status is :expired | :cancelled }
 
