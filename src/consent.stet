@@ -41,23 +41,23 @@ pub fn Consent.was_refused(self) -> Bool { @answer == :no or @lifted_in is not n
 // Returns whether a refusal keeps silence from counting for the bridge's latest request.
 pub fn Consent.needs_yes_after_refusal(self) -> Bool { @was_refused() and not @has_old_terms }
 
-// Returns the bridge's consent once `version` of the route makes the demand `now` of it, for
+// Returns the bridge's consent once `version` of the route makes `demand` of it, for
 // `window`. `before` is the last version's demand, or none if the bridge wasn't on it.
 pub fn Consent.after_change(
   self,
   before: Crossing?,
-  now: Crossing,
+  demand: Crossing,
   window: Window?,
   version: Int,
 ) -> Consent {
-  if before is some(earlier) and not @needs_asking_again(earlier, now, window) { return self }
-  @asked_again(now, window, version)
+  if before is some(earlier) and not @needs_asking_again(earlier, demand, window) { return self }
+  @asked_again(demand, window, version)
 }
 
-// Returns the consent once the request for `version` has put the demand `now` to its owner.
-pub fn Consent.asked_again(self, now: Crossing, window: Window?, version: Int) -> Consent {
+// Returns the consent once the request for `version` has put `demand` to its owner.
+pub fn Consent.asked_again(self, demand: Crossing, window: Window?, version: Int) -> Consent {
   var again = @voided()
-  again.asked = now
+  again.asked = demand
   again.asked_in = version
   again.window.value = window
   again
@@ -76,17 +76,22 @@ pub fn Consent.voided(self) -> Consent {
   }
 }
 
-pub fn Consent.needs_asking_again(self, before: Crossing, now: Crossing, window: Window?) -> Bool {
-  asks_more = now.axle_load_kg > @asked.axle_load_kg or not covers(@window.value, window)
+pub fn Consent.needs_asking_again(
+  self,
+  before: Crossing,
+  demand: Crossing,
+  window: Window?,
+) -> Bool {
+  asks_more = demand.axle_load_kg > @asked.axle_load_kg or not covers(@window.value, window)
   match @answer {
     :yes => asks_more
 
     // The last two loads only differ for a refusal that was recorded before corrections.
     :no => window != @window.value
-      or not (now.axle_load_kg == before.axle_load_kg == @asked.axle_load_kg)
+      or not (demand.axle_load_kg == before.axle_load_kg == @asked.axle_load_kg)
 
     // The request said what silence would mean, and that depends on the flag.
-    :waiting | :silence => asks_more or now.is_critical != @asked.is_critical
+    :waiting | :silence => asks_more or demand.is_critical != @asked.is_critical
   }
 }
 
@@ -146,11 +151,11 @@ pub fn Consent.restore_refusal(edit self, versions: [Int]) {
 fn is_among(version: Int?, versions: [Int]) -> Bool { version is some(it) and versions.has(it) }
 
 // A deadline counts only if it came before the movement's window ended, however late this is told.
-pub fn Consent.apply_deadline(edit self, now: Moment, window: Window?) {
+pub fn Consent.apply_deadline(edit self, due: Moment, window: Window?) {
   deadline = @reply_by else return
   if window is some(dates) and dates.has_ended(deadline) { return }
   if @asked.is_critical or @needs_yes_after_refusal() { return }
-  if @answer == :waiting and deadline <= now {
+  if @answer == :waiting and deadline <= due {
     @answer = :silence
     @answered_at = deadline
   }

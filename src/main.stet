@@ -49,8 +49,8 @@ claim before store.update(_, _, movement_id, event) inside planning.change_route
         and link.saved.request == reply.request
         and link.saved.movement_id == movement_id
     }
-    :time_reached(now) => any deadlines.find_due(_, _, _) returned due {
-      due.due_at == now and due.movement_id == movement_id
+    :time_reached(deadline) => any deadlines.find_due(_, _, _) returned due {
+      due.due_at == deadline and due.movement_id == movement_id
     }
     :address_corrected(wrong) => any corrections.end_links(_, _, _, _) returned affected {
       any each in affected { each.movement_id == movement_id and each.wrong == wrong }

@@ -76,10 +76,10 @@ pub spec fn is_open_to_silence(consent: Consent) -> Bool {
 }
 
 spec fn is_silent_deadline(event: Event, consent: Consent, window: Window?) -> Bool {
-  event is :time_reached(now)
+  event is :time_reached(due)
     and is_open_to_silence(consent)
     and consent.reply_by is some(deadline)
-    and deadline <= now
+    and deadline <= due
     and not is_past(window, deadline)
 }
 
@@ -90,8 +90,8 @@ spec fn is_mailing(event: Event, consent: Consent, deadline: Moment) -> Bool {
     and reply_by == deadline
 }
 
-spec fn stays_within(before: [Crossing], now: [Crossing], key: Text, load_kg: Int) -> Bool {
-  is_on(before, key) and is_on(now, key) and every crossing in now {
+spec fn stays_within(before: [Crossing], after: [Crossing], key: Text, load_kg: Int) -> Bool {
+  is_on(before, key) and is_on(after, key) and every crossing in after {
     if key_of(crossing) == key { crossing.axle_load_kg <= load_kg }
   }
 }
@@ -133,17 +133,17 @@ spec fn is_asked_afresh(consent: Consent, plan: Plan, key: Text) -> Bool {
 spec fn is_untouched(
   consent: Consent,
   before: [Crossing],
-  now: [Crossing],
+  after: [Crossing],
   window: Window?,
   key: Text,
 ) -> Bool {
-  is_within = stays_within(before, now, key, consent.asked.axle_load_kg)
+  is_within = stays_within(before, after, key, consent.asked.axle_load_kg)
     and lies_within(window, consent.window.value)
   match consent.answer {
     :yes => is_within
-    :silence | :waiting => is_within and is_critical_on(now, key) == consent.asked.is_critical
+    :silence | :waiting => is_within and is_critical_on(after, key) == consent.asked.is_critical
     :no => is_heaviest(before, key, consent.asked.axle_load_kg)
-      and is_heaviest(now, key, consent.asked.axle_load_kg)
+      and is_heaviest(after, key, consent.asked.axle_load_kg)
       and window == consent.window.value
   }
 }
@@ -258,8 +258,8 @@ spec fn once_answered(consent: Consent, reply: Reply, is_on_route: Bool) -> Cons
 }
 
 // A deadline that passes in silence becomes consent.
-spec fn once_time_is(consent: Consent, now: Moment, window: Window?) -> Consent {
-  if is_silent_deadline(:time_reached(now), consent, window) {
+spec fn once_time_is(consent: Consent, due: Moment, window: Window?) -> Consent {
+  if is_silent_deadline(:time_reached(due), consent, window) {
     Consent { ..consent, answer: :silence, answered_at: consent.reply_by }
   } else {
     consent
