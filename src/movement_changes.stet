@@ -105,6 +105,29 @@ fn Movement.start_deadline(edit self, request: Request, reply_by: Moment) {
   }
 }
 
+// A no to a load or dates that are no longer planned leads to asking about the present ones.
+fn Movement.take_reply(edit self, reply: Reply) {
+  claim @plan == Plan {
+    ..old @plan,
+    version: old @plan.version + if asks_again(:replied(reply), old self) { 1 } else { 0 },
+  }
+
+  claim every key: Text { @consents.has(key) == (old @consents).has(key) }
+  claim every key, earlier in old @consents {
+    has_become(
+      self,
+      key,
+      once_answered(earlier, reply, is_on(@plan.route.value, key)),
+      is_to_ask_again(:replied(reply), earlier, old @plan, key),
+    )
+  }
+
+  outdated = @outdated_refusals(reply)
+  prove outdated.is_empty() == not asks_again(:replied(reply), old self)
+  @record(reply)
+  @ask_again(outdated)
+}
+
 fn Movement.record(edit self, reply: Reply) {
   claim every key: Text { @consents.has(key) == (old @consents).has(key) }
   claim every key, earlier in old @consents {
@@ -148,6 +171,31 @@ fn Movement.outdated_refusals(self, reply: Reply) -> Set<Text> {
   }
 
   keys
+}
+
+// Undoes what came of those requests, and asks about their bridges again unless it's too late.
+fn Movement.correct_address(edit self, wrong: Misdirected) {
+  spec is_over = is_saved_as_over(old @plan)
+  spec event = Event.address_corrected(wrong)
+  claim @plan == Plan {
+    ..old @plan,
+    version: old @plan.version + if not is_over and asks_again(event, old self) { 1 } else { 0 },
+  }
+
+  claim every key: Text { @consents.has(key) == (old @consents).has(key) }
+  claim every key, earlier in old @consents {
+    is_void = is_to_ask_again(event, earlier, old @plan, key)
+    if is_over {
+      @consents.get(key) == once_void(once_corrected(earlier, wrong), is_void)
+    } else {
+      has_become(self, key, once_corrected(earlier, wrong), is_void)
+    }
+  }
+
+  void = @resting_on(wrong)
+  prove void.is_empty() == not asks_again(event, old self)
+  @restore_refusals(wrong)
+  if @plan.status.is_over() { @void_consents(void) } else { @ask_again(void) }
 }
 
 // Returns the keys of the bridges on the route whose standing is owed to those requests.

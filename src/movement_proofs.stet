@@ -1,6 +1,39 @@
 // The lemmas that a Movement's claims rest on.
 part of movement
 
+proof fn event_keeps_it_sound(before: Movement, after: Movement, event: Event, now: Moment) {
+  require is_cancelled_for_good(before.plan, after.plan, event)
+  require is_expired_until_revived(before.plan, after.plan, event, now)
+  require versions_need_a_reason(before, after.plan, event, now)
+  require change_asks_just_about_touched(before, after, event, now)
+  require change_keeps_refusals(before, after, event, now)
+  require other_events_keep_the_bridges(before, after, event, now)
+  require other_events_do_just_their_part(before, after, event, now)
+  claim stays_sound(before, after)
+
+  if not is_sound(before) { return }
+  if is_taken_change(event, before.plan, now) {
+    route_change_is_sound(before, after, not is_live(before.plan, now))
+  } else {
+    answers_are_sound(before, after)
+  }
+}
+
+proof fn event_keeps_refusals_current(
+  before: Movement,
+  after: Movement,
+  event: Event,
+  now: Moment,
+) {
+  require is_cancelled_for_good(before.plan, after.plan, event)
+  require is_expired_until_revived(before.plan, after.plan, event, now)
+  require versions_need_a_reason(before, after.plan, event, now)
+  require change_asks_just_about_touched(before, after, event, now)
+  require other_events_keep_the_bridges(before, after, event, now)
+  require other_events_do_just_their_part(before, after, event, now)
+  claim refusals_stay_current(before, after, event, now) by { cases event }
+}
+
 proof fn route_change_is_sound(before: Movement, after: Movement, is_revival: Bool) {
   require is_sound(before), after.plan.version == before.plan.version + 1
   require is_revival or (not is_saved_as_over(before.plan) and keeps_untouched(before, after))
