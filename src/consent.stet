@@ -1,6 +1,7 @@
 // Where one bridge stands with its owner, and how that changes.
 import json { Json }
 import sql { Row }
+import ./refusal { No, Refusal }
 import ./route { Crossing }
 import ./window { SavedWindow, Window, covers }
 
@@ -21,25 +22,26 @@ pub data Consent {
   answer: Answer = :waiting,
   answered_at: Moment? = none,
   reply_by: Moment? = none,  // None until the relay has accepted that request.
+  refusal: Refusal = :not_refused,
 
-  // The latest refusal is remembered after it's lifted, since later requests then need a yes, and
-  // in case that yes came from a wrong address.
-  refused_at: Moment? = none,
-  refused_in: Int? = none,  // The version whose link gave it.
-  lifted_in: Int? = none,   // The version whose link lifted it.
+  // The request followed a lifted refusal but didn't say that it needs a yes, so silence can still
+  // count. Only the upgrade from before `was_refused` sets this.
+  request_ignores_refusal: Bool = false,
+}
+  where (answer == :no) == (refusal is :in_force(_))
+    and (refusal != :not_refused or not request_ignores_refusal)
 
-  // A release before `was_refused` made the request after a refusal, and didn't say that it needs a
-  // yes.
-  has_old_terms: Bool = false,
+pub Consent is Row {
+  window as "dates", request_ignores_refusal as "has_old_terms"
 }
 
-pub Consent is Row { window as "dates" }
-
 // Returns whether the bridge has ever been refused in this movement, even if a yes has lifted that.
-pub fn Consent.was_refused(self) -> Bool { @answer == :no or @lifted_in is not none }
+pub fn Consent.was_refused(self) -> Bool { @refusal != :not_refused }
 
 // Returns whether a refusal keeps silence from counting for the bridge's latest request.
-pub fn Consent.needs_yes_after_refusal(self) -> Bool { @was_refused() and not @has_old_terms }
+pub fn Consent.needs_yes_after_refusal(self) -> Bool {
+  @was_refused() and not @request_ignores_refusal
+}
 
 // Returns the bridge's consent once `version` of the route makes `demand` of it, for
 // `window`. `before` is the last version's demand, or none if the bridge wasn't on it.
@@ -64,7 +66,8 @@ pub fn Consent.asked_again(self, demand: Crossing, window: Window?, version: Int
 }
 
 // Returns the consent without its yes, silence or deadline. A refusal carries over, or a planner
-// could turn it into silence by asking again.
+// could turn it into silence by asking again. Whatever the old request said about silence ends with
+// it, so the next one takes account of any refusal.
 pub fn Consent.voided(self) -> Consent {
   is_refused = @answer == :no
   Consent {
@@ -72,7 +75,7 @@ pub fn Consent.voided(self) -> Consent {
     answer: if is_refused { :no } else { :waiting },
     answered_at: if is_refused { @answered_at } else { none },
     reply_by: none,
-    has_old_terms: false,
+    request_ignores_refusal: false,
   }
 }
 
@@ -113,42 +116,37 @@ pub fn Consent.allows(self, crossing: Crossing, window: Window?) -> Bool {
 // cross with a refusal and lose it.
 pub fn Consent.record(edit self, choice: Choice, version: Int, now: Moment) {
   if choice == :yes and version != @asked_in { return }
-  if choice == :no {
-    @refused_at = now
-    @refused_in = version
-    @lifted_in = none
-  } else if @answer == :no {
-    @lifted_in = version
+  refusal: Refusal = match (choice, @refusal) {
+    (:no, _) => :in_force(No { at: now, given_in: version })
+    (:yes, :in_force(no)) => :lifted(no, version)
+    (:yes, :not_refused | :lifted(_, _)) => @refusal
   }
 
-  @answer = choice.answer
-  @answered_at = now
+  self = Consent { ..self, answer: choice.answer, answered_at: now, refusal }
 }
 
 // Returns whether where the bridge stands is owed to a link for one of these versions.
 pub fn Consent.rests_on(self, versions: [Int]) -> Bool {
-  versions.has(@asked_in) or match @answer {
-    :yes => false  // It came by the link that asked.
-    :no => is_among(@refused_in, versions)
-    :waiting | :silence => is_among(@lifted_in, versions)
+  versions.has(@asked_in) or match @refusal {
+    :not_refused => false
+    :in_force(no) => versions.has(no.given_in)
+
+    // A yes that's on file came by the link that asked, and needs no earlier one.
+    :lifted(_, lifted_in) => @answer != :yes and versions.has(lifted_in)
   }
 }
 
 // Brings back a refusal that was lifted by a link for one of these versions. But if the answer is
 // now a yes by another link, that's what lifts it from here on.
 pub fn Consent.restore_refusal(edit self, versions: [Int]) {
-  if not is_among(@lifted_in, versions) { return }
-  if @answer == :yes and not versions.has(@asked_in) {
-    @lifted_in = @asked_in
-    return
+  :lifted(no, lifted_in) = @refusal else return
+  if not versions.has(lifted_in) { return }
+  self = if @answer == :yes and not versions.has(@asked_in) {
+    Consent { ..self, refusal: :lifted(no, @asked_in) }
+  } else {
+    Consent { ..self, answer: :no, answered_at: no.at, refusal: :in_force(no) }
   }
-
-  @answer = :no
-  @answered_at = @refused_at
-  @lifted_in = none
 }
-
-fn is_among(version: Int?, versions: [Int]) -> Bool { version is some(it) and versions.has(it) }
 
 // A deadline counts only if it came before the movement's window ended, however late this is told.
 pub fn Consent.apply_deadline(edit self, due: Moment, window: Window?) {

@@ -143,7 +143,8 @@ test "a window from before was_refused that ends after 9999 can be read, mailed,
     update movement
     set dates = '{"starts_at":"9999-12-30T00:00:00.000Z","ends_at":"+010000-01-01T22:59:59.000Z"}';
     update request set dates = (select dates from movement);
-    update consent set dates = (select dates from movement)
+    update consent set dates = (select dates from movement);
+    update consent set refused_at = answered_at, refused_in = 1 where answer = 'no'
     `
   with_upgraded_server(before_was_refused, [old_rows, too_late], () => {
     _ = readdress(1, "kent", was_wrong: false)

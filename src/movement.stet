@@ -9,6 +9,7 @@ part movement_specs
 import json { Json }
 import sql { Row }
 import ./consent { Answer, Choice, Consent }
+import ./refusal { No, Refusal }
 import ./route {
   Crossing, Route, bridge_key, demands, entries_of, is_critical_on, is_heaviest, is_on, key_for,
   key_names_bridge, key_of, keys_differ, keys_owned_by,

@@ -144,7 +144,8 @@ test "a lighter load is only asked about once its owner refuses, even after a ye
 test "sending the route again mends a refusal that was left at a heavier load before corrections" {
   var movement = planned([ordinary(kent, "A", 120)])
   movement.reroute([ordinary(kent, "A", 12)])
-  movement.consents["1/A"].answer = :no
+  edit consent = movement.consents["1/A"]
+  consent.record(:no, 1, day(1))  // Unlike a reply, this doesn't ask again.
   expect movement.reroute([ordinary(kent, "A", 12)]) == ["1: A"]
   expect movement.reroute([ordinary(kent, "A", 12)]) == []
 }

@@ -107,7 +107,7 @@ pub spec fn is_held_for_a_yes(movement: Movement, key: Text) -> Bool {
   movement.consents.get(key) is some(consent)
     and is_ever_refused(consent)
     and consent.answer != :silence
-    and not consent.has_old_terms
+    and not consent.request_ignores_refusal
 }
 
 // A receipt calls an answer recorded only if that very answer is now on file, or if it's a no and a
@@ -182,9 +182,7 @@ pub fn wrong_address_never_regains_it(
     if before.consents.get(key) is some(earlier) { keys_differ(earlier.asked, consent.asked) }
   }
 
-  prove every _, consent in movement.consents {
-    not is_wrong(wrong, consent, consent.lifted_in)
-  } by {
+  prove every _, consent in movement.consents { not is_lifted_wrongly(wrong, consent) } by {
     cases event
   }
 
@@ -214,20 +212,21 @@ pub fn wrong_yes_is_always_undone(
   }
 
   prove is_lifted_only_by(movement, key, wrong)
-  prove movement.consents.get(key)?.refused_at == earlier.refused_at
+  prove movement.consents.get(key)?.refusal == earlier.refusal
   spec is_still_so = is_lifted_only_by(movement, key, wrong)
   movement.apply(:address_corrected(wrong), later)
   proof_only(
     is_still_so
       and movement.consents.get(key) is some(consent)
       and consent.answer == :no
-      and consent.answered_at == earlier.refused_at
+      and earlier.refusal is :lifted(no, _)
+      and consent.answered_at == no.at
   )
 }
 
 pub spec fn is_lifted_only_by(movement: Movement, key: Text, wrong: Misdirected) -> Bool {
   movement.consents.get(key) is some(consent)
-    and is_wrong(wrong, consent, consent.lifted_in)
+    and is_lifted_wrongly(wrong, consent)
     and (consent.answer != :yes or is_wrong(wrong, consent, consent.asked_in))
 }
 
@@ -237,7 +236,7 @@ pub spec fn are_sent(wrong: Misdirected, movement: Movement) -> Bool {
 
 pub spec fn owes_nothing_to(movement: Movement, wrong: Misdirected) -> Bool {
   every key, consent in movement.consents {
-    not is_wrong(wrong, consent, consent.lifted_in)
+    not is_lifted_wrongly(wrong, consent)
       and if is_on(movement.plan.route.value, key) and is_wrong(wrong, consent, consent.asked_in) {
         is_saved_as_over(movement.plan)
           and consent.answer is :waiting | :no

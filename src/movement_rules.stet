@@ -110,9 +110,9 @@ spec fn only_a_yes_lifts_a_refusal(
 // Only a request from before `was_refused` does.
 spec fn no_new_request_ignores_a_refusal(before: Movement, after: Movement) -> Bool {
   every key, consent in after.consents {
-    if consent.has_old_terms {
+    if consent.request_ignores_refusal {
       before.consents.get(key) is some(earlier)
-        and earlier.has_old_terms
+        and earlier.request_ignores_refusal
         and earlier.asked_in == consent.asked_in
     }
   }

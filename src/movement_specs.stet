@@ -72,7 +72,7 @@ spec fn is_owners_no(reply: Reply, consent: Consent) -> Bool {
 pub spec fn is_open_to_silence(consent: Consent) -> Bool {
   consent.answer == :waiting
     and not consent.asked.is_critical
-    and (not is_ever_refused(consent) or consent.has_old_terms)
+    and (not is_ever_refused(consent) or consent.request_ignores_refusal)
 }
 
 spec fn is_silent_deadline(event: Event, consent: Consent, window: Window?) -> Bool {
@@ -127,7 +127,7 @@ spec fn is_asked_afresh(consent: Consent, plan: Plan, key: Text) -> Bool {
     and consent.window == plan.window
     and consent.answer is :waiting | :no
     and consent.reply_by is none
-    and not consent.has_old_terms
+    and not consent.request_ignores_refusal
 }
 
 spec fn is_untouched(
@@ -160,36 +160,36 @@ pub spec fn is_to_ask_again(event: Event, consent: Consent, plan: Plan, key: Tex
     }
     :address_corrected(wrong) => {
       is_asked_wrongly = is_wrong(wrong, consent, consent.asked_in)
-      is_refused_wrongly = consent.answer == :no and is_wrong(wrong, consent, consent.refused_in)
-      is_lifted_wrongly =
-        consent.answer is :waiting | :silence and is_wrong(wrong, consent, consent.lifted_in)
-      is_asked_wrongly or is_refused_wrongly or is_lifted_wrongly
+      is_refused_wrongly =
+        consent.refusal is :in_force(no) and is_wrong(wrong, consent, no.given_in)
+      is_refused_again = consent.answer is :waiting | :silence and is_lifted_wrongly(wrong, consent)
+      is_asked_wrongly or is_refused_wrongly or is_refused_again
     }
     else => false
   }
 }
 
 // The link that this bridge's owner had for `version` went to the wrong address.
-pub spec fn is_wrong(wrong: Misdirected, consent: Consent, version: Int?) -> Bool {
-  consent.asked.owner_id == wrong.owner_id and version is some(sent) and wrong.versions.has(sent)
-}
-
-spec fn has_same_refusal(one: Consent, other: Consent) -> Bool {
-  (one.refused_at, one.refused_in, one.lifted_in)
-    == (other.refused_at, other.refused_in, other.lifted_in)
+pub spec fn is_wrong(wrong: Misdirected, consent: Consent, version: Int) -> Bool {
+  consent.asked.owner_id == wrong.owner_id and wrong.versions.has(version)
 }
 
 // The bridge has a refusal, whether that stands or has been lifted.
 pub spec fn is_ever_refused(consent: Consent) -> Bool {
-  consent.answer == :no or consent.lifted_in is not none
+  consent.answer == :no or consent.refusal is :lifted(_, _)
+}
+
+// The link whose yes lifted the bridge's refusal went to the wrong address.
+pub spec fn is_lifted_wrongly(wrong: Misdirected, consent: Consent) -> Bool {
+  consent.refusal is :lifted(_, version) and is_wrong(wrong, consent, version)
 }
 
 spec fn remembers_refusals(before: Map<Text, Consent>, after: Map<Text, Consent>) -> Bool {
   is_each_kept = every key, earlier in before { after.has(key) or not is_ever_refused(earlier) }
   is_each_kept and every key, consent in after {
     match before.get(key) {
-      some(earlier) => has_same_refusal(consent, earlier)
-      none => consent.lifted_in is none
+      some(earlier) => consent.refusal == earlier.refusal
+      none => consent.refusal == :not_refused
     }
   }
 }
@@ -221,7 +221,7 @@ spec fn has_become(movement: Movement, key: Text, expected: Consent, is_asked_ag
   movement.consents.get(key) is some(consent)
     and if is_asked_again {
       is_asked_afresh(consent, movement.plan, key)
-        and has_same_refusal(consent, expected)
+        and consent.refusal == expected.refusal
         and (consent.answer == :no) == (expected.answer == :no)
         and consent.answered_at == if expected.answer == :no { expected.answered_at } else { none }
     } else {
@@ -245,13 +245,16 @@ spec fn once_answered(consent: Consent, reply: Reply, is_on_route: Bool) -> Cons
       ..consent,
       answer: :no,
       answered_at: reply.at,
-      refused_at: reply.at,
-      refused_in: reply.request.version,
-      lifted_in: none,
+      refusal: :in_force(No { at: reply.at, given_in: reply.request.version }),
     }
   } else if is_on_route and is_owners_yes(:replied(reply), consent) {
-    lifted_in = if consent.answer == :no { some(reply.request.version) } else { consent.lifted_in }
-    Consent { ..consent, answer: :yes, answered_at: reply.at, lifted_in }
+    refusal: Refusal = if consent.refusal is :in_force(no) {
+      :lifted(no, reply.request.version)
+    } else {
+      consent.refusal
+    }
+
+    Consent { ..consent, answer: :yes, answered_at: reply.at, refusal }
   } else {
     consent
   }
@@ -268,12 +271,13 @@ spec fn once_time_is(consent: Consent, due: Moment, window: Window?) -> Consent 
 
 // A refusal that the wrong address lifted is back, unless the bridge has a yes from another.
 spec fn once_corrected(consent: Consent, wrong: Misdirected) -> Consent {
-  if not is_wrong(wrong, consent, consent.lifted_in) {
+  :lifted(no, lifted_in) = consent.refusal else return consent
+  if not is_wrong(wrong, consent, lifted_in) {
     consent
   } else if consent.answer == :yes and not is_wrong(wrong, consent, consent.asked_in) {
-    Consent { ..consent, lifted_in: consent.asked_in }
+    Consent { ..consent, refusal: :lifted(no, consent.asked_in) }
   } else {
-    Consent { ..consent, answer: :no, answered_at: consent.refused_at, lifted_in: none }
+    Consent { ..consent, answer: :no, answered_at: no.at, refusal: :in_force(no) }
   }
 }
 
@@ -282,8 +286,14 @@ spec fn once_void(consent: Consent, is_void: Bool) -> Consent {
   if not is_void {
     consent
   } else if consent.answer == :no {
-    Consent { ..consent, reply_by: none, has_old_terms: false }
+    Consent { ..consent, reply_by: none, request_ignores_refusal: false }
   } else {
-    Consent { ..consent, answer: :waiting, answered_at: none, reply_by: none, has_old_terms: false }
+    Consent {
+      ..consent,
+      answer: :waiting,
+      answered_at: none,
+      reply_by: none,
+      request_ignores_refusal: false,
+    }
   }
 }
