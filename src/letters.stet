@@ -2,41 +2,37 @@
 import time
 import ./consent { Consent }
 import ./fields { Name }
-import ./movement { Standing, is_open_to_silence }
+import ./movement { is_open_to_silence }
 import ./outbox { Letter }
-import ./status { Ending, Status }
+import ./parties { Parties }
+import ./status { Status }
 import ./window { Window }
 
-// What an owner is shown of a request, in its mail and on its page.
-pub data Asking {
-  movement_id: Int,
-  version: Int,
-  description: Text,
-  window: Window?,
-  planner_name: Text,
-  owner_name: Text,
-  consents: List<Consent>,
-  ending: Ending?,
+// What every mail says of its movement.
+pub data Heading { movement_id: Int, description: Text, window: Window? }
 
-  // The route as it now stands, which only the page shows.
-  present_window: Window?,
-  standings: List<Standing>,
+fn Heading.lines(self) -> Text {
+  window = @window else return "Movement: {@description}"
+  "Movement: {@description}\nDates: {dates(window)}"
 }
+
+// What a request asks of its owner. The window and the loads are those of its own version.
+pub data Asking { heading: Heading, parties: Parties, version: Int, consents: List<Consent> }
 
 pub fn request(asking: Asking, link: Str, reply_period: Duration) -> Letter {
   bridges = asking.consents.map(consent => {
     load = consent.asked.axle_load_kg.with_commas()
-    "- {consent.asked.bridge}: axle load {load} kg. {meaning_of_silence(consent)}"
+    "- {consent.asked.bridge}: axle load {load} kg. {what_it_needs(consent)}"
   })
 
   Letter {
-    subject: "Consent requested: movement {asking.movement_id}, route version {asking.version}",
+    subject: "Consent requested: movement {asking.heading.movement_id}, route version {asking.version}",
     text: """
-      To {asking.owner_name}
+      To {asking.parties.owner_name}
 
-      {asking.planner_name} asks for your consent to move an abnormal load over your bridges.
+      {asking.parties.planner_name} asks for your consent to move an abnormal load over your bridges.
 
-      {heading(asking.description, asking.window)}
+      {asking.heading.lines()}
 
       {bridges.join("\n")}
 
@@ -51,7 +47,8 @@ pub fn request(asking: Asking, link: Str, reply_period: Duration) -> Letter {
 
 const silence_counts: Str = "If you don't reply in time, that counts as consent."
 
-pub fn meaning_of_silence(consent: Consent) -> Str {
+// Returns the sentence that says whether the bridge needs a yes, and why.
+pub fn what_it_needs(consent: Consent) -> Str {
   // An owner who has yet to answer is told that silence counts just if it will.
   claim if consent.answer == :waiting { (result == silence_counts) == is_open_to_silence(consent) }
 
@@ -67,27 +64,18 @@ pub fn meaning_of_silence(consent: Consent) -> Str {
   silence_counts
 }
 
-// What an owner is told of a movement that's been cancelled.
-pub data Cancelling {
-  movement_id: Int,
-  description: Text,
-  window: Window?,
-  planner_name: Text,
-  owner_name: Text,
-  bridges: List<Name>,
-}
-
-pub fn notice(cancelling: Cancelling) -> Letter {
+// Tells an owner that the movement has been cancelled.
+pub fn notice(heading: Heading, parties: Parties, bridges: [Name]) -> Letter {
   Letter {
-    subject: "Cancelled: movement {cancelling.movement_id}",
+    subject: "Cancelled: movement {heading.movement_id}",
     text: """
-      To {cancelling.owner_name}
+      To {parties.owner_name}
 
-      {cancelling.planner_name} has cancelled the movement of an abnormal load over your bridges.
+      {parties.planner_name} has cancelled the movement of an abnormal load over your bridges.
 
-      {heading(cancelling.description, cancelling.window)}
+      {heading.lines()}
 
-      {cancelling.bridges.map(bridge => "- {bridge}").join("\n")}
+      {bridges.map(bridge => "- {bridge}").join("\n")}
 
       You needn't reply.
 
@@ -95,13 +83,7 @@ pub fn notice(cancelling: Cancelling) -> Letter {
   }
 }
 
-pub fn report(
-  movement_id: Int,
-  description: Str,
-  window: Window?,
-  version: Int,
-  status: Status,
-) -> Letter {
+pub fn report(heading: Heading, version: Int, status: Status) -> Letter {
   (headline, news) = match status {
     :cleared => ("Cleared", "Every bridge on the route has its owner's consent.")
     :blocked => ("Blocked", "An owner has refused a bridge on the route.")
@@ -110,9 +92,9 @@ pub fn report(
   }
 
   Letter {
-    subject: "{headline}: movement {movement_id}, route version {version}",
+    subject: "{headline}: movement {heading.movement_id}, route version {version}",
     text: """
-      {heading(description, window)}
+      {heading.lines()}
 
       {news}
 
@@ -120,11 +102,6 @@ pub fn report(
 
       """,
   }
-}
-
-fn heading(description: Str, window: Window?) -> Text {
-  known = window else return "Movement: {description}"
-  "Movement: {description}\nDates: {dates(known)}"
 }
 
 pub fn dates(window: Window) -> Text { "{in_utc(window.starts_at)} to {in_utc(window.ends_at)}" }

@@ -6,10 +6,11 @@ import server/jobs
 import server/jobs_sql
 import server/row
 import ./access
-import ./letters
-import ./movement { Plan }
+import ./letters { Heading }
 import ./outbox { Outbox }
+import ./parties
 import ./route { Crossing, demands }
+import ./store
 
 data Notice { movement_id: Int, owner_id: Int }
 Notice is Json { is_saved = true }
@@ -58,20 +59,13 @@ pub fn run_mails(via: Outbox) {
 // A cancelled movement's plan never changes, so every try lists the same bridges.
 fn send(via: Outbox, planner: auth.Owner, job: jobs.Job<Notice>) {
   Notice { movement_id, owner_id } = job.value
-  plan =
-    row.required(db.one<Plan>("select * from {access.movements(planner)} where id = {movement_id}"))
-
+  plan = row.required(db.one(store.plan_query(planner, movement_id)))
   own = demands(plan.route.value.filter(crossing => crossing.owner_id == owner_id))
-  letter = letters.notice(letters.Cancelling {
-    movement_id,
-    description: plan.description,
-    window: plan.window.value,
-    planner_name: row.required(db.one<Text>("select name from {access.own_account(planner)}")),
-    owner_name: row.required(
-      db.one<Text>("select name from {access.owners()} where id = {owner_id}")
-    ),
-    bridges: own.map((_, crossing) => crossing.bridge),
-  })
+  letter = letters.notice(
+    Heading { movement_id, description: plan.description, window: plan.window.value },
+    row.required(db.one(parties.query(planner, owner_id))),
+    own.map((_, crossing) => crossing.bridge),
+  )
 
   // This waits for any correction that's under way, since none sends a notice again.
   address = db.transaction(tx => access.hold_address(edit tx, owner_id))

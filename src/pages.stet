@@ -7,17 +7,26 @@ import ./movement { Standing }
 import ./status { Ending }
 import ./window { Window }
 
-pub fn request(asking: Asking) -> Html {
-  verb = if asking.ending is none { "asks" } else { "asked" }
+// All that an owner may see of a movement: its own request, and the route as it now stands.
+pub data OwnerView {
+  asking: Asking,
+  ending: Ending?,
+  present_window: Window?,
+  standings: List<Standing>,
+}
+
+pub fn request(shown: OwnerView) -> Html {
+  (heading, parties) = (shown.asking.heading, shown.asking.parties)
+  verb = if shown.ending is none { "asks" } else { "asked" }
   layout(
-    "Consent for movement {asking.movement_id}",
+    "Consent for movement {heading.movement_id}",
     """
-      <p>To {asking.owner_name}</p>
-      <p>{asking.planner_name} {verb} for your consent to move an abnormal load over your bridges.</p>
-      <p>Movement: {asking.description}</p>
-      {dates(asking.window)}
-      {if asking.ending is some(ending) { ended(ending) } else { form(asking.consents) }}
-      {present_route(asking)}
+      <p>To {parties.owner_name}</p>
+      <p>{parties.planner_name} {verb} for your consent to move an abnormal load over your bridges.</p>
+      <p>Movement: {heading.description}</p>
+      {dates(heading.window)}
+      {if shown.ending is some(ending) { ended(ending) } else { form(shown.asking.consents) }}
+      {present_route(shown)}
       """,
   )
 }
@@ -57,37 +66,37 @@ fn bridge_fields(consent: Consent) -> Html {
   """
     <fieldset>
     <legend>{bridge}: axle load up to {consent.asked.axle_load_kg.with_commas()} kg</legend>
-    <p>{standing(consent)}</p>
+    <p>{answer_so_far(consent)}</p>
     <label><input type="radio" name="{bridge}" value="yes"> Consent</label>
     <label><input type="radio" name="{bridge}" value="no"> Refuse</label>
     </fieldset>
     """
 }
 
-fn standing(consent: Consent) -> Text {
+fn answer_so_far(consent: Consent) -> Text {
   match consent.answer {
     :yes => "You have consented."
     :silence => "The deadline passed with no reply, which counts as consent."
-    :no => letters.meaning_of_silence(consent)
+    :no => letters.what_it_needs(consent)
     :waiting => {
-      deadline = consent.reply_by else return letters.meaning_of_silence(consent)
-      "Please reply by {time.format_http(deadline)}. {letters.meaning_of_silence(consent)}"
+      deadline = consent.reply_by else return letters.what_it_needs(consent)
+      "Please reply by {time.format_http(deadline)}. {letters.what_it_needs(consent)}"
     }
   }
 }
 
-fn present_route(asking: Asking) -> Html {
-  if asking.ending is not none { return "" }
-  entries: Html = if asking.standings.is_empty() {
+fn present_route(shown: OwnerView) -> Html {
+  if shown.ending is not none { return "" }
+  entries: Html = if shown.standings.is_empty() {
     "<p>No bridges to show.</p>"
   } else {
-    "<ol>{asking.standings.map(route_item)}</ol>"
+    "<ol>{shown.standings.map(route_item)}</ol>"
   }
 
   """
     <section>
     <h2>The route as it stands</h2>
-    {planned_dates(asking.present_window)}
+    {planned_dates(shown.present_window)}
     {entries}
     <p>Only your own bridges are listed.</p>
     </section>

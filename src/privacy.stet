@@ -2,6 +2,7 @@
 // calls this code.
 import ./movement { Event, Movement, Reply, is_sound }
 import ./pages
+import ./parties { Parties }
 import ./replies
 import ./requests { SavedRequest }
 import ./route { Crossing, entries_of, is_on, key_for, key_names_bridge, key_of, keys_owned_by }
@@ -26,8 +27,7 @@ pub fn page_is_private(
   other: Movement,
   saved: SavedRequest,
   now: Moment,
-  planner_name: Text,
-  owner_name: Text,
+  names: Parties,
 ) -> ProofOnly<Bool> fails nothing {
   proved require have_same_share(one, other, saved.request.owner_id, now)
   proved require show_same_dates(one, other, now)
@@ -42,8 +42,8 @@ pub fn page_is_private(
   standings = one.standings_of(saved.request.owner_id)
   other_standings = other.standings_of(saved.request.owner_id)
   prove standings == other_standings
-  first = pages.request(saved.asking(one, now, planner_name, owner_name))
-  second = pages.request(saved.asking(other, now, planner_name, owner_name))
+  first = pages.request(replies.view_of(saved, one, names, now))
+  second = pages.request(replies.view_of(saved, other, names, now))
   proof_only(identical(first, second))
 }
 

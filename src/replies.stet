@@ -8,11 +8,13 @@ import server/db { Tx }
 import server/http { Anyone }
 import server/page
 import server/rate
+import server/row
 import server/verbs { Verbs }
 import ./access
 import ./consent { Choice }
 import ./movement { Movement, Reply }
-import ./pages
+import ./pages { OwnerView }
+import ./parties { Parties }
 import ./requests { SavedRequest }
 import ./route
 import ./store
@@ -45,8 +47,38 @@ fn hold_link(edit tx: Tx, token: Str) -> Link? {
 
 fn show_request(_: Anyone, edit tx: Tx, token: Str) -> http.Response {
   link = find_link(edit tx, token) else return page.html(404, pages.unknown_link())
-  asking = requests.describe(edit tx, link.planner, link.saved)
-  page.html(200, pages.request(asking)).header("cache-control", "no-store")
+  page.html(200, pages.request(load_view(edit tx, link))).header("cache-control", "no-store")
+}
+
+// `tx` has to be a snapshot.
+fn load_view(edit tx: Tx, link: Link) -> OwnerView {
+  claim if succeeds {
+    any store.load(_, _, id) returned current {
+      id == link.saved.movement_id
+        and any Clock.now() returned now {
+          result == view_of(link.saved, current, result.asking.parties, now)
+        }
+    }
+  }
+
+  current = store.load(edit tx, link.planner, link.saved.movement_id)
+  names = row.required(tx.one(parties.query(link.planner, link.saved.request.owner_id)))
+  view_of(link.saved, current, names, Clock.now())
+}
+
+// privacy.stet's proof covers this and not its callers, so put any new logic here.
+pub fn view_of(saved: SavedRequest, current: Movement, names: Parties, now: Moment) -> OwnerView {
+  claim result.asking == saved.asking(current, names)
+  claim result.ending == current.plan.status_at(now).ending()
+  claim result.present_window == current.plan.window.value
+  claim result.standings == current.standings_of(saved.request.owner_id)
+
+  OwnerView {
+    asking: saved.asking(current, names),
+    ending: current.plan.status_at(now).ending(),
+    present_window: current.plan.window.value,
+    standings: current.standings_of(saved.request.owner_id),
+  }
 }
 
 type Replies {}

@@ -7,10 +7,11 @@ import server/jobs
 import server/jobs_sql
 import server/row
 import ./access
-import ./letters
+import ./letters { Heading }
 import ./movement { Plan }
 import ./outbox { Outbox }
 import ./status { Status }
+import ./store
 
 data Report { movement_id: Int, version: Int, status: Status }
 Report is Json { is_saved = true }
@@ -59,15 +60,15 @@ pub fn run_mails(via: Outbox) {
 // over.
 fn send(via: Outbox, planner: auth.Owner, job: jobs.Job<Report>) {
   report = job.value
-  plan = row.required(
-    db.one<Plan>("select * from {access.movements(planner)} where id = {report.movement_id}")
-  )
-
+  plan = row.required(db.one(store.plan_query(planner, report.movement_id)))
   if not report.is_true_of(plan, Clock.now()) { return }
   address = db.one<Text>("select email from {access.own_account(planner)} where email is not null")
     else return
-  letter = letters.report(
-    report.movement_id, plan.description, plan.window.value, report.version, report.status,
-  )
-  via.send(job.idempotency_key, address, letter)
+  heading = Heading {
+    movement_id: report.movement_id,
+    description: plan.description,
+    window: plan.window.value,
+  }
+
+  via.send(job.idempotency_key, address, letters.report(heading, report.version, report.status))
 }

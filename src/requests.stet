@@ -10,11 +10,12 @@ import server/db { Tx }
 import server/jobs
 import server/jobs_sql
 import server/row
-import ./access { Owner }
+import ./access
 import ./fields
-import ./letters { Asking }
+import ./letters { Asking, Heading }
 import ./movement { Movement, Request }
 import ./outbox { Outbox }
+import ./parties { Parties }
 import ./store
 import ./window { SavedWindow }
 
@@ -105,9 +106,8 @@ pub fn run_mails(via: Outbox) {
   )
 }
 
-// Returns the deadline, or none if the movement is over or later versions have left nothing to ask.
-// A request only ever loses bridges, so a mailbox that keeps just the first copy of its mail misses
-// none.
+// Returns the deadline, or none if there's nothing to ask. A request only ever loses bridges, so a
+// mailbox that keeps just the first copy of its mail misses none.
 fn send(via: Outbox, terms: Terms, planner: auth.Owner, job: jobs.Job<Unsent>) -> Moment? {
   // The mail is this request's, goes to the address that was saved for it, and names the period
   // that its owner will be given.
@@ -115,22 +115,15 @@ fn send(via: Outbox, terms: Terms, planner: auth.Owner, job: jobs.Job<Unsent>) -
     key == job.idempotency_key and any find(_, _, id) returned saved {
       id == job.value.request_id
         and (any save_address(_, _, whose) returned address { whose == id and to == address })
-        and any describe(_, _, described) returned asking {
+        and any still_to_ask(_, _, described) returned asking {
           described == saved and any letters.request(listed, _, period) returned written {
-            listed == asking
-              and asking.ending is none
-              and period == job.value.period(terms)
-              and written == letter
+            listed == asking and period == job.value.period(terms) and written == letter
           }
         }
     }
   }
 
-  claim if succeeds and result is none {
-    any describe(_, _, _) returned asking {
-      asking.consents.is_empty() or asking.ending is not none
-    }
-  }
+  claim if succeeds and result is none { still_to_ask returned none }
 
   // The whole period is counted from a time that's read after the relay has accepted the mail.
   claim if succeeds and result is some(deadline) {
@@ -145,10 +138,9 @@ fn send(via: Outbox, terms: Terms, planner: auth.Owner, job: jobs.Job<Unsent>) -
   address = db.transaction(tx => save_address(edit tx, planner, job.value.request_id))
   asking = db.snapshot(tx => {
     saved = find(edit tx, planner, job.value.request_id)
-    describe(edit tx, planner, saved)
-  })
+    still_to_ask(edit tx, planner, saved)
+  }) else return none
 
-  if asking.consents.is_empty() or asking.ending is not none { return none }
   link = "{Str(terms.public_url).trim_suffix("/")}/replies/{job.value.token}"
   reply_period = job.value.period(terms)
   via.send(job.idempotency_key, address, letters.request(asking, link, reply_period))
@@ -176,6 +168,30 @@ fn save_address(edit tx: Tx, planner: auth.Owner, id: Int) -> Text {
     """)
 
   address
+}
+
+// Returns none if the movement is over, or later versions have left nothing to ask. `tx` has to be
+// a snapshot.
+fn still_to_ask(edit tx: Tx, planner: auth.Owner, saved: SavedRequest) -> Asking? {
+  claim if succeeds {
+    any store.load(_, _, id) returned current {
+      id == saved.movement_id
+        and any Clock.now() returned now {
+          is_needed = current.plan.status_at(now).ending() is none
+            and not current.covered_by(saved.request).is_empty()
+          match result {
+            some(asking) => is_needed and asking == saved.asking(current, asking.parties)
+            none => not is_needed
+          }
+        }
+    }
+  }
+
+  current = store.load(edit tx, planner, saved.movement_id)
+  asking =
+    saved.asking(current, row.required(tx.one(parties.query(planner, saved.request.owner_id))))
+  if current.plan.status_at(Clock.now()).is_over() or asking.consents.is_empty() { return none }
+  asking
 }
 
 fn start_deadline(planner: auth.Owner, edit tx: Tx, sent: Unsent, deadline: Moment?) {
@@ -212,49 +228,18 @@ fn find(edit tx: Tx, planner: auth.Owner, id: Int) -> SavedRequest {
   row.required(tx.find<SavedRequest>(access.requests(planner), id))
 }
 
-fn owner_of(edit tx: Tx, saved: SavedRequest) -> Owner {
-  row.required(tx.one<Owner>("select * from {access.owners()} where id = {saved.request.owner_id}"))
-}
-
-// `tx` has to be a snapshot.
-pub fn describe(edit tx: Tx, planner: auth.Owner, saved: SavedRequest) -> Asking {
-  claim if succeeds {
-    any store.load(_, _, id) returned current {
-      id == saved.movement_id
-        and any Clock.now() returned now {
-          result == saved.asking(current, now, result.planner_name, result.owner_name)
-        }
-    }
-  }
-
-  current = store.load(edit tx, planner, saved.movement_id)
-  planner_name = row.required(tx.one<Text>("select name from {access.own_account(planner)}"))
-  saved.asking(current, Clock.now(), planner_name, owner_of(edit tx, saved).name)
-}
-
-// Returns all that the request's owner may see of the movement.
-pub fn SavedRequest.asking(
-  self,
-  current: Movement,
-  now: Moment,
-  planner_name: Str,
-  owner_name: Str,
-) -> Asking {
-  claim result.consents == current.covered_by(@request) and result.window == @window.value
-  claim result.ending == current.plan.status_at(now).ending()
-  claim result.present_window == current.plan.window.value
-  claim result.standings == current.standings_of(@request.owner_id)
+// Returns what's left of the request, now that the movement is `current`.
+pub fn SavedRequest.asking(self, current: Movement, names: Parties) -> Asking {
+  claim result.consents == current.covered_by(@request) and result.heading.window == @window.value
 
   Asking {
-    movement_id: @movement_id,
+    heading: Heading {
+      movement_id: @movement_id,
+      description: current.plan.description,
+      window: @window.value,
+    },
+    parties: names,
     version: @request.version,
-    description: current.plan.description,
-    window: @window.value,
-    planner_name,
-    owner_name,
     consents: current.covered_by(@request),
-    ending: current.plan.status_at(now).ending(),
-    present_window: current.plan.window.value,
-    standings: current.standings_of(@request.owner_id),
   }
 }

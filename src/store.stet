@@ -101,11 +101,15 @@ fn tables(edit movement: Movement, edit group: db_group.Tables) {
   group.rows_by_text("consent (planner_id, movement_id, bridge_key)", edit movement.consents)
 }
 
+pub fn plan_query(planner: auth.Owner, id: Int) -> sql.Statement<Plan> {
+  "select * from {access.movements(planner)} where id = {id}"
+}
+
 data KeyedConsent is Row { bridge_key: Text, consent: Consent }
 
 // This takes no lock, so `tx` has to be a snapshot for the plan and the consents to agree.
 pub fn load(edit tx: Tx, planner: auth.Owner, id: Int) -> Movement {
-  plan = error.found(tx.one<Plan>("select * from {access.movements(planner)} where id = {id}"))
+  plan = error.found(tx.one(plan_query(planner, id)))
   rows = tx.all<KeyedConsent>("select * from {access.consents(planner)} where movement_id = {id}")
   Movement { plan, consents: Map.of(rows, each => (each.bridge_key, each.consent)) }
 }
