@@ -1,10 +1,21 @@
-// Turns silence into consent when a request's deadline passes.
+// Starts a request's deadline, and turns silence into consent when it passes.
 import sql
 import server/auth
 import server/db { Tx }
 import server/row
 import ./access
+import ./requests { SavedRequest }
 import ./store
+
+// Call this once the relay has accepted the request.
+pub fn start_deadline(edit tx: Tx, planner: auth.Owner, saved: SavedRequest, reply_by: Moment) {
+  claim if succeeds {
+    any store.update(_, _, _, event) returned _ { event is :mailed(_, _) }
+  }
+
+  tx.must_change("update {access.requests(planner)} set due_at = {reply_by} where id = {saved.id}")
+  store.update(edit tx, planner, saved.movement_id, :mailed(saved.request, reply_by))
+}
 
 pub fn run() { access.request_deadlines().when_due_as_owner(pass_deadline) }
 

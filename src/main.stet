@@ -20,13 +20,15 @@ import ./planning
 import ./privacy
 import ./replies
 import ./reports
-import ./requests { Terms }
+import ./request_mail
+import ./request_settings { RequestSettings }
+import ./requests
 import ./store
 
 // A request's deadline is only ever the one that came of sending it.
 claim before store.update(_, _, movement_id, event) {
   if event is :mailed(request, reply_by) {
-    any requests.send(_, _, _, job) returned deadline {
+    any request_mail.send(_, _, _, job) returned deadline {
       deadline == reply_by and any requests.find(_, _, id) returned saved {
         id == job.value.request_id and saved.request == request and saved.movement_id == movement_id
       }
@@ -38,7 +40,7 @@ claim before store.update(_, _, movement_id, event) {
 claim before store.update(_, _, movement_id, event) inside planning.change_route,
     planning.cancel_movement,
     replies.record_reply,
-    requests.start_deadline,
+    request_mail.finish,
     deadlines.pass_deadline,
     owners.replace_owner {
   match event {
@@ -65,7 +67,7 @@ fn add_routes(edit router: http.Router<Text>, outbox: Outbox) {
   owners.add_routes(edit router)
   planning.add_routes(edit router)
   replies.add_routes(edit router)
-  router.background(() => requests.run_mails(outbox))
+  router.background(() => request_mail.run(outbox))
   router.background(() => reports.run_mails(outbox))
   router.background(() => notices.run_mails(outbox))
   router.background(deadlines.run)
@@ -82,11 +84,11 @@ pub fn main() {
     fail config.invalid("ADMIN_TOKEN", "it's under 16 bytes, so it could be guessed")
   }
 
-  terms = Terms.from_settings()
+  for_requests = RequestSettings.from_settings()
   http_config = http.Config {
     max_body: 1 << 20,  // room for the longest route, with the longest names
     staff_role: Int(Role.staff),
-    public_url: terms.public_url,  // so that it answers to the name in its own links
+    public_url: for_requests.public_url,  // so that it answers to the name in its own links
   }
 
   // Check the settings first, since a migration can't be undone.
@@ -102,7 +104,7 @@ pub fn main() {
   // connections. Each has its own copy of anything that's created inside this call.
   cores.each(config.core_count(port), _ => {
     outbox = Outbox.from_settings()
-    with Db = opened, settings.Given = settings.give(terms) {
+    with Db = opened, settings.Given = settings.give(for_requests) {
       http.serve(
         host,
         port,

@@ -97,7 +97,10 @@ test "a request that hasn't gone yet drops the bridges that a change took from i
 
 test "a request that the first release queued without a period gets the operator's period" {
   saved = json.decode<Unsent>(`{"request_id":1,"token":"a"}`)
-  expect saved.period(Terms { public_url: "https://consents.example.com", reply_period: 2h }) == 2h
+  expect saved.period(RequestSettings {
+    public_url: "https://consents.example.com",
+    reply_period: 2h,
+  }) == 2h
 }
 
 test "each address that a request is tried at is saved, even if the relay never confirms it" {
