@@ -1,3 +1,4 @@
+// Mail that the relay refuses for one address, gone@example.com, while it takes the rest.
 import keys
 import server/scenarios {
   Behavior, Checkpoint, TestClient, becomes_true, set_peer, set_peer_behavior, wait,
@@ -9,14 +10,30 @@ import ./scene { add_planner, cancel, mails_to, plan, register_owner, skip, test
 with scenarios
 with Keys, keys.KeyChecks = test_keys()
 
-fn refuse_gone(code: Int) {
-  set_peer_behavior("smtp", Behavior { response: :status(code), path: "gone@example.com" })
+table Rejection | code: Int {
+  busy_mailbox  | 450
+  full_mailbox  | 452
+  unknown_user  | 550
+  too_large     | 552
+  bad_name      | 553
+  policy        | 554
 }
 
-test "requests to an address that the relay refuses don't hold up another owner's" {
+fn refuse_gone(rejection: Rejection) {
+  set_peer_behavior("smtp", Behavior {
+    response: :status(rejection.code),
+    path: "gone@example.com",
+  })
+}
+
+fn accept_gone() {
+  set_peer_behavior("smtp", Behavior { path: "gone@example.com" })
+}
+
+test "refused requests hold up no later one, even when all their retries fall due together" {
   with_server(() => {
     (ann, gone, kent) = (add_planner("ann"), register_owner("gone"), register_owner("kent"))
-    refuse_gone(550)
+    refuse_gone(:unknown_user)
     for _ in 0..100 { _ = plan(ann, [ordinary(gone, "Mill", 10)]) }
     for number in 1..=6 {
       if number == 4 { skip(6m) } else { wait(10s) }  // After the skip, they're all due again.
@@ -26,8 +43,8 @@ test "requests to an address that the relay refuses don't hold up another owner'
   })
 }
 
-test "however the relay refuses an address, other mail goes at once, and that mail isn't lost" {
-  refusal = each(450, 452, 550, 552, 553, 554)
+test "with every code, a refused request or report holds up neither kind, and isn't lost" {
+  rejection = each(Rejection.all)
   is_report = each(false, true)
   with_server(() => {
     (ann, kent) = (add_planner("ann"), register_owner("kent"))
@@ -38,7 +55,7 @@ test "however the relay refuses an address, other mail goes at once, and that ma
       [ordinary(register_owner("gone"), "Mill", 10)]
     }
 
-    refuse_gone(refusal)
+    refuse_gone(rejection)
     for _ in 0..50 { _ = plan(sender, route) }
     for number in 1..=4 {
       wait(5s)
@@ -50,59 +67,43 @@ test "however the relay refuses an address, other mail goes at once, and that ma
       )
     }
 
-    set_peer_behavior("smtp", Behavior { path: "gone@example.com" })
+    accept_gone()
     skip(10m)
     expect becomes_true(1m, () => mails_to("gone").size == 50)
   })
 }
 
-test "a request or a notice goes at once from the middle of 400 that the relay refuses" {
+test "mail goes at once from the middle of 400 refused ones, even after an outage, and they all follow" {
   set_time_limit(5m)
+  is_after_outage = each(false, true)
   with_server(() => {
     (ann, gone, kent) = (add_planner("ann"), register_owner("gone"), register_owner("kent"))
-    refuse_gone(550)
+    if is_after_outage { set_peer("smtp", :down) } else { refuse_gone(:unknown_user) }
     for id in 1..=401 {
       _ = plan(ann, [ordinary(if id == 201 { kent } else { gone }, "Mill", 10)])
     }
 
+    if is_after_outage {
+      wait(5s)
+      set_peer("smtp", :ok)
+      refuse_gone(:unknown_user)
+    }
+
     expect becomes_true(10s, () => mails_to("kent").size == 1)
+    wait(10s)
+    accept_gone()
+    skip(5m)
+    expect becomes_true(1m, () => mails_to("gone").size == 400)
+
+    // Notices have a queue of their own.
+    refuse_gone(:unknown_user)
     for id in 1..=401 { _ = cancel(ann, id) }
     expect becomes_true(10s, () => mails_to("kent").size == 2)
   })
 }
 
-test "after an outage, 400 refused requests hold up no other, and all go once they're accepted" {
-  set_time_limit(5m)
-  with_server(() => {
-    (ann, gone, kent) = (add_planner("ann"), register_owner("gone"), register_owner("kent"))
-    set_peer("smtp", :down)
-    for id in 1..=401 {
-      _ = plan(ann, [ordinary(if id == 201 { kent } else { gone }, "Mill", 10)])
-    }
-
-    wait(5s)
-    set_peer("smtp", :ok)
-    refuse_gone(550)
-    expect becomes_true(10s, () => mails_to("kent").size == 1)
-
-    wait(10s)
-    set_peer_behavior("smtp", Behavior { path: "gone@example.com" })
-    skip(5m)
-    expect becomes_true(1m, () => mails_to("gone").size == 400)
-  })
-}
-
 type Kind = request | notice | report
 type Backlog = Int where 0 <= it <= 30
-
-table Refusal  | code: Int {
-  busy_mailbox | 450
-  full_mailbox | 452
-  unknown_user | 550
-  too_large    | 552
-  bad_name     | 553
-  policy       | 554
-}
 
 // A report goes to the planner, and the rest to the owner.
 fn queue_mail(kind: Kind, planner: TestClient, owner_id: Int) {
@@ -113,9 +114,9 @@ fn queue_mail(kind: Kind, planner: TestClient, owner_id: Int) {
 
 fn tries_at_gone() -> Int { Checkpoint {}.outgoing_calls("RCPT gone@example.com").size }
 
-test "wherever a mail is among refused ones, it goes at once, and they wait five minutes" (
+test "any kind of mail goes from any place among refused ones, which are logged and wait five minutes" (
   kind: Kind,
-  refusal: Refusal,
+  rejection: Rejection,
   ahead: Backlog,
   behind: Backlog,
 ) {
@@ -124,7 +125,7 @@ test "wherever a mail is among refused ones, it goes at once, and they wait five
     (gone, kent) = (register_owner("gone"), register_owner("kent"))
     (ann, unlucky) = (add_planner("ann"), add_planner("gone"))
     sender = if kind == :report { unlucky } else { ann }
-    refuse_gone(refusal.code)
+    refuse_gone(rejection)
     for _ in 0..=ahead { queue_mail(kind, sender, gone) }
     queue_mail(kind, ann, kent)
     for _ in 0..behind { queue_mail(kind, sender, gone) }
@@ -137,7 +138,7 @@ test "wherever a mail is among refused ones, it goes at once, and they wait five
     wait(2s)
     expect mails_to(to).any(mail => mail.header("subject").starts_with(subject))
 
-    expect Checkpoint {}.was_logged("{refusal.code} at recipients")
+    expect Checkpoint {}.was_logged("{rejection.code} at recipients")
     tries = tries_at_gone()
     skip(290s)
     expect tries_at_gone() == tries
