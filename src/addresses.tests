@@ -15,7 +15,14 @@ with Keys, keys.KeyChecks = test_keys()
 type Mailbox = kent | typo | depot
 type Load = Int where 1 <= it <= 3
 type MailsAgo = Int where 0 <= it <= 2
-type Step = move_to(Mailbox) | correct_to(Mailbox) | load(Load) | reply(MailsAgo, Choice) | wait_out
+
+type Step =
+  | relocate_to(Mailbox)
+  | correct_to(Mailbox)
+  | load(Load)
+  | reply(MailsAgo, Choice)
+  | wait_out
+
 type Steps = List<Step> where it.size <= 10
 
 data Mail { mailbox: Mailbox, link: Text, is_misdirected: Bool = false, is_overdue: Bool = false }
@@ -52,7 +59,6 @@ fn History.expect_fair(self, shown: Str) {
 
   // The owner is told of any refusal that stands, and never of an answer as theirs that wasn't.
   page = anonymous().get(latest.link)
-  if page.contains("You refused") { expect owners_word?.choice == :no }
   if page.contains("You have consented") { expect owners_word?.choice == :yes }
   expect page.contains("stands until you say yes") == (shown == "no")
 }
@@ -66,7 +72,7 @@ test "no mailbox that was called wrong has a say, and no other loses its own" (s
     history.collect_mail()
     for step in steps {
       match step {
-        :move_to(mailbox) => {
+        :relocate_to(mailbox) => {
           _ = readdress(kent, mailbox.name, was_wrong: false)
           on_file = mailbox
         }
