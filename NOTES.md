@@ -12,7 +12,7 @@ An owner here is whoever has a link that was mailed to that owner's address, unl
 5. An owner gets at most one request for each version of a route, and it covers all of their affected bridges. If the relay takes a mail and its confirmation is lost, the same request is sent again, with the same link and Message-ID.
 6. Only a bridge's owner answers for it, and only a movement's planner sees it, changes its route or cancels it.
 7. An owner's page and receipt depend on no other owner's bridges or answers.
-8. A refusal of another load or other dates than are now planned always leads to its owner being asked about the present ones. If the movement is over, that waits until it's revived.
+8. A refusal of a heavier load, or of other dates, always leads to its owner being asked about the load and the window that are really planned. If the movement is over, that waits until it's revived.
 9. After a correction, no yes or silence from the wrong address helps to clear a movement, even for a bridge that left the route and came back. Staff learn nothing of the movements by making one.
 10. A movement that's over records no answer and sends no request, though a mail that's already on its way to the relay may still arrive. A cancelled one stays cancelled.
 11. Each line of "The route as it stands" agrees with the load and the answer that the planner is shown for that entry at the same moment.
@@ -27,7 +27,7 @@ An owner here is whoever has a link that was mailed to that owner's address, unl
 - A route may cross a bridge more than once. Its owner is asked once, about the heaviest load, and it's critical if any entry says so.
 - A route with no bridges is cleared at once.
 - Every route that's sent is a new version, even if it's the same as the last. That alone asks nobody again.
-- A lighter load or narrower dates leave a yes, silence or an unanswered request as it is, with its figures and its deadline. So a yes for 10 t stands if the load drops to 8 t and then rises to 9 t.
+- A lighter load or narrower dates leave a yes, silence or an unanswered request as it is, with its figures and its deadline. So a yes for 10 t stands if the load drops to 8 t and then rises to 9 t. A load or dates beyond those figures void a running deadline as they do a consent, and the owner is asked again.
 - If only the critical flag changes, a yes or a no stands. Otherwise the owner is asked again, with a new deadline, even about a bridge that was refused before and so needs a yes either way.
 - A retry with the same `Idempotency-Key`, within a day, gets the first reply and makes no new version, even if the route has changed since. A different request under that key gets 409.
 
@@ -57,7 +57,8 @@ An owner here is whoever has a link that was mailed to that owner's address, unl
 - A correction voids and restores in the same way on a movement that's over, but makes no version and mails nobody.
 
 ### Mail
-- A new reply period applies to versions that are made after it's set. A request that's already queued keeps its own.
+- A mail is retried until the relay accepts it. One that the relay defers is treated as one that it refuses.
+- The reply period is in calendar time. A new one applies to versions that are made after it's set. A request that's already queued keeps its own.
 - A request that hasn't gone yet leaves out bridges that later versions took from it, and isn't sent if none are left.
 - A planner is mailed when a version is cleared or blocked, and when the movement goes back to waiting. A revived movement is reported as a new one is, whatever it was before. A report that has become untrue before it's sent is dropped, as it is if the movement is over, and an account with no address gets none.
 - A notice of cancelling goes even to an owner whose request never did, and even if the window has ended by the time that the relay takes it.
