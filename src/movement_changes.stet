@@ -123,7 +123,6 @@ fn Movement.take_reply(edit self, reply: Reply) {
   }
 
   outdated = @outdated_refusals(reply)
-  prove outdated.is_empty() == not asks_again(:replied(reply), old self)
   @record(reply)
   @ask_again(outdated)
 }

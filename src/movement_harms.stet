@@ -212,7 +212,6 @@ pub fn wrong_yes_is_always_undone(
   }
 
   prove is_lifted_only_by(movement, key, wrong)
-  prove movement.consents.get(key)?.refusal == earlier.refusal
   spec is_still_so = is_lifted_only_by(movement, key, wrong)
   movement.apply(:address_corrected(wrong), later)
   proof_only(

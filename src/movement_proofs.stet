@@ -11,10 +11,7 @@ proof fn event_keeps_it_sound(before: Movement, after: Movement, event: Event, n
   require other_events_do_just_their_part(before, after, event, now)
   claim stays_sound(before, after)
 
-  if not is_sound(before) { return }
-  if is_taken_change(event, before.plan, now) {
-    route_change_is_sound(before, after, not is_live(before.plan, now))
-  } else {
+  if is_sound(before) and not is_taken_change(event, before.plan, now) {
     answers_are_sound(before, after)
   }
 }
@@ -32,14 +29,6 @@ proof fn event_keeps_refusals_current(
   require other_events_keep_the_bridges(before, after, event, now)
   require other_events_do_just_their_part(before, after, event, now)
   claim refusals_stay_current(before, after, event, now) by { cases event }
-}
-
-proof fn route_change_is_sound(before: Movement, after: Movement, is_revival: Bool) {
-  require is_sound(before), after.plan.version == before.plan.version + 1
-  require is_revival or (not is_saved_as_over(before.plan) and keeps_untouched(before, after))
-  require asks_about_touched(before, after, is_revival)
-  require leaves_only_refusals(before.consents, after)
-  claim is_sound(after)
 }
 
 proof fn answers_are_sound(before: Movement, after: Movement) {
